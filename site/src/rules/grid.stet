@@ -1,0 +1,111 @@
+// The tree of extension cords, and the rule by which its fuses blow.
+//
+// Cords and stalls are known by their positions. Cord 0 is the one in the socket, and every other
+// cord comes after the one that it's plugged into.
+
+pub type Amps = Int where 0 <= it <= 99
+
+// `parent` is the cord that this one is plugged into, or none for the socket.
+pub data Cord { parent: Int?, rating: Amps }
+
+// Where a stall is plugged in, and what it draws while it's running.
+pub data Plug { cord: Int, load: Amps }
+
+pub type Grid { pub readonly cords: List<Cord> }
+  claim every at, cord in @cords { is_in_order(at, cord) }
+
+fn is_in_order(at: Int, cord: Cord) -> Bool {
+  if cord.parent is some(parent) { 0 <= parent < at } else { at == 0 }
+}
+
+// Returns none unless the cords form one tree.
+pub fn Grid.of(cords: List<Cord>) -> Grid? {
+  for at, cord in cords {
+    if not is_in_order(at, cord) { return none }
+  }
+
+  Grid { cords }
+}
+
+// Whether the way from `cord` back to the socket goes through `fuse`. A cord's own fuse is on it.
+pub fn Grid.feeds(self, fuse: Int, cord: Int) -> Bool {
+  claim never panics
+  claim terminates
+
+  var at = cord
+  while at > fuse {
+    decreases max(at, -1) + 1
+
+    at = @cords.get(at)?.parent else return false
+  }
+
+  at == fuse
+}
+
+// Whether a stall on `cord` still draws through `fuse` when that fuse's turn comes. It doesn't if a
+// fuse between them has blown already.
+pub fn Grid.reaches(self, cord: Int, fuse: Int, blown: [Int]) -> Bool {
+  @feeds(fuse, cord) and blown.all(other => other <= fuse or not @feeds(other, cord))
+}
+
+pub fn Grid.is_cut_off(self, cord: Int, blown: [Int]) -> Bool {
+  blown.any(fuse => @feeds(fuse, cord))
+}
+
+// What a stall adds to the load on `fuse`.
+pub fn Grid.share(self, plug: Plug, fuse: Int, blown: [Int]) -> Amps {
+  if @reaches(plug.cord, fuse, blown) { plug.load } else { 0 }
+}
+
+// The load on `fuse` when its turn comes. `wiring` has a plug for each stall.
+pub fn Grid.load_on(self, fuse: Int, wiring: [Plug], running: [Int], blown: [Int]) -> Int {
+  require every stall in running { 0 <= stall < wiring.size }
+
+  running.sum(stall => @share(wiring[stall], fuse, blown))
+}
+
+// Returns the fuses that blow when these stalls run, in the order that they go.
+pub fn Grid.settle(self, wiring: [Plug], running: [Int]) -> List<Int> {
+  require every stall in running { 0 <= stall < wiring.size }
+
+  // A fuse blows just when its load exceeds its rating, not counting what farther fuses cut off.
+  claim every fuse, cord in @cords {
+    result.has(fuse) == (@load_on(fuse, wiring, running, result) > cord.rating)
+  }
+
+  claim every fuse in result { 0 <= fuse < @cords.size }
+
+  var blown = List<Int>()
+  for fuse, cord in reverse @cords {
+    invariant every other in blown { fuse <= other < @cords.size }
+    invariant every done in fuse..@cords.size {
+      blown.has(done) == (@load_on(done, wiring, running, blown) > @cords[done].rating)
+    }
+
+    if @load_on(fuse, wiring, running, blown) > cord.rating {
+      spec before = blown
+      blown.push(fuse)
+      prove every done in fuse..@cords.size {
+        @load_on(done, wiring, running, blown) == @load_on(done, wiring, running, before)
+      } by {
+        same_beyond(self, done, wiring, running, blown, before)
+      }
+    }
+  }
+
+  blown
+}
+
+// The load on a fuse depends only on which farther fuses have blown.
+proof fn same_beyond(grid: Grid, fuse: Int, wiring: [Plug], running: [Int], a: [Int], b: [Int]) {
+  require every stall in running { 0 <= stall < wiring.size }
+  require every other in a { other <= fuse or b.has(other) }
+  require every other in b { other <= fuse or a.has(other) }
+  claim grid.load_on(fuse, wiring, running, a) == grid.load_on(fuse, wiring, running, b)
+
+  sum_same(
+    running,
+    stall => grid.share(wiring[stall], fuse, a),
+    stall => grid.share(wiring[stall], fuse, b),
+  )
+}
