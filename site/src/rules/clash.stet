@@ -1,0 +1,174 @@
+// The reasoning that a player can do with one diary entry. It adds up the least and the most that
+// each fuse could have carried, and compares those totals with what the fuse did.
+import ./diary { Entry, Outcome }
+import ./grid { Amps, Grid, Plug }
+
+// What hasn't been ruled out for one stall. A list of these, one for each stall, is called notes.
+pub data Options { cords: List<Int>, loads: List<Amps> }
+
+// Whether the notes leave this wiring open.
+pub spec fn allows(notes: [Options], wiring: [Plug]) -> Bool {
+  notes.size == wiring.size and every stall, plug in wiring {
+    notes[stall].cords.has(plug.cord) and notes[stall].loads.has(plug.load)
+  }
+}
+
+// Why some notes can't be squared with an entry.
+pub type Clash =
+  | stayed_lit(stall: Int)
+  | went_dark(stall: Int)
+  | too_much(fuse: Int, least: Int)
+  | too_little(fuse: Int, most: Int)
+  | nothing_blows
+
+// What a stall is sure to add to the load on `fuse`.
+pub fn Options.least_share(self, grid: Grid, fuse: Int, blown: [Int]) -> Amps {
+  if @cords.all(cord => grid.reaches(cord, fuse, blown)) { @loads.min() else 0 } else { 0 }
+}
+
+// The most that it could add.
+pub fn Options.most_share(self, grid: Grid, fuse: Int, blown: [Int]) -> Amps {
+  if @cords.any(cord => grid.reaches(cord, fuse, blown)) { @loads.max() else 0 } else { 0 }
+}
+
+pub fn least_on(grid: Grid, fuse: Int, notes: [Options], running: [Int], blown: [Int]) -> Int {
+  require every stall in running { 0 <= stall < notes.size }
+
+  running.sum(stall => notes[stall].least_share(grid, fuse, blown))
+}
+
+pub fn most_on(grid: Grid, fuse: Int, notes: [Options], running: [Int], blown: [Int]) -> Int {
+  require every stall in running { 0 <= stall < notes.size }
+
+  running.sum(stall => notes[stall].most_share(grid, fuse, blown))
+}
+
+// Whichever wiring is the true one, its load on a fuse is between the two totals.
+pub proof fn totals_are_bounds(
+  grid: Grid,
+  fuse: Int,
+  notes: [Options],
+  wiring: [Plug],
+  running: [Int],
+  blown: [Int],
+) {
+  require every stall in running { 0 <= stall < notes.size }
+  require allows(notes, wiring)
+  claim least_on(grid, fuse, notes, running, blown) <= grid.load_on(fuse, wiring, running, blown)
+  claim grid.load_on(fuse, wiring, running, blown) <= most_on(grid, fuse, notes, running, blown)
+
+  sum_le(
+    running,
+    stall => notes[stall].least_share(grid, fuse, blown),
+    stall => grid.share(wiring[stall], fuse, blown),
+  )
+  sum_le(
+    running,
+    stall => grid.share(wiring[stall], fuse, blown),
+    stall => notes[stall].most_share(grid, fuse, blown),
+  )
+}
+
+// Returns a reason why no wiring that the notes allow can fit the entry, if it can see one.
+pub fn find_clash(grid: Grid, notes: [Options], entry: Entry) -> Clash? {
+  require entry.is_about(notes.size)
+  claim every wiring: List<Plug> {
+    if allows(notes, wiring) and entry.fits(grid, wiring) { result is none }
+  }
+
+  match entry.report {
+    :legible(outcome) => {
+      if clash_of_lights(grid, notes, entry.running, outcome) is some(clash) { return clash }
+      clash_of_totals(grid, notes, entry.running, outcome.blown)
+    }
+    :smudged => if could_blow(grid, notes, entry.running) { none } else { :nothing_blows }
+  }
+}
+
+fn clash_of_lights(grid: Grid, notes: [Options], running: [Int], outcome: Outcome) -> Clash? {
+  require every stall in running { 0 <= stall < notes.size }
+  claim every wiring: List<Plug> {
+    if allows(notes, wiring) and diary.outcome_of(grid, wiring, running) == outcome {
+      result is none
+    }
+  }
+
+  for stall in running {
+    was_dark = outcome.dark.has(stall)
+    if notes[stall].cords.all(cord => grid.is_cut_off(cord, outcome.blown) != was_dark) {
+      return if was_dark { :went_dark(stall) } else { :stayed_lit(stall) }
+    }
+  }
+
+  none
+}
+
+fn clash_of_totals(grid: Grid, notes: [Options], running: [Int], blown: [Int]) -> Clash? {
+  require every stall in running { 0 <= stall < notes.size }
+  claim every wiring: List<Plug> {
+    if allows(notes, wiring) and grid.settle(wiring, running) == blown { result is none }
+  }
+
+  for fuse, cord in reverse grid.cords {
+    prove every wiring: List<Plug> {
+      if allows(notes, wiring) {
+        least_on(grid, fuse, notes, running, blown)
+          <= grid.load_on(fuse, wiring, running, blown)
+          <= most_on(grid, fuse, notes, running, blown)
+      }
+    } by {
+      totals_are_bounds(grid, fuse, notes, wiring, running, blown)
+    }
+
+    if blown.has(fuse) {
+      most = most_on(grid, fuse, notes, running, blown)
+      if most <= cord.rating { return :too_little(fuse, most) }
+    } else {
+      least = least_on(grid, fuse, notes, running, blown)
+      if least > cord.rating { return :too_much(fuse, least) }
+    }
+  }
+
+  none
+}
+
+// The first fuse to blow has nothing cut off beyond it, so it's enough to try each fuse that way.
+fn could_blow(grid: Grid, notes: [Options], running: [Int]) -> Bool {
+  require every stall in running { 0 <= stall < notes.size }
+  claim every wiring: List<Plug> {
+    if allows(notes, wiring) and not grid.settle(wiring, running).is_empty() { result }
+  }
+
+  for fuse, cord in grid.cords {
+    invariant every done in 0..fuse {
+      most_on(grid, done, notes, running, []) <= grid.cords[done].rating
+    }
+
+    if most_on(grid, fuse, notes, running, []) > cord.rating { return true }
+  }
+
+  prove every wiring: List<Plug> {
+    if allows(notes, wiring) { grid.settle(wiring, running).is_empty() }
+  } by {
+    nothing_blows(grid, notes, wiring, running)
+  }
+
+  false
+}
+
+proof fn nothing_blows(grid: Grid, notes: [Options], wiring: [Plug], running: [Int]) {
+  require every stall in running { 0 <= stall < notes.size }
+  require allows(notes, wiring)
+  require every fuse, cord in grid.cords { most_on(grid, fuse, notes, running, []) <= cord.rating }
+  claim grid.settle(wiring, running).is_empty()
+
+  blown = grid.settle(wiring, running)
+  if blown.first() is some(fuse) {
+    sum_le(
+      running,
+      stall => grid.share(wiring[stall], fuse, blown),
+      stall => notes[stall].most_share(grid, fuse, []),
+    )
+    prove blown.has(fuse)
+  }
+}
