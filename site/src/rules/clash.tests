@@ -1,8 +1,4 @@
-import ./helpers { Small, any_grid, any_running, any_wiring, forked_grid }
-
-fn legible(running: List<Int>, blown: List<Int>, dark: List<Int>) -> Entry {
-  Entry { running, report: :legible(Outcome { blown, dark }) }
-}
+import ./helpers { Small, any_grid, any_running, any_wiring, forked_grid, legible }
 
 fn clash_with(entry: Entry, options: [(List<Int>, List<Amps>)]) -> Clash? {
   find_clash(forked_grid(), options.map(((cords, loads)) => Options { cords, loads }), entry)

@@ -1,6 +1,8 @@
 // What the tests of the rules share.
+import ./diary { Entry, Outcome }
 import ./grid { Amps, Cord, Grid, Plug }
 import ./numbers { below }
+import ./puzzle { Fair, Puzzle }
 
 // socket ─ 0 (9 A) ┬ 1 (6 A) ─ 3 (4 A)
 //                  └ 2 (5 A)
@@ -12,6 +14,30 @@ pub fn grid_of(cords: [(Int?, Amps)]) -> Grid {
 
 pub fn wiring_of(plugs: [(Int, Amps)]) -> List<Plug> {
   plugs.map(((cord, load)) => Plug { cord, load })
+}
+
+pub fn legible(running: List<Int>, blown: List<Int>, dark: List<Int>) -> Entry {
+  Entry { running, report: :legible(Outcome { blown, dark }) }
+}
+
+// A 6 A cord in the socket, with a 4 A cord plugged into it, and four stalls that draw up to 4 A.
+pub fn small_fair() -> Fair {
+  Fair { grid: grid_of([(none, 6), (0, 4)]), stall_count: 4, max_load: 4 }
+}
+
+// This was solved by hand. Stalls 0, 1 and 2 are on cord 1 and draw 3, 4 and 1 A. Stall 3 is on
+// cord 0 and draws 4 A.
+pub fn small_diary() -> List<Entry> {
+  [
+    legible([0, 3], [0], [0, 3]),
+    legible([0, 2], [], []),
+    legible([0, 1], [1], [0, 1]),
+    legible([1, 2], [1], [1, 2]),
+  ]
+}
+
+pub fn small_puzzle() -> Puzzle {
+  Puzzle.of(small_fair(), small_diary()) else panic("the diary leaves something open")
 }
 
 // Small ranges make totals land on their limits often.

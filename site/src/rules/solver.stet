@@ -1,0 +1,125 @@
+// Solves a puzzle as a player would. It takes one entry at a time, supposes each option in turn,
+// and crosses out those that clash. It never guesses.
+import ./clash { Clash, Options, allows, find_clash }
+import ./diary { Entry }
+import ./grid { Amps, Grid, Plug }
+
+// One thing that might be true of a stall.
+pub type Choice = cord(Int) | load(Amps)
+
+// Returns the clash that would follow if `choice` were true of the stall.
+pub fn clash_if(grid: Grid, notes: [Options], entry: Entry, stall: Int, choice: Choice) -> Clash? {
+  require entry.is_about(notes.size) and 0 <= stall < notes.size
+  claim every wiring: List<Plug> {
+    if allows(notes, wiring) and entry.fits(grid, wiring) and is_true_of(choice, wiring[stall]) {
+      result is none
+    }
+  }
+
+  var supposed = notes.list()
+  match choice {
+    :cord(cord) => supposed[stall].cords = [cord]
+    :load(load) => supposed[stall].loads = [load]
+  }
+
+  find_clash(grid, supposed, entry)
+}
+
+pub fn is_true_of(choice: Choice, plug: Plug) -> Bool {
+  match choice {
+    :cord(cord) => plug.cord == cord
+    :load(load) => plug.load == load
+  }
+}
+
+// Returns those of a stall's options that the entry doesn't rule out.
+pub fn surviving(grid: Grid, notes: [Options], entry: Entry, stall: Int) -> Options {
+  require entry.is_about(notes.size) and 0 <= stall < notes.size
+  claim every wiring: List<Plug> {
+    if allows(notes, wiring) and entry.fits(grid, wiring) {
+      result.cords.has(wiring[stall].cord) and result.loads.has(wiring[stall].load)
+    }
+  }
+
+  claim every cord in result.cords { notes[stall].cords.has(cord) }
+  claim every load in result.loads { notes[stall].loads.has(load) }
+
+  var left = copy notes[stall]
+  if left.cords.size > 1 {
+    left.cords.retain(cord => clash_if(grid, notes, entry, stall, :cord(cord)) is none)
+  }
+
+  if left.loads.size > 1 {
+    left.loads.retain(load => clash_if(grid, notes, entry, stall, :load(load)) is none)
+  }
+
+  left
+}
+
+// Crosses out what the entry rules out, and returns whether there was anything.
+pub fn narrow(grid: Grid, edit notes: List<Options>, entry: Entry) -> Bool {
+  require entry.is_about(notes.size)
+  claim notes.size == old notes.size
+  claim every wiring: List<Plug> {
+    if allows(notes, wiring) { allows(old notes, wiring) }
+  }
+
+  claim every wiring: List<Plug> {
+    if allows(old notes, wiring) and entry.fits(grid, wiring) { allows(notes, wiring) }
+  }
+
+  var has_changed = false
+  for stall in entry.running {
+    left = surviving(grid, notes, entry, stall)
+    if left != notes[stall] {
+      notes[stall] = left
+      has_changed = true
+    }
+  }
+
+  has_changed
+}
+
+// Goes through the diary again and again, until it has nothing more to say.
+pub fn deduce(grid: Grid, edit notes: List<Options>, diary: [Entry]) {
+  require every entry in diary { entry.is_about(notes.size) }
+  claim notes.size == old notes.size
+  claim every wiring: List<Plug> {
+    if allows(notes, wiring) { allows(old notes, wiring) }
+  }
+
+  claim every wiring: List<Plug> {
+    if allows(old notes, wiring) and every entry in diary { entry.fits(grid, wiring) } {
+      allows(notes, wiring)
+    }
+  }
+
+  var has_changed = true
+  while has_changed {
+    has_changed = false
+    for entry in diary {
+      if narrow(grid, edit notes, entry) { has_changed = true }
+    }
+  }
+}
+
+// Returns the plug that the options come down to, if there's just one.
+pub fn only_plug(options: Options) -> Plug? {
+  ([cord], [load]) = (options.cords[..], options.loads[..]) else return none
+  Plug { cord, load }
+}
+
+// Returns the wiring that the notes come down to, if there's just one.
+pub fn only_wiring(notes: [Options]) -> List<Plug>? {
+  claim (result is none) == notes.any(options => only_plug(options) is none)
+  claim if result is some(only) {
+    allows(notes, only) and every wiring: List<Plug> {
+      if allows(notes, wiring) { wiring == only }
+    }
+  }
+
+  var wiring = List<Plug>()
+  for options in notes { wiring.push(try only_plug(options)) }
+
+  wiring
+}
