@@ -13,6 +13,21 @@ pub fn Entry.is_about(self, stall_count: Int) -> Bool {
   @running.all(stall => 0 <= stall < stall_count)
 }
 
+pub type Light = off | lit | dark | unknown
+
+pub fn Entry.light_of(self, stall: Int) -> Light {
+  if not @running.has(stall) { return :off }
+  :legible(outcome) = @report else return :unknown
+  if outcome.dark.has(stall) { :dark } else { :lit }
+}
+
+pub type Fate = held | blew | unknown
+
+pub fn Entry.fate_of(self, fuse: Int) -> Fate {
+  :legible(outcome) = @report else return :unknown
+  if outcome.blown.has(fuse) { :blew } else { :held }
+}
+
 pub fn outcome_of(grid: Grid, wiring: [Plug], running: [Int]) -> Outcome {
   require every stall in running { 0 <= stall < wiring.size }
   claim result.blown == grid.settle(wiring, running)

@@ -1,0 +1,38 @@
+// The box at the end of a cord, with its fuse. It's drawn around the origin.
+import ../cast { cord_name }
+import ../rules/diary { Fate }
+import ./layout { box_height, box_width }
+
+pub view FuseBox(cord: Int, rating: Int, fate: Fate) {
+  <g class="fuse-box cord-{cord} {fate.name}">
+    <rect
+      class="case"
+      x={-box_width / 2.0}
+      y={-box_height / 2.0}
+      width={box_width}
+      height={box_height}
+      rx="11"
+    />
+    <text class="name" x="-71" y="-11">{cord_name(cord)}</text>
+    <text class="rating" x="71" y="-11">"{rating} A"</text>
+    <Fuse has_blown={fate == :blew}/>
+  </g>
+}
+
+view Fuse(has_blown: Bool) {
+  <g transform="translate(6 -16)">
+    <rect class="glass" x="-13" y="-6" width="26" height="12"/>
+    <path class="caps" d="M -18 -7 h 6 v 14 h -6 Z M 12 -7 h 6 v 14 h -6 Z"/>
+    if has_blown {
+      <path class="filament" d="M -12 0 l 6 3 M 12 0 l -6 -3"/>
+      <circle class="flash" r="34" fill="url(#glow)"/>
+      <path
+        class="spark"
+        d="M 0 -13 l 3 8 l 8 -4 l -5 8 l 7 5 l -9 0 l -2 9 l -4 -8 l -8 3 l 5 -7 l -6 -6 l 9 1 Z"
+      />
+      <path class="smoke" d="M 0 -16 q -7 -7 0 -13 t 0 -14"/>
+    } else {
+      <path class="filament" d="M -12 0 q 3 -6 6 0 t 6 0 t 6 0 t 6 0"/>
+    }
+  </g>
+}

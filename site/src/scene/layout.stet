@@ -1,0 +1,80 @@
+// Where things go in the picture. The socket is at the top, the cords branch down the house fronts,
+// and the stalls stand in a row on the street.
+import ../rules/puzzle { Fair }
+import ../rules/grid { Grid }
+
+pub const height = 470.0
+pub const street_y = 452.0
+pub const box_width = 164.0
+pub const box_height = 62.0
+
+// A stall is drawn this size, and shrunk if the street is crowded.
+pub const stall_width = 124.0
+pub const stall_height = 132.0
+
+const socket_y = 24.0
+const first_row_y = 88.0
+
+pub data Point { x: F64, y: F64 }
+
+pub data Layout {
+  width: F64,
+  socket: Point,
+  boxes: List<Point>,   // The middle of each cord's fuse box.
+  stalls: List<Point>,  // The middle of each stall's base.
+  stall_scale: F64,
+}
+
+pub fn lay_out(fair: Fair, width: F64) -> Layout {
+  boxes = place_boxes(fair.grid, width)
+  pitch = width / F64(fair.stall_count)
+  Layout {
+    width,
+    socket: Point { x: boxes[0].x, y: socket_y },
+    boxes,
+    stalls: List.filled_by(fair.stall_count, at => Point {
+      x: pitch * (F64(at) + 0.5),
+      y: street_y,
+    }),
+    stall_scale: min(1.15, pitch / stall_width),
+  }
+}
+
+// Each box has a column to itself, so that the leads that hang from it aren't hidden by another.
+fn place_boxes(grid: Grid, width: F64) -> List<Point> {
+  order = left_to_right(grid, 0)
+  depths = List.filled_by(order.size, cord => depth_of(grid, cord))
+  row_pitch = if depths.has(2) { 76.0 } else { 104.0 }
+  column_pitch = min(250.0, (width - box_width - 16.0) / F64(max(order.size - 1, 1)))
+  List.filled_by(order.size, cord => {
+    column = F64(order.find(cord) else panic("a cord isn't in the tree"))
+    Point {
+      x: width / 2.0 + column_pitch * (column - F64(order.size - 1) / 2.0),
+      y: first_row_y + row_pitch * F64(depths[cord]),
+    }
+  })
+}
+
+// A cord stands between its two branches, or to the left of a single one.
+fn left_to_right(grid: Grid, cord: Int) -> List<Int> {
+  var branches = List<List<Int>>()
+  for child, other in grid.cords {
+    if other.parent == cord { branches.push(left_to_right(grid, child)) }
+  }
+
+  branches.insert(branches.size / 2, [cord])
+  branches.flatten()
+}
+
+pub fn depth_of(grid: Grid, cord: Int) -> Int {
+  if grid.cords[cord].parent is some(parent) { depth_of(grid, parent) + 1 } else { 0 }
+}
+
+// A cord leaves the side of its parent's box, and drops into the top of its own.
+pub fn Layout.cord_path(self, cord: Int, parent: Int?) -> Text {
+  to = @boxes[cord]
+  top = to.y - box_height / 2.0
+  from = @boxes[parent else return "M {@socket.x} {@socket.y} V {top}"]
+  side = from.x + if to.x < from.x { -box_width / 2.0 } else { box_width / 2.0 }
+  "M {side} {from.y} Q {to.x} {from.y} {to.x} {top}"
+}
