@@ -1,5 +1,8 @@
 // A logic puzzle, in which the player works out how a street fair is wired.
+import widgets/tooltips
 import ./game
+import ./panels/caption { Caption }
+import ./panels/diary_table { Diary }
 import ./scene/scene { Scene }
 
 view Page() {
@@ -15,7 +18,10 @@ view Page() {
           is_rainy={game.ticket.level.is_rainy}
           moment={game.moment}
         />
+        <Caption/>
       </section>
+      <Diary/>
     </main>
+    <tooltips.Tooltips/>
   </div>
 }

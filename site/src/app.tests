@@ -1,11 +1,51 @@
 import test_tabs { css, open_tab }
+import ./playing { blown_fuses, caption, lights }
 
 with test_tabs
 
-test "the picture shows the fair at the diary's first entry" {
+test "the page opens on a moment when some stalls are lit and others dark" {
   tab = open_tab("/")
   expect tab.texts(css(".fuse-box .name")) == ["White", "Red"]
   expect tab.texts(css(".fuse-box .rating")) == ["5 A", "4 A"]
-  expect tab.texts(css(".fuse-box.blew .name")) == ["White"]
-  expect tab.count(css(".booth.dark")) == 2 and tab.count(css(".booth.off")) == 2
+  expect blown_fuses(tab) == ["Red"] and lights(tab) == ["lit", "dark", "lit", "dark"]
+  expect caption(tab)
+    == "6:25 Arcade, Burger, Magic and Ramen were running. Red blew, and Burger and Ramen went dark."
+}
+
+test "the diary lists every entry, with each stall in its own column" {
+  tab = open_tab("/")
+  expect tab.texts(css(".diary .time")) == ["6:00", "6:25", "6:45", "7:00"]
+  expect tab.texts(css(".diary .headline")) == ["White blew", "Red blew", "All held", "White blew"]
+  expect tab.texts(css(".diary th")) == ["Time", "A", "B", "M", "R", "Fuses"]
+  expect tab.count(css(".diary td .lamp")) == 10
+  expect tab.attribute(css(".diary tr.shown td:nth-child(3) .lamp"), "aria-label")
+    == "Burger went dark"
+  expect tab.attribute(css(".diary tr.shown td:nth-child(4) .lamp"), "aria-label")
+    == "Magic stayed lit"
+}
+
+test "choosing an entry replays it in the picture" {
+  tab = open_tab("/")
+  tab.click("6:45")
+  expect blown_fuses(tab).is_empty() and lights(tab) == ["off", "off", "lit", "lit"]
+  expect caption(tab) == "6:45 Magic and Ramen were running. Every fuse held."
+  expect tab.texts(css(".diary tr.shown .time")) == ["6:45"]
+}
+
+test "the arrows step through the diary, and wrap around" {
+  tab = open_tab("/")
+  tab.click("Earlier entry")
+  expect blown_fuses(tab) == ["White"] and lights(tab) == ["dark", "off", "off", "dark"]
+  tab.click("Earlier entry")
+  expect caption(tab).starts_with("7:00")
+  tab.click("Later entry")
+  expect caption(tab).starts_with("6:00")
+}
+
+test "an entry keeps its time and its story when the diary is sorted" {
+  tab = open_tab("/")
+  tab.click("Fuses")
+  expect tab.texts(css(".diary .time")) == ["6:45", "6:25", "6:00", "7:00"]
+  tab.click("6:00")
+  expect caption(tab) == "6:00 Arcade and Ramen were running. White blew, and both went dark."
 }

@@ -22,7 +22,10 @@ pub view Scene(fair: Fair, trades: [Trade], is_rainy: Bool, moment: Entry) {
       </g>
     }
     for stall, trade in trades key stall {
-      <g transform="{move_to(@plan.stalls[stall])} scale({@plan.stall_scale})">
+      <g
+        class="stall-{stall}"
+        transform="{move_to(@plan.stalls[stall])} scale({@plan.stall_scale})"
+      >
         <Booth trade={trade} light={moment.light_of(stall)}/>
       </g>
     }

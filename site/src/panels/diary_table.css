@@ -1,0 +1,42 @@
+.diary {
+  --ink: #33291c;
+  --rule: #dccba4;
+  padding: 14px 12px 12px;
+  border-left: 7px solid #9c3b32;
+  border-radius: 4px 14px 14px 4px;
+  background: #f8efd8;
+  color: var(--ink);
+}
+
+h2 { margin: 0 4px 2px; font-size: 1.3rem; font-style: italic }
+
+.entries, .entries :global(:is(table, thead, th, td)) { border: 0; border-radius: 0; background: none; box-shadow: none; color: inherit }
+.entries :global(table) { width: 100%; table-layout: auto }
+.entries :global(:is(th, td)) { height: 36px; padding: 0 4px; border-bottom: 1px solid var(--rule) }
+.entries :global(th) { height: 30px; color: #75643f; font-size: 0.75rem }
+.entries :global(:is(.stall, th:not(:has(button)))) { padding: 0; text-align: center }
+.entries :global(tbody tr) { cursor: pointer; background: none }
+.entries :global(tbody tr:hover) { background: #f1e3bd }
+.entries :global(tbody tr.shown) { background: #ffdf94 }
+
+.time { font: italic 600 1rem var(--font-heading) }
+
+.lamp {
+  display: inline-grid;
+  place-items: center;
+  width: 24px;
+  height: 24px;
+  border-radius: 50%;
+  vertical-align: middle;
+}
+
+.lit { background: #ffc02e; box-shadow: 0 0 0 1px #c98a00 inset, 0 0 7px #ffc02e; color: #402c00 }
+.dark-lamp { background: #211b48; color: #e4defa }
+.unknown { border: 1.5px dashed #4d5f94; background: #c9d3ea; color: #2d3c69 }
+
+.headline { display: block; font: italic 0.95rem / 1.05 var(--font-heading); white-space: normal }
+.blew { color: var(--cord-ink, var(--ink)); font-weight: 700 }
+.smudged { color: #3d4d80; font-size: 0.85rem; text-shadow: 2px 3px 5px #4d5f94 }
+
+.key { display: flex; gap: 14px; margin: 10px 4px 0; color: #66562f; font-size: 0.8rem }
+.key .lamp { width: 12px; height: 12px; margin: -2px 5px 0 0 }

@@ -1,0 +1,97 @@
+// The diary, with a row for each entry and a column for each stall.
+import fields
+import icons { Icon }
+import extra/data_table
+import ../cast { Trade, icon_of }
+import ../game
+import ../rules/diary { Entry, Light }
+import ../wording
+
+// The fields that the table can sort by. `time` is the entry's position in the diary.
+data Line { time: Int, outcome: Text }
+Line is fields.Fields
+
+pub view Diary() {
+  live lines = List.filled_by(game.puzzle.diary.size, time => {
+    Line { time, outcome: wording.headline(game.puzzle.diary[time]) }
+  })
+
+  live columns = [data_table.column("time", "Time")]
+    + game.trades.map(trade => stall_column(trade))
+    + [data_table.column("outcome", "Fuses")]
+  live table = data_table.table(@lines, line => "{line.time}", @columns)
+
+  <section class="diary light" aria-labelledby="diary-title">
+    <h2 id="diary-title">"The warden’s diary"</h2>
+    <data_table.Table table={@table} label="Diary entries" cards={false} class="entries">
+      view row(index, row) {
+        <data_table.TableRow
+          table={@table}
+          index={index}
+          row={row}
+          cell={Cell}
+          class.shown={game.shown_entry == row.record.time}
+          on.click={game.show_entry(row.record.time)}
+        />
+      }
+    </data_table.Table>
+    <p class="key">
+      <span><i class="lamp lit"></i>"stayed lit"</span>
+      <span><i class="lamp dark-lamp"></i>"went dark"</span>
+      if game.ticket.level.is_rainy { <span><i class="lamp unknown"></i>"can’t be read"</span> }
+    </p>
+  </section>
+}
+
+// No two trades share an initial.
+fn stall_column(trade: Trade) -> data_table.Column {
+  initial = trade.title.first_bytes(1)
+  data_table.column(trade.name, initial, sortable: false, cell_class: "stall", has_data: false)
+}
+
+view Cell(line: Line, field: Text) {
+  entry = game.puzzle.diary.get(line.time) else return
+
+  if field == "time" {
+    // The row hears this button's clicks. It's here for the keyboard.
+    <button class="plain time" aria-pressed={game.shown_entry == line.time}>
+      {wording.time_of(line.time)}
+    </button>
+  } else if field == "outcome" {
+    <Headline entry={entry}/>
+  } else if game.trades.find_where(trade => trade.name == field) is some(stall) {
+    <Lamp trade={game.trades[stall]} light={entry.light_of(stall)}/>
+  }
+}
+
+view Lamp(trade: Trade, light: Light) {
+  (look, words): (Literal, Str) = match light {
+    :off => return
+    :lit => ("lit", "stayed lit")
+    :dark => ("dark-lamp", "went dark")
+    :unknown => ("unknown", "was running")
+  }
+
+  <span
+    class="lamp {look}"
+    role="img"
+    aria-label="{trade.title} {words}"
+    data-tip="{trade.title} {words}"
+  >
+    <Icon name={icon_of(trade)} width="15" height="15"/>
+  </span>
+}
+
+view Headline(entry: Entry) {
+  match entry.report {
+    :legible(outcome) if outcome.blown.size == 1 => {
+      <span class="headline blew cord-{outcome.blown[0]}">{wording.headline(entry)}</span>
+    }
+    :legible(outcome) => {
+      <span class="headline" class.blew={not outcome.blown.is_empty()}>
+        {wording.headline(entry)}
+      </span>
+    }
+    :smudged => <span class="headline smudged">{wording.headline(entry)}</span>
+  }
+}

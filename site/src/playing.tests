@@ -1,0 +1,20 @@
+// What the page tests share.
+//
+// Most of them play the first Village Green, whose White cord has a 5 A fuse and whose Red has 4 A.
+// Arcade draws 3 A and Magic 2 A, both on White. Burger draws 4 A and Ramen 3 A, both on Red.
+import test_tabs { BrowserTab, css }
+
+// The stalls in the picture, from left to right, as in ["lit", "off", "dark", "off"].
+pub fn lights(tab: BrowserTab) -> List<Text> {
+  List.filled_by(tab.count(css(".booth")), at => {
+    classes = tab.attribute(css(".stall-{at} .booth"), "class") else ""
+    ["off", "lit", "dark", "unknown"]
+      .filter(light => classes.words().list().has(light))
+      .map(light => "{light}")
+      .join(" ")
+  })
+}
+
+pub fn blown_fuses(tab: BrowserTab) -> List<Text> { tab.texts(css(".fuse-box.blew .name")) }
+
+pub fn caption(tab: BrowserTab) -> Text { tab.texts(css(".caption p")).join("") }
