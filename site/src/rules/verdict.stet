@@ -1,0 +1,26 @@
+// How the player's notes stand against the diary.
+import ./clash { Clash, Options, allows, find_clash }
+import ./puzzle { Puzzle }
+import ./solver { only_plug, only_wiring }
+
+// An entry is undecided until it clashes, or all of its stalls are filled in.
+pub type Verdict = undecided | fits | clashes(Clash)
+
+pub fn judge(puzzle: Puzzle, notes: [Options], at: Int) -> Verdict {
+  require notes.size == puzzle.fair.stall_count and 0 <= at < puzzle.diary.size
+
+  // A player who has made no mistake is never told that they have.
+  claim if allows(notes, puzzle.answer) { result is not :clashes(_) }
+
+  entry = puzzle.diary[at]
+  if find_clash(puzzle.fair.grid, notes, entry) is some(clash) { return :clashes(clash) }
+  if entry.running.all(stall => only_plug(notes[stall]) is not none) { :fits } else { :undecided }
+}
+
+pub fn is_solved(puzzle: Puzzle, notes: [Options]) -> Bool {
+  // Any full answer that explains the diary is accepted, and nothing else is.
+  claim result
+    == (only_wiring(notes) is some(wiring) and puzzle.fair.is_explained_by(puzzle.diary, wiring))
+
+  only_wiring(notes) == some(puzzle.answer)
+}
