@@ -2,13 +2,14 @@
 
 @palette { color: #ffc857; gray: cool }
 
-/* The fair is always at night, so the page is too. Each view's own rules are in a sheet beside it. */
+/* The fair is always at night, so the page is dark but for the diary's paper. Each view's own rules
+   are in a sheet beside it. */
 :root {
   --font-heading: "Iowan Old Style", "Palatino Linotype", Palatino, Georgia, serif;
   --radius: 10px;
-  --background: #100e26;
-  --card: #1b1839;
-  --popover: #1f1b40;
+  --background: light-dark(#f8efd8, #100e26);
+  --card: light-dark(#f8efd8, #1b1839);
+  --popover: light-dark(#f8efd8, #1f1b40);
   --line: #37325f;
   --bulb: #ffc857;
   --alarm: #ff8577;

@@ -1,8 +1,10 @@
 // A logic puzzle, in which the player works out how a street fair is wired.
-import widgets/tooltips
+import widgets/toasts
 import ./game
 import ./panels/caption { Caption }
 import ./panels/diary_table { Diary }
+import ./panels/stall_cards { StallCards }
+import ./panels/toolbar { Toolbar }
 import ./scene/scene { Scene }
 
 view Page() {
@@ -11,17 +13,21 @@ view Page() {
       <h1>"What Tripped the Street Fair"</h1>
     </header>
     <main>
-      <section class="stage" aria-label="The street">
-        <Scene
-          fair={game.puzzle.fair}
-          trades={game.trades}
-          is_rainy={game.ticket.level.is_rainy}
-          moment={game.moment}
-        />
-        <Caption/>
-      </section>
+      <div>
+        <div class="stage">
+          <Caption/>
+          <Scene
+            fair={game.puzzle.fair}
+            trades={game.trades}
+            is_rainy={game.ticket.level.is_rainy}
+            moment={game.moment}
+          />
+          <StallCards/>
+        </div>
+        <Toolbar/>
+      </div>
       <Diary/>
     </main>
-    <tooltips.Tooltips/>
+    <toasts.ToastList/>
   </div>
 }

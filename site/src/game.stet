@@ -1,12 +1,31 @@
 // The state of the game that's being played.
+import widgets/toasts
 import ./cast
 import ./rules/diary { Entry }
 import ./rules/levels { Ticket }
+import ./rules/notebook { Mark, Notebook }
 import ./rules/setter
 
 pub var ticket = Ticket { level: :green, number: 1 }
 pub live puzzle = setter.set_puzzle(@ticket)
 pub live trades = cast.trades_at(@ticket)
+
+pub var book = Notebook {}
+pub live notes = @book.notes(@puzzle.fair)
+
+// What a plain click in the notebook does.
+pub type Tool = pick | cross
+pub var tool = Tool.pick
+
+pub fn use_tool(chosen: Tool) { @tool = chosen }
+
+pub fn pick(mark: Mark) { @book.toggle_pick(mark) }
+
+pub fn cross(mark: Mark) {
+  if not @book.toggle_cross(@puzzle.fair, mark) {
+    toasts.show("That’s the last one left, and one of them has to be right.")
+  }
+}
 
 // The diary entry that the picture shows. Until one is chosen, it's the most eventful.
 var chosen_entry: Int? = none

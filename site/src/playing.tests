@@ -18,3 +18,12 @@ pub fn lights(tab: BrowserTab) -> List<Text> {
 pub fn blown_fuses(tab: BrowserTab) -> List<Text> { tab.texts(css(".fuse-box.blew .name")) }
 
 pub fn caption(tab: BrowserTab) -> Text { tab.texts(css(".caption p")).join("") }
+
+// The chips on a stall's card that stand as its answer, and those that are crossed out.
+pub fn settled(tab: BrowserTab, stall: Str) -> List<Text> {
+  tab.texts(css(".stall-card[aria-label={stall}] [aria-pressed=true]"))
+}
+
+pub fn crossed(tab: BrowserTab, stall: Str) -> List<Text> {
+  tab.texts(css(".stall-card[aria-label={stall}] .crossed"))
+}

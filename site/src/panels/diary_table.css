@@ -8,18 +8,22 @@
   color: var(--ink);
 }
 
-h2 { margin: 0 4px 2px; font-size: 1.3rem; font-style: italic }
+h2 { margin: 0 4px 2px; font: italic 700 1.35rem var(--font-heading) }
 
 .entries, .entries :global(:is(table, thead, th, td)) { border: 0; border-radius: 0; background: none; box-shadow: none; color: inherit }
 .entries :global(table) { width: 100%; table-layout: auto }
 .entries :global(:is(th, td)) { height: 36px; padding: 0 4px; border-bottom: 1px solid var(--rule) }
 .entries :global(th) { height: 30px; color: #75643f; font-size: 0.75rem }
 .entries :global(:is(.stall, th:not(:has(button)))) { padding: 0; text-align: center }
-.entries :global(tbody tr) { cursor: pointer; background: none }
+.entries :global(tbody tr) { position: relative; background: none }
 .entries :global(tbody tr:hover) { background: #f1e3bd }
 .entries :global(tbody tr.shown) { background: #ffdf94 }
 
-.time { font: italic 600 1rem var(--font-heading) }
+.entries :global(:is(th, td):first-child) { width: 1%; padding-right: 8px }
+
+/* The time's button stretches over its whole row. */
+.time { position: static; font: italic 600 1rem var(--font-heading); cursor: pointer }
+.time::after { content: ""; position: absolute; inset: 0 }
 
 .lamp {
   display: inline-grid;

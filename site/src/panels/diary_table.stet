@@ -31,7 +31,6 @@ pub view Diary() {
           row={row}
           cell={Cell}
           class.shown={game.shown_entry == row.record.time}
-          on.click={game.show_entry(row.record.time)}
         />
       }
     </data_table.Table>
@@ -53,8 +52,11 @@ view Cell(line: Line, field: Text) {
   entry = game.puzzle.diary.get(line.time) else return
 
   if field == "time" {
-    // The row hears this button's clicks. It's here for the keyboard.
-    <button class="plain time" aria-pressed={game.shown_entry == line.time}>
+    <button
+      class="plain time"
+      aria-pressed={game.shown_entry == line.time}
+      on.click={game.show_entry(line.time)}
+    >
       {wording.time_of(line.time)}
     </button>
   } else if field == "outcome" {
@@ -72,12 +74,7 @@ view Lamp(trade: Trade, light: Light) {
     :unknown => ("unknown", "was running")
   }
 
-  <span
-    class="lamp {look}"
-    role="img"
-    aria-label="{trade.title} {words}"
-    data-tip="{trade.title} {words}"
-  >
+  <span class="lamp {look}" role="img" aria-label="{trade.title} {words}">
     <Icon name={icon_of(trade)} width="15" height="15"/>
   </span>
 }

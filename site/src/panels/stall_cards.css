@@ -1,0 +1,53 @@
+/* The columns line up with the stalls in the picture. */
+.cards { display: grid; grid-auto-columns: minmax(0, 1fr); grid-auto-flow: column; background: var(--card) }
+
+.stall-card {
+  display: grid;
+  gap: 7px;
+  align-content: start;
+  padding: 8px 4px 12px;
+  border-top: 2px solid var(--line);
+  transition: background 0.2s, border-color 0.2s;
+}
+
+.stall-card + .stall-card { border-left: 1px solid #ffffff10 }
+.running { border-top-color: var(--bulb); background: #ffc8570f }
+
+h3 { display: flex; gap: 5px; align-items: center; justify-content: center; margin: 0; font-size: 0.9rem }
+h3 :global(svg) { flex: none }
+.running h3 { color: var(--bulb) }
+
+.chips { display: flex; flex-wrap: wrap; gap: 3px; justify-content: center }
+.crowded .chips { max-width: 100px; margin-inline: auto }
+
+.option {
+  --color: var(--cord, var(--bulb));
+  position: relative;
+  display: grid;
+  place-items: center;
+  width: 30px;
+  height: 30px;
+  min-height: 0;
+  padding: 0;
+  border: 1.5px solid #5b5590;
+  border-radius: 7px;
+  color: #ece8f7;
+  font-size: 0.9rem;
+  font-weight: 700;
+  touch-action: manipulation;
+  user-select: none;
+  transition: background 0.12s, opacity 0.12s;
+}
+
+.option.cord { border-color: var(--color); border-radius: 50%; color: var(--color) }
+.option:hover { background: #ffffff1f }
+.option.passed-over { border-color: transparent; opacity: 0.5 }
+.option[aria-pressed="true"] { border-color: var(--color); background: var(--color); color: #17132f }
+
+.crossed::after {
+  content: "";
+  position: absolute;
+  width: 90%;
+  border-top: 2px solid #ffffff;
+  rotate: -45deg;
+}

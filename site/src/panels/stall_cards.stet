@@ -1,0 +1,56 @@
+// The player's notebook, which has a card under each stall.
+import icons { Icon }
+import ../cast { Trade, cord_name, icon_of }
+import ../game
+import ../rules/notebook { Mark }
+
+pub view StallCards() {
+  <div class="cards" class.crowded={game.trades.size > 5}>
+    for stall, trade in game.trades key stall { <StallCard stall={stall} trade={trade}/> }
+  </div>
+}
+
+view StallCard(stall: Int, trade: Trade) {
+  <section
+    class="stall-card"
+    class.running={game.moment.running.has(stall)}
+    aria-label={trade.title}
+  >
+    <h3><Icon name={icon_of(trade)} width="16" height="16"/><span>{trade.title}</span></h3>
+    <div class="chips" role="group" aria-label="Cord">
+      for cord in game.puzzle.fair.cords() {
+        <Chip
+          mark={Mark { stall, choice: :cord(cord) }}
+          class="cord cord-{cord}"
+          aria-label="{trade.title} is on {cord_name(cord)}"
+        >
+          {cord_name(cord).first_bytes(1)}
+        </Chip>
+      }
+    </div>
+    <div class="chips" role="group" aria-label="Load">
+      for load in game.puzzle.fair.loads() {
+        <Chip mark={Mark { stall, choice: :load(load) }} aria-label="{trade.title} draws {load} A">
+          "{load}"
+        </Chip>
+      }
+    </div>
+  </section>
+}
+
+view Chip(mark: Mark, children: view(), ...button) {
+  live is_crossed = game.book.crossed.has(mark)
+
+  <button
+    class="plain option"
+    class.crossed={@is_crossed}
+    class.passed-over={not game.book.is_open(mark)}
+    aria-pressed={game.book.is_settled(game.puzzle.fair, mark)}
+    aria-description={if @is_crossed { "Crossed out" }}
+    on.click={if event.shift or game.tool == :cross { game.cross(mark) } else { game.pick(mark) }}
+    on.contextmenu.prevent={game.cross(mark)}
+    ...
+  >
+    children()
+  </button>
+}

@@ -1,0 +1,41 @@
+import test_tabs { css, open_tab }
+import ../playing { crossed, settled }
+
+with test_tabs
+
+test "a pick replaces the one before it, and a second click takes it back" {
+  tab = open_tab("/")
+  tab.click("Magic is on Red")
+  tab.click("Magic draws 1 A")
+  tab.click("Magic draws 3 A")
+  expect settled(tab, "Magic") == ["R", "3"] and settled(tab, "Ramen").is_empty()
+  tab.click("Magic draws 3 A")
+  expect settled(tab, "Magic") == ["R"]
+}
+
+test "crossing out all but one settles it, and the last can't be crossed out" {
+  tab = open_tab("/")
+  tab.click("Cross out")
+  tab.click("Arcade is on Red")
+  expect crossed(tab, "Arcade") == ["R"] and settled(tab, "Arcade") == ["W"]
+  tab.click("Arcade is on White")
+  expect tab.is_visible("That’s the last one left, and one of them has to be right.")
+  expect crossed(tab, "Arcade") == ["R"]
+  tab.click("Arcade is on Red")
+  expect crossed(tab, "Arcade").is_empty() and settled(tab, "Arcade").is_empty()
+}
+
+test "a right click or Shift crosses out without a change of tool" {
+  tab = open_tab("/")
+  tab.right_click("Burger draws 1 A")
+  tab.key_down("shift")
+  tab.click("Burger draws 2 A")
+  tab.key_up("shift")
+  expect crossed(tab, "Burger") == ["1", "2"] and settled(tab, "Burger").is_empty()
+}
+
+test "the cards of the stalls in the shown entry stand out" {
+  tab = open_tab("/")
+  tab.click("7:00")
+  expect tab.texts(css(".stall-card.running h3")) == ["Burger", "Magic"]
+}

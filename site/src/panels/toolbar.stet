@@ -1,0 +1,22 @@
+// The controls under the notebook.
+import icons { Icon }
+import ../game { Tool }
+
+pub view Toolbar() {
+  <div class="toolbar">
+    <div class="segmented" role="group" aria-label="What a click does">
+      <ToolButton tool={:pick} icon={icons.check} label="Pick"/>
+      <ToolButton tool={:cross} icon={icons.slash} label="Cross out"/>
+    </div>
+    <p class="muted">
+      "Each stall is on one cord, and draws 1 to {game.puzzle.fair.max_load} amps."
+    </p>
+  </div>
+}
+
+view ToolButton(tool: Tool, icon: icons.Drawing, label: Str) {
+  <button aria-pressed={game.tool == tool} on.click={game.use_tool(tool)}>
+    <Icon name={icon}/>
+    {label}
+  </button>
+}
