@@ -21,6 +21,7 @@ view Page() {
             trades={game.trades}
             is_rainy={game.ticket.level.is_rainy}
             moment={game.moment}
+            notes={game.notes}
           />
           <StallCards/>
         </div>

@@ -1,5 +1,6 @@
 // The state of the game that's being played.
 import widgets/toasts
+import ./rules/verdict
 import ./cast
 import ./rules/diary { Entry }
 import ./rules/levels { Ticket }
@@ -12,6 +13,7 @@ pub live trades = cast.trades_at(@ticket)
 
 pub var book = Notebook {}
 pub live notes = @book.notes(@puzzle.fair)
+pub live verdicts = List.filled_by(@puzzle.diary.size, at => verdict.judge(@puzzle, @notes, at))
 
 // What a plain click in the notebook does.
 pub type Tool = pick | cross

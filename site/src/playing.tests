@@ -17,7 +17,7 @@ pub fn lights(tab: BrowserTab) -> List<Text> {
 
 pub fn blown_fuses(tab: BrowserTab) -> List<Text> { tab.texts(css(".fuse-box.blew .name")) }
 
-pub fn caption(tab: BrowserTab) -> Text { tab.texts(css(".caption p")).join("") }
+pub fn caption(tab: BrowserTab) -> Text { tab.texts(css(".caption .story")).join("") }
 
 // The chips on a stall's card that stand as its answer, and those that are crossed out.
 pub fn settled(tab: BrowserTab, stall: Str) -> List<Text> {
@@ -26,4 +26,19 @@ pub fn settled(tab: BrowserTab, stall: Str) -> List<Text> {
 
 pub fn crossed(tab: BrowserTab, stall: Str) -> List<Text> {
   tab.texts(css(".stall-card[aria-label={stall}] .crossed"))
+}
+
+// What each fuse's meter says, from the socket outward.
+pub fn meters(tab: BrowserTab) -> List<Text> { tab.texts(css(".fuse-box .reading")) }
+
+pub fn remark(tab: BrowserTab) -> Text { tab.texts(css(".caption .remark")).join("") }
+
+pub fn fill_in(tab: BrowserTab, stall: Str, cord: Str, load: Int) {
+  tab.click("{stall} is on {cord}")
+  tab.click("{stall} draws {load} A")
+}
+
+// The times of the diary's entries that have this mark, which is "fits" or "clashes".
+pub fn entries_marked(tab: BrowserTab, mark: Str) -> List<Text> {
+  tab.texts(css(".diary tr:has(.{mark}) .time"))
 }

@@ -1,6 +1,8 @@
 // The sentences that the page builds.
 import ./cast { Trade, cord_name }
+import ./rules/clash { Clash }
 import ./rules/diary { Entry }
+import ./rules/grid { Grid }
 
 // Joins names as in "A, B and C".
 pub fn list_of(names: [Text], last_word: Str = "and") -> Text {
@@ -21,7 +23,11 @@ pub fn time_of(entry: Int) -> Text {
   "{minutes / 60}:{(minutes % 60).zero_pad(2)}"
 }
 
-pub fn fuses_blew(blown: [Int]) -> Text { "{list_of(blown.map(cord_name))} blew" }
+pub fn amps(least: Int, most: Int) -> Text {
+  if least == most { "{least} A" } else { "{least}–{most} A" }
+}
+
+fn fuses_blew(blown: [Int]) -> Text { "{list_of(blown.map(cord_name))} blew" }
 
 // What happened, in two or three words.
 pub fn headline(entry: Entry) -> Text {
@@ -48,4 +54,20 @@ pub fn story(entry: Entry, trades: [Trade]) -> Text {
   }
 
   "{opening} {fuses_blew(outcome.blown)}, and {dark} went dark."
+}
+
+// What would follow from some notes, and how the diary says otherwise. It ends a sentence that
+// begins with "By your notes," or "If Magic drew 3 A,".
+pub fn consequence(clash: Clash, grid: Grid, trades: [Trade]) -> Text {
+  match clash {
+    :stayed_lit(stall) => "{trades[stall].title} would have gone dark, but it stayed lit."
+    :went_dark(stall) => "{trades[stall].title} would have stayed lit, but it went dark."
+    :too_much(fuse, least) => {
+      "{cord_name(fuse)} would have carried at least {least} A, but its {grid.cords[fuse].rating} A fuse held."
+    }
+    :too_little(fuse, most) => {
+      "{cord_name(fuse)} would have carried at most {most} A, too little to blow its {grid.cords[fuse].rating} A fuse."
+    }
+    :nothing_blows => "every fuse would have held, but something went dark."
+  }
 }

@@ -2,11 +2,15 @@
   display: flex;
   align-items: center;
   gap: 4px;
-  min-height: 44px;
+  min-height: 56px;
   padding: 4px 8px 4px 14px;
   background: var(--card);
 }
 
-p { flex: 1; margin: 0; line-height: 1.25 }
+[role="status"] { flex: 1 }
+p { margin: 0; line-height: 1.3 }
+.remark { font-size: 0.85rem }
+.fits { color: var(--calm) }
+.clashes { color: var(--alarm) }
 strong { margin-right: 4px; color: var(--bulb); font: italic 700 1.15em var(--font-heading) }
 button { flex: none }

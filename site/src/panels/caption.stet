@@ -5,10 +5,23 @@ import ../wording
 
 pub view Caption() {
   <div class="caption">
-    <p role="status">
-      <strong>"{wording.time_of(game.shown_entry)} "</strong>
-      {wording.story(game.moment, game.trades)}
-    </p>
+    <div role="status">
+      <p class="story">
+        <strong>"{wording.time_of(game.shown_entry)} "</strong>
+        {wording.story(game.moment, game.trades)}
+      </p>
+      match game.verdicts[game.shown_entry] {
+        :undecided => <p class="remark muted">
+          "The meters show what your notes allow each fuse to have carried."
+        </p>
+        :fits => <p class="remark fits">"Your notes fit this entry."</p>
+        :clashes(clash) => {
+          <p class="remark clashes">
+            "By your notes, {wording.consequence(clash, game.puzzle.fair.grid, game.trades)}"
+          </p>
+        }
+      }
+    </div>
     <button class="icon ghost small" aria-label="Earlier entry" on.click={game.turn_page(-1)}>
       <Icon name={icons.chevron_left}/>
     </button>

@@ -42,5 +42,22 @@ h2 { margin: 0 4px 2px; font: italic 700 1.35rem var(--font-heading) }
 .blew { color: var(--cord-ink, var(--ink)); font-weight: 700 }
 .smudged { color: #3d4d80; font-size: 0.85rem; text-shadow: 2px 3px 5px #4d5f94 }
 
+.outcome { display: flex; gap: 4px; align-items: center; justify-content: space-between }
+
+.tick {
+  display: grid;
+  flex: none;
+  place-items: center;
+  width: 19px;
+  height: 19px;
+  border: 1.5px solid #bba878;
+  border-radius: 4px;
+  color: white;
+}
+
+.tick :global(svg) { width: 14px; height: 14px; stroke-width: 3.5 }
+.fits { border-color: transparent; background: #1d7a3c }
+.clashes { border-color: transparent; background: #c4281c }
+
 .key { display: flex; gap: 14px; margin: 10px 4px 0; color: #66562f; font-size: 0.8rem }
 .key .lamp { width: 12px; height: 12px; margin: -2px 5px 0 0 }

@@ -5,6 +5,7 @@ import extra/data_table
 import ../cast { Trade, icon_of }
 import ../game
 import ../rules/diary { Entry, Light }
+import ../rules/verdict { Verdict }
 import ../wording
 
 // The fields that the table can sort by. `time` is the entry's position in the diary.
@@ -60,7 +61,10 @@ view Cell(line: Line, field: Text) {
       {wording.time_of(line.time)}
     </button>
   } else if field == "outcome" {
-    <Headline entry={entry}/>
+    <div class="outcome">
+      <Headline entry={entry}/>
+      <Tick verdict={game.verdicts[line.time]}/>
+    </div>
   } else if game.trades.find_where(trade => trade.name == field) is some(stall) {
     <Lamp trade={game.trades[stall]} light={entry.light_of(stall)}/>
   }
@@ -90,5 +94,17 @@ view Headline(entry: Entry) {
       </span>
     }
     :smudged => <span class="headline smudged">{wording.headline(entry)}</span>
+  }
+}
+
+view Tick(verdict: Verdict) {
+  match verdict {
+    :undecided => <span class="tick"></span>
+    :fits => <span class="tick fits" role="img" aria-label="Fits your notes">
+      <Icon name={icons.check}/>
+    </span>
+    :clashes(_) => <span class="tick clashes" role="img" aria-label="Clashes with your notes">
+      <Icon name={icons.x}/>
+    </span>
   }
 }

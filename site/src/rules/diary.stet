@@ -13,6 +13,10 @@ pub fn Entry.is_about(self, stall_count: Int) -> Bool {
   @running.all(stall => 0 <= stall < stall_count)
 }
 
+pub fn Entry.known_blown(self) -> [Int] {
+  if @report is :legible(outcome) { outcome.blown } else { [] }
+}
+
 pub type Light = off | lit | dark | unknown
 
 pub fn Entry.light_of(self, stall: Int) -> Light {

@@ -1,5 +1,7 @@
 // How the player's notes stand against the diary.
-import ./clash { Clash, Options, allows, find_clash }
+import ./clash { Clash, Options, allows, find_clash, least_on, most_on }
+import ./diary { Entry }
+import ./grid { Grid, Plug }
 import ./puzzle { Puzzle }
 import ./solver { only_plug, only_wiring }
 
@@ -23,4 +25,24 @@ pub fn is_solved(puzzle: Puzzle, notes: [Options]) -> Bool {
     == (only_wiring(notes) is some(wiring) and puzzle.fair.is_explained_by(puzzle.diary, wiring))
 
   only_wiring(notes) == some(puzzle.answer)
+}
+
+// The least and the most that a fuse carried, going by the notes.
+pub data Reading { least: Int, most: Int }
+
+// A smudged entry doesn't say what blew, so its readings are from before anything did.
+pub fn read_meter(grid: Grid, notes: [Options], entry: Entry, fuse: Int) -> Reading {
+  require entry.is_about(notes.size)
+  claim every wiring: List<Plug> {
+    if allows(notes, wiring) {
+      result.least <= grid.load_on(fuse, wiring, entry.running, entry.known_blown()) <= result.most
+    }
+  } by {
+    clash.totals_are_bounds(grid, fuse, notes, wiring, entry.running, entry.known_blown())
+  }
+
+  Reading {
+    least: least_on(grid, fuse, notes, entry.running, entry.known_blown()),
+    most: most_on(grid, fuse, notes, entry.running, entry.known_blown()),
+  }
 }

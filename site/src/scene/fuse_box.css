@@ -2,6 +2,12 @@
 .blew .case { fill: #3a1420 }
 .name, .rating { fill: var(--cord); font-size: 15px; font-weight: 700 }
 .rating { fill: white; text-anchor: end }
+.reading { fill: #cfc9e8; font-size: 13px; text-anchor: middle }
+
+.cell { --color: var(--bulb); fill: var(--color); fill-opacity: 0.08; transition: fill-opacity 0.3s }
+.cell.over { --color: #ff4d3d; stroke: var(--color); stroke-opacity: 0.7 }
+.cell.maybe { fill-opacity: 0.36 }
+.cell.sure { fill-opacity: 1 }
 
 .glass { fill: #ffffff22 }
 .caps { fill: #b4b0c8 }

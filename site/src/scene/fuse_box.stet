@@ -1,9 +1,11 @@
 // The box at the end of a cord, with its fuse. It's drawn around the origin.
 import ../cast { cord_name }
 import ../rules/diary { Fate }
+import ../rules/verdict { Reading }
+import ../wording
 import ./layout { box_height, box_width }
 
-pub view FuseBox(cord: Int, rating: Int, fate: Fate) {
+pub view FuseBox(cord: Int, rating: Int, fate: Fate, reading: Reading) {
   <g class="fuse-box cord-{cord} {fate.name}">
     <rect
       class="case"
@@ -15,8 +17,30 @@ pub view FuseBox(cord: Int, rating: Int, fate: Fate) {
     />
     <text class="name" x="-71" y="-11">{cord_name(cord)}</text>
     <text class="rating" x="71" y="-11">"{rating} A"</text>
+    <Meter rating={rating} reading={reading}/>
+    <text class="reading" y="24">"carrying {wording.amps(reading.least, reading.most)}"</text>
     <Fuse has_blown={fate == :blew}/>
   </g>
+}
+
+// There's a cell for each amp that the fuse can bear, and a last one for too much. Those that the
+// notes make sure of are solid, and those that they leave possible are faint.
+view Meter(rating: Int, reading: Reading) {
+  live pitch = 140.0 / F64(rating + 1)
+
+  for amp in 1..=rating + 1 {
+    <rect
+      class="cell"
+      class.over={amp > rating}
+      class.sure={amp <= reading.least}
+      class.maybe={reading.least < amp <= reading.most}
+      x={@pitch * F64(amp - 1) - if amp > rating { 67.0 } else { 71.0 }}
+      y="-2"
+      width={@pitch - 2.0}
+      height="10"
+      rx="2"
+    />
+  }
 }
 
 view Fuse(has_blown: Bool) {

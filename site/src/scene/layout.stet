@@ -78,3 +78,20 @@ pub fn Layout.cord_path(self, cord: Int, parent: Int?) -> Text {
   side = from.x + if to.x < from.x { -box_width / 2.0 } else { box_width / 2.0 }
   "M {side} {from.y} Q {to.x} {from.y} {to.x} {top}"
 }
+
+// Where a stall's lead starts, just above its awning.
+pub fn Layout.roof(self, stall: Int) -> Point {
+  Point { x: @stalls[stall].x, y: street_y - stall_height * @stall_scale - 8.0 }
+}
+
+// Each stall has its own place along the bottom of a box, so that leads don't cross there.
+pub fn Layout.outlet(self, cord: Int, stall: Int) -> Point {
+  across = (F64(stall) + 0.5) / F64(@stalls.size) - 0.5
+  Point { x: @boxes[cord].x + across * (box_width - 24.0), y: @boxes[cord].y + box_height / 2.0 }
+}
+
+pub fn Layout.lead_path(self, stall: Int, to: Point) -> Text {
+  from = @roof(stall)
+  slack = max((from.y - to.y) * 0.7, 36.0)
+  "M {from.x} {from.y} C {from.x} {from.y - slack} {to.x} {to.y + slack} {to.x} {to.y}"
+}

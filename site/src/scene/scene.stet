@@ -1,5 +1,8 @@
 // The picture of the fair at one moment.
 import ../cast { Trade }
+import ../rules/clash { Options }
+import ../rules/verdict { read_meter }
+import ./leads { Leads, LoadTag }
 import ../rules/diary { Entry }
 import ../rules/puzzle { Fair }
 import ./backdrop { Backdrop }
@@ -7,7 +10,7 @@ import ./booth { Booth }
 import ./fuse_box { FuseBox }
 import ./layout { Point, lay_out }
 
-pub view Scene(fair: Fair, trades: [Trade], is_rainy: Bool, moment: Entry) {
+pub view Scene(fair: Fair, trades: [Trade], is_rainy: Bool, moment: Entry, notes: [Options]) {
   live plan = lay_out(fair, 960.0)
 
   <svg class="scene" viewBox="0 0 {@plan.width} {layout.height}" role="group" aria-label="The fair">
@@ -16,9 +19,17 @@ pub view Scene(fair: Fair, trades: [Trade], is_rainy: Bool, moment: Entry) {
     for at, cord in fair.grid.cords key at {
       <path class="cord cord-{at}" d={@plan.cord_path(at, cord.parent)}/>
     }
+    for stall, options in notes key stall {
+      <Leads plan={@plan} stall={stall} options={options} is_running={moment.running.has(stall)}/>
+    }
     for at, cord in fair.grid.cords key at {
       <g transform={move_to(@plan.boxes[at])}>
-        <FuseBox cord={at} rating={cord.rating} fate={moment.fate_of(at)}/>
+        <FuseBox
+          cord={at}
+          rating={cord.rating}
+          fate={moment.fate_of(at)}
+          reading={read_meter(fair.grid, notes, moment, at)}
+        />
       </g>
     }
     for stall, trade in trades key stall {
@@ -28,6 +39,7 @@ pub view Scene(fair: Fair, trades: [Trade], is_rainy: Bool, moment: Entry) {
       >
         <Booth trade={trade} light={moment.light_of(stall)}/>
       </g>
+      <g transform={move_to(@plan.roof(stall))}><LoadTag options={notes[stall]}/></g>
     }
   </svg>
 }
