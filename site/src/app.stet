@@ -4,6 +4,7 @@ import ./game
 import ./panels/caption { Caption }
 import ./panels/diary_table { Diary }
 import ./panels/stall_cards { StallCards }
+import ./panels/switchboard { Switchboard }
 import ./panels/toolbar { Toolbar }
 import ./scene/scene { Scene }
 
@@ -16,14 +17,8 @@ view Page() {
       <div>
         <div class="stage">
           <Caption/>
-          <Scene
-            fair={game.puzzle.fair}
-            trades={game.trades}
-            is_rainy={game.ticket.level.is_rainy}
-            moment={game.moment}
-            notes={game.notes}
-          />
-          <StallCards/>
+          <Scene/>
+          if game.is_solved { <Switchboard/> } else { <StallCards/> }
         </div>
         <Toolbar/>
       </div>

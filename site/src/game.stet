@@ -3,6 +3,7 @@ import widgets/toasts
 import ./rules/verdict
 import ./cast
 import ./rules/diary { Entry }
+import ./rules/free_play
 import ./rules/levels { Ticket }
 import ./rules/notebook { Mark, Notebook }
 import ./rules/setter
@@ -14,6 +15,7 @@ pub live trades = cast.trades_at(@ticket)
 pub var book = Notebook {}
 pub live notes = @book.notes(@puzzle.fair)
 pub live verdicts = List.filled_by(@puzzle.diary.size, at => verdict.judge(@puzzle, @notes, at))
+pub live is_solved = verdict.is_solved(@puzzle, @notes)
 
 // What a plain click in the notebook does.
 pub type Tool = pick | cross
@@ -32,9 +34,34 @@ pub fn cross(mark: Mark) {
 // The diary entry that the picture shows. Until one is chosen, it's the most eventful.
 var chosen_entry: Int? = none
 pub live shown_entry = @chosen_entry else most_eventful(@puzzle.diary)
-pub live moment = @puzzle.diary[@shown_entry]
 
-pub fn show_entry(entry: Int) { @chosen_entry = entry }
+// The stalls that are on in free play. It begins with as many as the fuses can bear.
+var switched_on: List<Int>? = none
+
+pub live moment = if @is_solved {
+  free_play.try_out(@puzzle, @switched_on else free_play.brightest(@puzzle))
+} else {
+  @puzzle.diary[@shown_entry]
+}
+
+// In free play, this sets the switches as they were then.
+pub fn show_entry(entry: Int) {
+  @chosen_entry = entry
+  if @is_solved { switch_on(@puzzle.diary[entry].running) }
+}
+
+pub fn is_showing(entry: Int) -> Bool {
+  if @is_solved { @puzzle.diary[entry].running == @moment.running } else { entry == @shown_entry }
+}
+
+pub fn switch_on(stalls: [Int]) { @switched_on = stalls.sorted() }
+
+pub fn flip_switch(stall: Int) {
+  running = @moment.running
+  switch_on(
+    if running.has(stall) { running.filter(other => other != stall) } else { running + [stall] }
+  )
+}
 
 // Steps through the diary, and wraps around at its ends.
 pub fn turn_page(step: Int) {

@@ -42,3 +42,10 @@ pub fn fill_in(tab: BrowserTab, stall: Str, cord: Str, load: Int) {
 pub fn entries_marked(tab: BrowserTab, mark: Str) -> List<Text> {
   tab.texts(css(".diary tr:has(.{mark}) .time"))
 }
+
+pub fn solve_first_fair(tab: BrowserTab) {
+  fill_in(tab, "Arcade", "White", 3)
+  fill_in(tab, "Burger", "Red", 4)
+  fill_in(tab, "Magic", "White", 2)
+  fill_in(tab, "Ramen", "Red", 3)
+}

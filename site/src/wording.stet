@@ -71,3 +71,12 @@ pub fn consequence(clash: Clash, grid: Grid, trades: [Trade]) -> Text {
     :nothing_blows => "every fuse would have held, but something went dark."
   }
 }
+
+// What's happening in free play.
+pub fn bulletin(moment: Entry, trades: [Trade]) -> Text {
+  if moment.running.is_empty() { return "Everything is switched off." }
+  dark = moment.running.filter(stall => moment.light_of(stall) == :dark)
+  tally = "{moment.running.size - dark.size} of {trades.size} lit."
+  if dark.is_empty() { return "{tally} Every fuse is holding." }
+  "{tally} {fuses_blew(moment.known_blown())}, and {stalls_named(trades, dark)} went dark."
+}

@@ -4,6 +4,21 @@ import ../game
 import ../wording
 
 pub view Caption() {
+  if game.is_solved { <Bulletin/> } else { <EntryCaption/> }
+}
+
+view Bulletin() {
+  <div class="caption">
+    <div role="status">
+      <p class="story"><strong>"Solved! "</strong>{wording.bulletin(game.moment, game.trades)}</p>
+      <p class="remark muted">
+        "Click any stall to switch it on or off. The warden has plenty of spare fuses."
+      </p>
+    </div>
+  </div>
+}
+
+view EntryCaption() {
   <div class="caption">
     <div role="status">
       <p class="story">

@@ -31,7 +31,7 @@ pub view Diary() {
           index={index}
           row={row}
           cell={Cell}
-          class.shown={game.shown_entry == row.record.time}
+          class.shown={game.is_showing(row.record.time)}
         />
       }
     </data_table.Table>
@@ -55,7 +55,7 @@ view Cell(line: Line, field: Text) {
   if field == "time" {
     <button
       class="plain time"
-      aria-pressed={game.shown_entry == line.time}
+      aria-pressed={game.is_showing(line.time)}
       on.click={game.show_entry(line.time)}
     >
       {wording.time_of(line.time)}

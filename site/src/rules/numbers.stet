@@ -8,3 +8,10 @@ pub fn below(count: Size) -> List<Int> {
 }
 
 expect below(3) == [0, 1, 2]
+
+// Returns every choice of those positions, each in order.
+pub fn subsets_below(count: Size) -> List<List<Int>> {
+  below(1 << count).map(bits => below(count).filter(at => ((bits >> at) & 1) == 1))
+}
+
+expect subsets_below(2) == [[], [0], [1], [0, 1]]

@@ -4,7 +4,7 @@ import random { Rng }
 import ./diary { Entry, margin, outcome_of }
 import ./grid { Amps, Cord, Grid, Plug }
 import ./levels { Level, Ticket }
-import ./numbers { below }
+import ./numbers { below, subsets_below }
 import ./puzzle { Fair, Puzzle }
 import ./solver
 
@@ -79,9 +79,7 @@ fn ranked_entries(fair: Fair, wiring: [Plug], is_rainy: Bool, edit rng: Rng) -> 
 }
 
 fn groups_of_stalls(stall_count: Size) -> List<List<Int>> {
-  below(1 << stall_count)
-    .map(bits => below(stall_count).filter(stall => ((bits >> stall) & 1) == 1))
-    .filter(group => 2 <= group.size <= most_running)
+  subsets_below(stall_count).filter(group => 2 <= group.size <= most_running)
 }
 
 // Keeps adding the first candidate that tells the solver something, until it knows everything.

@@ -24,11 +24,11 @@
 .lit .bulb { fill: #fffbe0; filter: drop-shadow(0 0 4px #ffd970) }
 
 /* A stall that goes dark lights up first, and then its bulbs fail one after another. */
-.dark .paintwork { animation: dim 0.9s backwards }
-.dark .halo { animation: sputter 0.9s backwards }
-.dark .inside { animation: black-out 0.9s backwards }
-.dark .bulb { fill: #2a2640; animation: fail 0.7s backwards }
-.dark .eyes { visibility: visible; animation: appear 1.1s backwards, blink 4s 1.1s infinite }
+.dark .paintwork { animation: dim 0.9s var(--wait) backwards }
+.dark .halo { animation: sputter 0.9s var(--wait) backwards }
+.dark .inside { animation: black-out 0.9s var(--wait) backwards }
+.dark .bulb { fill: #2a2640; animation: fail 0.7s calc(var(--wait) + var(--stagger)) backwards }
+.dark .eyes { visibility: visible; animation: appear 1.1s var(--wait) backwards, blink 4s 2s infinite }
 
 .unknown .doubt { visibility: visible }
 .unknown .inside { fill: #4a3826 }

@@ -35,7 +35,7 @@ pub view Booth(trade: Trade, light: Light) {
         cx={stripe_width * bulb - 48}
         cy="-90"
         r="3.6"
-        style.animation-delay="{bulb * 45}ms"
+        style.--stagger="{bulb * 45}ms"
       />
     }
   </g>

@@ -12,15 +12,15 @@
 .glass { fill: #ffffff22 }
 .caps { fill: #b4b0c8 }
 .filament { fill: none; stroke: var(--bulb); stroke-width: 1.5 }
-.spark { fill: var(--bulb); animation: pop 0.7s backwards }
-.flash { opacity: 0.5; animation: pop 0.7s backwards }
+.spark { fill: var(--bulb); animation: pop 0.7s var(--wait) backwards }
+.flash { opacity: 0.5; animation: pop 0.7s var(--wait) backwards }
 .smoke {
   fill: none;
   stroke: #cfc9e8;
   stroke-width: 4;
   stroke-linecap: round;
   opacity: 0;
-  animation: drift 2.6s 0.6s infinite;
+  animation: drift 2.6s calc(var(--wait) + 0.6s) infinite;
 }
 
 @keyframes pop {

@@ -1,47 +1,67 @@
 // The picture of the fair at one moment.
-import ../cast { Trade }
-import ../rules/clash { Options }
+import ../game
 import ../rules/verdict { read_meter }
-import ./leads { Leads, LoadTag }
-import ../rules/diary { Entry }
-import ../rules/puzzle { Fair }
 import ./backdrop { Backdrop }
 import ./booth { Booth }
+import ./fireworks { Fireworks }
 import ./fuse_box { FuseBox }
 import ./layout { Point, lay_out }
+import ./leads { Leads, LoadTag }
 
-pub view Scene(fair: Fair, trades: [Trade], is_rainy: Bool, moment: Entry, notes: [Options]) {
-  live plan = lay_out(fair, 960.0)
+live plan = lay_out(game.puzzle.fair, 960.0)
+live grid = game.puzzle.fair.grid
 
+pub view Scene() {
   <svg class="scene" viewBox="0 0 {@plan.width} {layout.height}" role="group" aria-label="The fair">
-    <Backdrop width={@plan.width} is_rainy={is_rainy}/>
+    <Backdrop width={@plan.width} is_rainy={game.ticket.level.is_rainy}/>
+    if game.is_solved { <Fireworks width={@plan.width}/> }
     <Socket at={@plan.socket}/>
-    for at, cord in fair.grid.cords key at {
+    for at, cord in @grid.cords key at {
       <path class="cord cord-{at}" d={@plan.cord_path(at, cord.parent)}/>
     }
-    for stall, options in notes key stall {
-      <Leads plan={@plan} stall={stall} options={options} is_running={moment.running.has(stall)}/>
+    for stall, options in game.notes key stall {
+      <Leads
+        plan={@plan}
+        stall={stall}
+        options={options}
+        is_running={game.moment.running.has(stall)}
+      />
     }
-    for at, cord in fair.grid.cords key at {
-      <g transform={move_to(@plan.boxes[at])}>
+    for at, cord in @grid.cords key at {
+      <g transform={move_to(@plan.boxes[at])} style.--wait="{wait_for([at])}ms">
         <FuseBox
           cord={at}
           rating={cord.rating}
-          fate={moment.fate_of(at)}
-          reading={read_meter(fair.grid, notes, moment, at)}
+          fate={game.moment.fate_of(at)}
+          reading={read_meter(@grid, game.notes, game.moment, at)}
         />
       </g>
     }
-    for stall, trade in trades key stall {
-      <g
-        class="stall-{stall}"
-        transform="{move_to(@plan.stalls[stall])} scale({@plan.stall_scale})"
-      >
-        <Booth trade={trade} light={moment.light_of(stall)}/>
-      </g>
-      <g transform={move_to(@plan.roof(stall))}><LoadTag options={notes[stall]}/></g>
-    }
+    for stall in 0..game.trades.size { <Stall stall={stall}/> }
   </svg>
+}
+
+// A click here is a shortcut for the stall's switch, which a keyboard can reach.
+view Stall(stall: Int) {
+  <g
+    class="stall-{stall}"
+    class.switchable={game.is_solved}
+    role="presentation"
+    style.--wait="{wait_for(game.notes[stall].cords)}ms"
+    on.click={if game.is_solved { game.flip_switch(stall) }}
+  >
+    <g transform="{move_to(@plan.stalls[stall])} scale({@plan.stall_scale})">
+      <Booth trade={game.trades[stall]} light={game.moment.light_of(stall)}/>
+    </g>
+    <g transform={move_to(@plan.roof(stall))}><LoadTag options={game.notes[stall]}/></g>
+  </g>
+}
+
+// When several fuses blow, they're shown going one after another, farthest first. This is how many
+// milliseconds it takes to get to the first that could cut off these cords.
+fn wait_for(cords: [Int]) -> Int {
+  turn = game.moment.known_blown().find_where(fuse => cords.any(cord => @grid.feeds(fuse, cord)))
+  (turn else 0) * 500
 }
 
 fn move_to(point: Point) -> Text { "translate({point.x} {point.y})" }

@@ -1,0 +1,24 @@
+/* The columns line up with the stalls in the picture. */
+.switchboard {
+  display: grid;
+  grid-auto-columns: minmax(0, 1fr);
+  grid-auto-flow: column;
+  background: var(--card);
+}
+
+label {
+  display: flex;
+  flex-direction: column;
+  gap: 6px;
+  align-items: center;
+  padding: 10px 2px 16px;
+  border-top: 2px solid var(--line);
+  cursor: pointer;
+}
+
+label + label { border-left: 1px solid #ffffff10 }
+label:has(:checked) { border-top-color: var(--bulb); background: #ffc8570f }
+
+.title { display: flex; gap: 5px; align-items: center; font-size: 0.9rem; font-weight: 700 }
+.plug { color: var(--cord); font-size: 0.85rem }
+input { margin: 6px 0 0; scale: 1.25 }

@@ -1,0 +1,58 @@
+import test_tabs { css, open_tab, role }
+import ../playing {
+  blown_fuses, caption, entries_marked, fill_in, lights, meters, solve_first_fair,
+}
+
+with test_tabs
+
+test "only the right answer unlocks the switches" {
+  tab = open_tab("/")
+  fill_in(tab, "Arcade", "White", 3)
+  fill_in(tab, "Burger", "Red", 3)
+  fill_in(tab, "Magic", "White", 2)
+  fill_in(tab, "Ramen", "Red", 3)
+  tab.click(css(".stall-0 .counter"))
+  expect tab.count(role(:switch)) == 0 and lights(tab) == ["lit", "dark", "lit", "dark"]
+  expect entries_marked(tab, "clashes") == ["7:00"]
+
+  tab.click("Burger draws 4 A")
+  expect tab.count(role(:switch)) == 4 and entries_marked(tab, "fits").size == 4
+  expect caption(tab) == "Solved! 2 of 4 lit. Every fuse is holding."
+  expect tab.texts(css(".switchboard .plug"))
+    == ["3 A on White", "4 A on Red", "2 A on White", "3 A on Red"]
+}
+
+test "stalls can be switched on until a fuse blows, and off again" {
+  tab = open_tab("/")
+  solve_first_fair(tab)
+  tab.click("Everything off")
+  expect caption(tab) == "Solved! Everything is switched off."
+  tab.click(role(:switch, "Burger"))
+  expect lights(tab) == ["off", "lit", "off", "off"]
+  expect meters(tab) == ["carrying 4 A", "carrying 4 A"]
+
+  tab.click(css(".stall-2 .counter"))
+  expect tab.is_checked(role(:switch, "Magic")) and blown_fuses(tab) == ["White"]
+  expect caption(tab) == "Solved! 0 of 4 lit. White blew, and Burger and Magic went dark."
+
+  tab.click(role(:switch, "Burger"))
+  expect lights(tab) == ["off", "off", "lit", "off"] and blown_fuses(tab).is_empty()
+}
+
+test "with everything on, the far fuse goes first and spares the near one" {
+  tab = open_tab("/")
+  solve_first_fair(tab)
+  tab.click("Everything on")
+  expect blown_fuses(tab) == ["Red"] and lights(tab) == ["lit", "dark", "lit", "dark"]
+  expect meters(tab) == ["carrying 5 A", "carrying 7 A"]
+}
+
+test "a diary entry sets the switches as they were then" {
+  tab = open_tab("/")
+  solve_first_fair(tab)
+  tab.click("7:00")
+  expect lights(tab) == ["off", "dark", "dark", "off"]
+  expect tab.texts(css(".diary tr.shown .time")) == ["7:00"]
+  tab.click(role(:switch, "Arcade"))
+  expect tab.count(css(".diary tr.shown")) == 0
+}
