@@ -23,6 +23,27 @@
 .cord-3 { --cord: #6fdc8c; --cord-ink: #17692f }
 .cord-4 { --cord: #d9a0ff; --cord-ink: #7a35b0 }
 
+/* A panel beside the diary. */
+.notice {
+  display: grid;
+  gap: 10px;
+  padding: 14px 16px;
+  border: 1px solid var(--line);
+  border-radius: 14px;
+  background: var(--card);
+}
+
+.notice h2 {
+  display: flex;
+  gap: 8px;
+  align-items: center;
+  margin: 0;
+  color: var(--bulb);
+  font: italic 700 1.2rem var(--font-heading);
+}
+
+.notice p { margin: 0 }
+
 @media (prefers-reduced-motion: reduce) {
   *, ::before, ::after { animation: none !important; transition: none !important }
 }

@@ -2,6 +2,8 @@
 import widgets/toasts
 import ./game
 import ./panels/caption { Caption }
+import ./panels/closing { Closing }
+import ./panels/masthead { Masthead }
 import ./panels/diary_table { Diary }
 import ./panels/stall_cards { StallCards }
 import ./panels/switchboard { Switchboard }
@@ -10,10 +12,8 @@ import ./scene/scene { Scene }
 
 view Page() {
   <div class="page">
-    <header>
-      <h1>"What Tripped the Street Fair"</h1>
-    </header>
-    <main>
+    <Masthead/>
+    <main key={game.ticket}>
       <div>
         <div class="stage">
           <Caption/>
@@ -22,7 +22,10 @@ view Page() {
         </div>
         <Toolbar/>
       </div>
-      <Diary/>
+      <div class="side">
+        <Diary/>
+        if game.is_solved { <Closing/> }
+      </div>
     </main>
     <toasts.ToastList/>
   </div>

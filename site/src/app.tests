@@ -1,5 +1,5 @@
 import test_tabs { css, open_tab }
-import ./playing { blown_fuses, caption, lights }
+import ./playing { blown_fuses, caption, crossed, fill_in, lights, settled, solve_first_fair }
 
 with test_tabs
 
@@ -48,4 +48,53 @@ test "an entry keeps its time and its story when the diary is sorted" {
   expect tab.texts(css(".diary .time")) == ["6:45", "6:25", "6:00", "7:00"]
   tab.click("6:00")
   expect caption(tab) == "6:00 Arcade and Ramen were running. White blew, and both went dark."
+}
+
+test "notes outlast a reload, and each fair has its own" {
+  tab = open_tab("/")
+  fill_in(tab, "Magic", "Red", 2)
+  tab.right_click("Ramen draws 1 A")
+  tab.visit("/?fair=green-2")
+  expect tab.count(css(".option[aria-pressed=true], .option.crossed")) == 0
+  tab.visit("/?fair=green-1")
+  expect settled(tab, "Magic") == ["R", "2"] and crossed(tab, "Ramen") == ["1"]
+}
+
+test "a link opens its fair, and a bad one opens the latest" {
+  tab = open_tab("/?fair=harbor-12")
+  expect tab.is_visible("Harbor Front No. 12") and tab.count(css(".booth")) == 7
+  tab.visit("/?fair=moon-0")
+  expect tab.is_visible("Harbor Front No. 12") and tab.address() == "/?fair=harbor-12"
+}
+
+test "a solved fair stays solved, and the next one starts afresh" {
+  tab = open_tab("/")
+  solve_first_fair(tab)
+  tab.reload()
+  tab.click("Everything off")
+  tab.click("Next fair")
+  expect tab.address() == "/?fair=green-2" and not tab.is_visible("Case closed")
+  expect tab.count(css(".diary tr.shown")) == 1
+  tab.visit("/?fair=green-1")
+  expect tab.is_visible("Case closed")
+  tab.click("Try Market Street")
+  expect tab.is_visible("Market Street No. 1")
+}
+
+test "two tabs keep each other's notes, on one fair or on two" {
+  (first, second, third) = (open_tab("/"), open_tab("/"), open_tab("/?fair=market-1"))
+  first.click("Magic is on White")
+  third.click(css(".stall-card:first-child .cord-2"))
+  second.click("Magic draws 2 A")
+  expect settled(first, "Magic") == ["W", "2"] and settled(second, "Magic") == ["W", "2"]
+  third.reload()
+  expect third.texts(css(".option[aria-pressed=true]")) == ["B"]
+}
+
+test "saved text that can't be read is no obstacle" {
+  tab = open_tab("/")
+  tab.store(:local, "street-fair", "not what was saved")
+  tab.reload()
+  solve_first_fair(tab)
+  expect tab.is_visible("Case closed")
 }

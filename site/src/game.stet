@@ -1,5 +1,8 @@
 // The state of the game that's being played.
+import router
+import storage
 import widgets/toasts
+import ./rules/progress { Progress }
 import ./rules/verdict
 import ./cast
 import ./rules/diary { Entry }
@@ -8,14 +11,42 @@ import ./rules/levels { Ticket }
 import ./rules/notebook { Mark, Notebook }
 import ./rules/setter
 
-pub var ticket = Ticket { level: :green, number: 1 }
+live saved = storage.slot("street-fair", Progress {})
+pub live progress = @saved.value
+
+pub var ticket = first_ticket()
 pub live puzzle = setter.set_puzzle(@ticket)
 pub live trades = cast.trades_at(@ticket)
 
-pub var book = Notebook {}
+pub live book = @progress.notebook(@ticket)
 pub live notes = @book.notes(@puzzle.fair)
 pub live verdicts = List.filled_by(@puzzle.diary.size, at => verdict.judge(@puzzle, @notes, at))
 pub live is_solved = verdict.is_solved(@puzzle, @notes)
+
+// A link names its puzzle. Without one, the player goes on from where they were.
+fn first_ticket() -> Ticket {
+  linked = Ticket.from_code(router.query("fair") else "")
+  linked else Ticket.from_code(@progress.latest) else Ticket { level: :green, number: 1 }
+}
+
+pub fn open(next: Ticket) {
+  @ticket = next
+  @chosen_entry = none
+  @switched_on = none
+}
+
+task remember_ticket {
+  restart on @ticket
+
+  code = @ticket.code()
+  router.replace("?fair={code}")
+  @saved.change(it => it.latest = code)
+}
+
+fn write(changed: Notebook) {
+  (current, solves) = (@ticket, verdict.is_solved(@puzzle, changed.notes(@puzzle.fair)))
+  @saved.change(it => it.write(current, changed, solves))
+}
 
 // What a plain click in the notebook does.
 pub type Tool = pick | cross
@@ -23,10 +54,17 @@ pub var tool = Tool.pick
 
 pub fn use_tool(chosen: Tool) { @tool = chosen }
 
-pub fn pick(mark: Mark) { @book.toggle_pick(mark) }
+pub fn pick(mark: Mark) {
+  var changed = copy @book
+  changed.toggle_pick(mark)
+  write(changed)
+}
 
 pub fn cross(mark: Mark) {
-  if not @book.toggle_cross(@puzzle.fair, mark) {
+  var changed = copy @book
+  if changed.toggle_cross(@puzzle.fair, mark) {
+    write(changed)
+  } else {
     toasts.show("That’s the last one left, and one of them has to be right.")
   }
 }

@@ -21,7 +21,15 @@ pub fn Level.shapes(self) -> List<List<Int>> {
 
 pub const last_number = 9999
 
-pub type Number = Int where 1 <= it <= last_number
+pub type Number = Int where 1 <= it <= last_number, "Fairs are numbered from 1 to 9999."
 
 // Which puzzle to play. The same ticket always gives the same puzzle.
 pub data Ticket { level: Level, number: Number }
+
+// How a ticket is written in a link, as in "market-12".
+pub fn Ticket.code(self) -> Text { "{@level.name}-{@number}" }
+
+pub fn Ticket.from_code(code: Str) -> Ticket? {
+  (level, number) = code.cut('-')
+  Ticket { level: try Level.from_name(level), number: try Number.of(try (try number).to_int()) }
+}

@@ -1,12 +1,15 @@
 // What the player has written down.
+import json { Json }
 import ./clash { Options }
 import ./puzzle { Fair }
 import ./solver { Choice }
 
 pub data Mark { stall: Int, choice: Choice }
+pub Mark is Json
 
 // Crossings are kept under a pick, so that trying something out doesn't lose them.
 pub data Notebook { picked: List<Mark> = [], crossed: List<Mark> = [] }
+pub Notebook is Json
 
 // Whether two marks answer the same question, such as which cord one stall is on.
 fn are_rivals(a: Mark, b: Mark) -> Bool {

@@ -1,11 +1,13 @@
 // Solves a puzzle as a player would. It takes one entry at a time, supposes each option in turn,
 // and crosses out those that clash. It never guesses.
+import json { Json }
 import ./clash { Clash, Options, allows, find_clash }
 import ./diary { Entry }
 import ./grid { Amps, Grid, Plug }
 
 // One thing that might be true of a stall.
 pub type Choice = cord(Int) | load(Amps)
+pub Choice is Json
 
 // Returns the clash that would follow if `choice` were true of the stall.
 pub fn clash_if(grid: Grid, notes: [Options], entry: Entry, stall: Int, choice: Choice) -> Clash? {

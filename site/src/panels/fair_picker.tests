@@ -1,0 +1,35 @@
+import test_tabs { css, open_tab }
+import ../playing { solve_first_fair }
+
+with test_tabs
+
+test "a level opens at its first unsolved fair, and counts the solved ones" {
+  tab = open_tab("/")
+  solve_first_fair(tab)
+  tab.click("Village Green No. 1")
+  expect tab.texts(css(".level .badge")) == ["1 solved"]
+  tab.click(css(".level-green"))
+  expect tab.is_visible("Village Green No. 2") and not tab.is_visible("Choose a fair")
+}
+
+test "a smaller fair can follow a late entry of a larger one" {
+  tab = open_tab("/?fair=carnival-1")
+  tab.click(css(".diary tbody tr:last-child .time"))
+  tab.click("Grand Carnival No. 1")
+  tab.click(css(".level-green"))
+  expect tab.count(css(".booth")) == 4 and tab.texts(css(".diary tr.shown .time")) == ["6:25"]
+}
+
+test "a fair can be opened by its number, if there is one" {
+  tab = open_tab("/")
+  tab.click("Village Green No. 1")
+  for typed in ["", "0", "10000", "two"] {
+    tab.type("Or go to Village Green No.", typed)
+    tab.press("enter")
+    expect tab.is_visible("Choose a fair") and tab.address() == "/?fair=green-1"
+  }
+
+  tab.type("Or go to Village Green No.", "37")
+  tab.click("Go")
+  expect tab.address() == "/?fair=green-37"
+}

@@ -1,0 +1,36 @@
+// What's kept between visits. Puzzles are named by their tickets' codes.
+import json { Json }
+import ./levels { Level, Number, Ticket, last_number }
+import ./notebook { Notebook }
+
+pub data Progress {
+  latest: Text = "",
+  notebooks: Map<Text, Notebook> = Map(),
+  solved: List<Text> = [],
+}
+
+pub Progress is Json
+
+pub fn Progress.notebook(self, ticket: Ticket) -> Notebook {
+  @notebooks.get(ticket.code()) else Notebook {}
+}
+
+// A puzzle stays solved, even if it's started over.
+pub fn Progress.write(edit self, ticket: Ticket, book: Notebook, is_solved: Bool) {
+  @notebooks[ticket.code()] = book
+  if is_solved { @solved.push_unique(ticket.code()) }
+}
+
+pub fn Progress.solved_count(self, level: Level) -> Int {
+  @solved.count(code => Ticket.from_code(code)?.level == level)
+}
+
+// The level's first unsolved puzzle after this number, going around to the start if need be.
+pub fn Progress.next_unsolved(self, level: Level, after: Int) -> Ticket {
+  for step in 0..last_number {
+    ticket = Ticket { level, number: Number((after + step).floor_mod(last_number) + 1) }
+    if not @solved.has(ticket.code()) { return ticket }
+  }
+
+  Ticket { level, number: 1 }
+}
