@@ -77,3 +77,15 @@ pub fn Notebook.toggle_cross(edit self, fair: Fair, mark: Mark) -> Bool {
   @crossed.push(mark)
   true
 }
+
+pub fn Notebook.cross_all(edit self, stall: Int, choices: [Choice]) {
+  for choice in choices { @crossed.push_unique(Mark { stall, choice }) }
+}
+
+// Erases all that's written about the question that `mark` answers.
+pub fn Notebook.reopen(edit self, mark: Mark) {
+  claim every other: Mark { @is_open(other) == (are_rivals(other, mark) or (old self).is_open(other)) }
+
+  @picked.retain(other => not are_rivals(other, mark))
+  @crossed.retain(other => not are_rivals(other, mark))
+}

@@ -1,0 +1,89 @@
+// Finds the next thing that a stuck player could work out.
+import ./clash { Clash, Options, allows }
+import ./notebook { Mark }
+import ./puzzle { Puzzle }
+import ./solver { Choice, clash_if, is_true_of }
+
+// Some of a stall's options, all of which clash with one entry in the same way.
+pub data Step { entry: Int, stall: Int, ruled_out: List<Choice>, clash: Clash }
+
+// A mistake holds the truth that the notes have ruled out.
+pub type Hint = mistake(Mark) | step(Step)
+
+// Returns none only if the puzzle is solved.
+pub fn find_hint(puzzle: Puzzle, notes: [Options]) -> Hint? {
+  require notes.size == puzzle.fair.stall_count
+
+  // It points out a mistake just when there is one, and never rules out the truth.
+  claim (result is some(:mistake(_))) == not allows(notes, puzzle.answer)
+  claim if result is some(:step(step)) { is_sound(puzzle, step) }
+
+  for stall, plug in puzzle.answer {
+    if not notes[stall].cords.has(plug.cord) {
+      return :mistake(Mark { stall, choice: :cord(plug.cord) })
+    }
+
+    if not notes[stall].loads.has(plug.load) {
+      return :mistake(Mark { stall, choice: :load(plug.load) })
+    }
+  }
+
+  var steps = List<Step>()
+  for at, entry in puzzle.diary {
+    for stall in entry.running {
+      cords = notes[stall].cords.map(cord => Choice.cord(cord))
+      loads = notes[stall].loads.map(load => Choice.load(load))
+      if step_among(puzzle, notes, at, stall, cords) is some(step) { steps.push(step) }
+      if step_among(puzzle, notes, at, stall, loads) is some(step) { steps.push(step) }
+    }
+  }
+
+  :step(try steps.min_by(step => effort(puzzle, step)))
+}
+
+spec fn is_sound(puzzle: Puzzle, step: Step) -> Bool {
+  0 <= step.stall < puzzle.answer.size
+    and every choice in step.ruled_out { not is_true_of(choice, puzzle.answer[step.stall]) }
+}
+
+// Steps that need no sums come first, then short sums, and then those that rule out more.
+fn effort(puzzle: Puzzle, step: Step) -> (Int, Int) {
+  terms = if step.clash is :stayed_lit(_) | :went_dark(_) {
+    0
+  } else {
+    puzzle.diary[step.entry].running.size
+  }
+
+  (terms, -step.ruled_out.size)
+}
+
+fn step_among(
+  puzzle: Puzzle,
+  notes: [Options],
+  entry: Int,
+  stall: Int,
+  choices: [Choice],
+) -> Step? {
+  require 0 <= entry < puzzle.diary.size and 0 <= stall < notes.size
+  proved require allows(notes, puzzle.answer)
+  claim if result is some(step) { is_sound(puzzle, step) }
+
+  var ruled_out = List<Choice>(), reason: Clash? = none
+  for choice in choices {
+    found = clash_if(puzzle.fair.grid, notes, puzzle.diary[entry], stall, choice) else continue
+    shared = common_reason(reason else found, found) else continue
+    reason = shared
+    ruled_out.push(choice)
+  }
+
+  Step { entry, stall, ruled_out, clash: try reason }
+}
+
+// Returns a clash that's true in both cases, if they're of the same kind.
+fn common_reason(a: Clash, b: Clash) -> Clash? {
+  match (a, b) {
+    (:too_much(fuse, x), :too_much(other, y)) if fuse == other => :too_much(fuse, min(x, y))
+    (:too_little(fuse, x), :too_little(other, y)) if fuse == other => :too_little(fuse, max(x, y))
+    else => if a == b { a } else { none }
+  }
+}

@@ -1,0 +1,66 @@
+import ./helpers { small_puzzle }
+import ./levels { Level, Number, Ticket }
+import ./notebook { Notebook }
+import ./setter { set_puzzle }
+import ./verdict { is_solved }
+import ./grid
+
+test "the first hint needs no sums" {
+  expect find_hint(small_puzzle(), small_puzzle().fair.blank_notes())
+    == some(:step(Step { entry: 2, stall: 0, ruled_out: [:cord(0)], clash: :went_dark(0) }))
+}
+
+test "loads that clash in the same way go together, with a total that's true of them all" {
+  var notes = small_puzzle().fair.blank_notes()
+  notes[0] = Options { cords: [1], loads: [3, 4] }
+  notes[2].cords = [1]
+  expect step_among(small_puzzle(), notes, 1, 2, [:load(1), :load(2), :load(3), :load(4)]) == Step {
+    entry: 1,
+    stall: 2,
+    ruled_out: [:load(2), :load(3), :load(4)],
+    clash: :too_much(1, 5),
+  }
+
+  var blank = small_puzzle().fair.blank_notes()
+  expect step_among(small_puzzle(), blank, 0, 3, [:load(1), :load(2), :load(3), :load(4)])
+    == Step { entry: 0, stall: 3, ruled_out: [:load(1), :load(2)], clash: :too_little(0, 6) }
+}
+
+test "a mistake is pointed out before anything else" {
+  var notes = small_puzzle().fair.blank_notes()
+  notes[2].loads = [2, 3]
+  expect find_hint(small_puzzle(), notes) == some(:mistake(Mark { stall: 2, choice: :load(1) }))
+}
+
+// Follows the hints, and returns whether they ended at the answer.
+fn hints_finish(puzzle: Puzzle, take book: Notebook) -> Bool {
+  for _ in 0..200 {
+    notes = book.notes(puzzle.fair)
+    match find_hint(puzzle, notes) {
+      none => return is_solved(puzzle, notes)
+      some(:mistake(mark)) => book.reopen(mark)
+      some(:step(step)) => book.cross_all(step.stall, step.ruled_out)
+    }
+  }
+
+  false
+}
+
+test "the hints alone solve a puzzle of any level" {
+  set_time_limit(120s)
+  puzzle = set_puzzle(Ticket { level: Level.all[each(0..5)], number: Number(each(3, 4)) })
+  expect hints_finish(puzzle, Notebook {})
+}
+
+type Slot = Int where 0 <= it < 24
+
+test "the hints lead to the answer from any state of the notebook" (marks: List<(Bool, Slot)>) {
+  var book = Notebook {}
+  for (is_pick, slot) in marks {
+    choice: Choice = if slot % 6 < 2 { :cord(slot % 6) } else { :load(grid.Amps(slot % 6 - 1)) }
+    mark = Mark { stall: slot / 6, choice }
+    if is_pick { book.toggle_pick(mark) } else { _ = book.toggle_cross(small_puzzle().fair, mark) }
+  }
+
+  expect hints_finish(small_puzzle(), book)
+}
