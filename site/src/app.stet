@@ -1,6 +1,8 @@
 // A logic puzzle, in which the player works out how a street fair is wired.
 import widgets/toasts
 import ./game
+import ./hinting
+import ./panels/hint_panel { HintPanel }
 import ./panels/caption { Caption }
 import ./panels/closing { Closing }
 import ./panels/masthead { Masthead }
@@ -24,7 +26,11 @@ view Page() {
       </div>
       <div class="side">
         <Diary/>
-        if game.is_solved { <Closing/> }
+        if game.is_solved {
+          <Closing/>
+        } else if hinting.hint is some(hint) {
+          <HintPanel hint={hint}/>
+        }
       </div>
     </main>
     <toasts.ToastList/>

@@ -43,7 +43,7 @@ task remember_ticket {
   @saved.change(it => it.latest = code)
 }
 
-fn write(changed: Notebook) {
+pub fn write(changed: Notebook) {
   (current, solves) = (@ticket, verdict.is_solved(@puzzle, changed.notes(@puzzle.fair)))
   @saved.change(it => it.write(current, changed, solves))
 }

@@ -3,6 +3,8 @@ import ./cast { Trade, cord_name }
 import ./rules/clash { Clash }
 import ./rules/diary { Entry }
 import ./rules/grid { Grid }
+import ./rules/hints { Hint }
+import ./rules/solver { Choice }
 
 // Joins names as in "A, B and C".
 pub fn list_of(names: [Text], last_word: Str = "and") -> Text {
@@ -57,7 +59,7 @@ pub fn story(entry: Entry, trades: [Trade]) -> Text {
 }
 
 // What would follow from some notes, and how the diary says otherwise. It ends a sentence that
-// begins with "By your notes," or "If Magic drew 3 A,".
+// begins with "By your notes," or "If Magic drew 3 A, then".
 pub fn consequence(clash: Clash, grid: Grid, trades: [Trade]) -> Text {
   match clash {
     :stayed_lit(stall) => "{trades[stall].title} would have gone dark, but it stayed lit."
@@ -79,4 +81,42 @@ pub fn bulletin(moment: Entry, trades: [Trade]) -> Text {
   tally = "{moment.running.size - dark.size} of {trades.size} lit."
   if dark.is_empty() { return "{tally} Every fuse is holding." }
   "{tally} {fuses_blew(moment.known_blown())}, and {stalls_named(trades, dark)} went dark."
+}
+
+fn topic(choice: Choice) -> Str {
+  if choice is :cord(_) { "cord" } else { "load" }
+}
+
+// Says where to look, and gives nothing away.
+pub fn nudge(hint: Hint, trades: [Trade]) -> Text {
+  match hint {
+    :mistake(truth) => "There’s a mistake on {trades[truth.stall].title}’s card."
+    :step(step) => {
+      "Look at {time_of(step.entry)}. It tells you something about {trades[step.stall].title}’s {topic(step.ruled_out[0])}."
+    }
+  }
+}
+
+pub fn explanation(hint: Hint, grid: Grid, trades: [Trade]) -> Text {
+  match hint {
+    :mistake(truth) => "You’ve ruled out {trades[truth.stall].title}’s true {topic(truth.choice)}."
+    :step(step) => {
+      supposed = supposition(trades[step.stall], step.ruled_out)
+      "If {supposed}, then at {time_of(step.entry)} {consequence(step.clash, grid, trades)}"
+    }
+  }
+}
+
+fn supposition(trade: Trade, choices: [Choice]) -> Text {
+  names = choices.map(choice => match choice {
+    :cord(cord) => cord_name(cord)
+    :load(load) => "{load}"
+  })
+
+  either = list_of(names, last_word: "or")
+  if choices[0] is :cord(_) {
+    "{trade.title} were on {either}"
+  } else {
+    "{trade.title} drew {either} A"
+  }
 }

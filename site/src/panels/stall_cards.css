@@ -51,3 +51,6 @@ h3 :global(svg) { flex: none }
   border-top: 2px solid #ffffff;
   rotate: -45deg;
 }
+
+.stall-card.hinted { outline: 2px solid var(--bulb); outline-offset: -2px; border-radius: 10px }
+.option.hinted { outline: 2px dashed var(--alarm); background: #ff857733 }

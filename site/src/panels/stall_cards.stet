@@ -2,6 +2,7 @@
 import icons { Icon }
 import ../cast { Trade, cord_name, icon_of }
 import ../game
+import ../hinting
 import ../rules/notebook { Mark }
 
 pub view StallCards() {
@@ -14,6 +15,7 @@ view StallCard(stall: Int, trade: Trade) {
   <section
     class="stall-card"
     class.running={game.moment.running.has(stall)}
+    class.hinted={hinting.stall == stall}
     aria-label={trade.title}
   >
     <h3><Icon name={icon_of(trade)} width="16" height="16"/><span>{trade.title}</span></h3>
@@ -43,6 +45,7 @@ view Chip(mark: Mark, children: view(), ...button) {
 
   <button
     class="plain option"
+    class.hinted={hinting.rules_out(mark)}
     class.crossed={@is_crossed}
     class.passed-over={not game.book.is_open(mark)}
     aria-pressed={game.book.is_settled(game.puzzle.fair, mark)}

@@ -1,5 +1,6 @@
 // The controls under the notebook.
 import icons { Icon }
+import ../hinting
 import ../rules/numbers { below }
 import ../game { Tool }
 
@@ -22,6 +23,7 @@ view SolvingTools() {
     <ToolButton tool={:cross} icon={icons.slash} label="Cross out"/>
   </div>
   <p class="muted">"Each stall is on one cord, and draws 1 to {game.puzzle.fair.max_load} amps."</p>
+  <button on.click={hinting.ask()}><Icon name={icons.lightbulb}/>"Get a hint"</button>
 }
 
 view ToolButton(tool: Tool, icon: icons.Drawing, label: Str) {

@@ -84,7 +84,9 @@ pub fn Notebook.cross_all(edit self, stall: Int, choices: [Choice]) {
 
 // Erases all that's written about the question that `mark` answers.
 pub fn Notebook.reopen(edit self, mark: Mark) {
-  claim every other: Mark { @is_open(other) == (are_rivals(other, mark) or (old self).is_open(other)) }
+  claim every other: Mark {
+    @is_open(other) == (are_rivals(other, mark) or (old self).is_open(other))
+  }
 
   @picked.retain(other => not are_rivals(other, mark))
   @crossed.retain(other => not are_rivals(other, mark))

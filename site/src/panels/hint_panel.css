@@ -1,0 +1,2 @@
+/* It stays in view even under a long diary. */
+.hint { position: sticky; bottom: 10px; z-index: 5; border-color: var(--bulb); box-shadow: 0 4px 24px #000000aa }

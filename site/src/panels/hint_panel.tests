@@ -1,0 +1,78 @@
+import test_tabs { BrowserTab, css, open_tab }
+import ../playing { caption, crossed, fill_in, settled }
+
+with test_tabs
+
+fn hint_text(tab: BrowserTab) -> Text { tab.texts(css(".hint p")).join("") }
+
+test "a hint nudges, then explains, and then writes itself down" {
+  tab = open_tab("/")
+  tab.click("7:00")
+  tab.click("Get a hint")
+  expect hint_text(tab) == "Look at 6:25. It tells you something about Arcade’s cord."
+  expect caption(tab).starts_with("6:25") and tab.texts(css(".hinted h3")) == ["Arcade"]
+  expect tab.count(css(".option.hinted")) == 0
+
+  tab.click("Tell me more")
+  expect hint_text(tab)
+    == "If Arcade were on Red, then at 6:25 Arcade would have gone dark, but it stayed lit."
+  expect tab.texts(css(".option.hinted")) == ["R"]
+
+  tab.click("Write that down")
+  expect crossed(tab, "Arcade") == ["R"] and hint_text(tab) == ""
+  tab.click("Get a hint")
+  expect hint_text(tab) == "Look at 6:25. It tells you something about Burger’s cord."
+}
+
+test "a hint about loads does the sum from the player's own notes" {
+  tab = open_tab("/")
+  fill_in(tab, "Arcade", "White", 3)
+  fill_in(tab, "Burger", "Red", 4)
+  fill_in(tab, "Ramen", "Red", 3)
+  tab.click("Magic is on White")
+  tab.click("Get a hint")
+  tab.click("Get a hint")
+  expect hint_text(tab)
+    == "If Magic drew 3 or 4 A, then at 6:45 White would have carried at least 6 A, but its 5 A fuse held."
+}
+
+test "a mistake is pointed out, and only the wrong part is erased" {
+  tab = open_tab("/")
+  fill_in(tab, "Ramen", "Red", 4)
+  tab.click("Get a hint")
+  expect hint_text(tab) == "There’s a mistake on Ramen’s card."
+  tab.click("Tell me more")
+  expect hint_text(tab) == "You’ve ruled out Ramen’s true load."
+  tab.click("Erase it")
+  expect settled(tab, "Ramen") == ["R"]
+}
+
+test "a hint goes when it's dismissed, or the notes or the fair change" {
+  tab = open_tab("/")
+  tab.click("Get a hint")
+  expect hint_text(tab) != ""
+  match each(0..4) {
+    0 => tab.click("Dismiss")
+    1 => tab.click("Magic draws 2 A")
+    2 => open_tab("/").click("Magic draws 2 A")
+    else => {
+      tab.click("Village Green No. 1")
+      tab.click(css(".level-market"))
+    }
+  }
+
+  expect hint_text(tab) == "" and tab.count(css(".hinted")) == 0
+}
+
+test "a rainy night can be played to its end on hints" {
+  set_time_limit(120s)
+  tab = open_tab("/?fair=rain-1")
+  while not tab.is_visible("Case closed") {
+    tab.click("Get a hint")
+    tab.click("Tell me more")
+    tab.click("Write that down")
+  }
+
+  expect tab.texts(css(".switchboard .plug"))
+    == ["3 A on Blue", "3 A on Blue", "5 A on Red", "1 A on Blue", "5 A on Blue", "2 A on White"]
+}
