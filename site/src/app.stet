@@ -1,6 +1,10 @@
 // A logic puzzle, in which the player works out how a street fair is wired.
+import widgets/shortcuts
 import widgets/toasts
+import widgets/tooltips
+import ./commands
 import ./game
+import ./panels/how_to_play { HowToPlay }
 import ./hinting
 import ./panels/hint_panel { HintPanel }
 import ./panels/caption { Caption }
@@ -13,7 +17,14 @@ import ./panels/toolbar { Toolbar }
 import ./scene/scene { Scene }
 
 view Page() {
-  <div class="page">
+  var listener = shortcuts.Listener()
+
+  <div
+    class="page"
+    on.keydown={
+      if @listener.press(event, commands.available) is some(chosen) { commands.perform(chosen) }
+    }
+  >
     <Masthead/>
     <main key={game.ticket}>
       <div>
@@ -30,9 +41,12 @@ view Page() {
           <Closing/>
         } else if hinting.hint is some(hint) {
           <HintPanel hint={hint}/>
+        } else {
+          <HowToPlay/>
         }
       </div>
     </main>
     <toasts.ToastList/>
+    <tooltips.Tooltips/>
   </div>
 }

@@ -98,3 +98,10 @@ test "saved text that can't be read is no obstacle" {
   solve_first_fair(tab)
   expect tab.is_visible("Case closed")
 }
+
+test "a fair can be finished even if the browser won't save anything" {
+  tab = open_tab("/")
+  tab.set_storage_full(true)
+  solve_first_fair(tab)
+  expect tab.is_visible("Case closed")
+}

@@ -1,6 +1,7 @@
 // The state of the game that's being played.
 import router
 import storage
+import extra/undo
 import widgets/toasts
 import ./rules/progress { Progress }
 import ./rules/verdict
@@ -11,7 +12,7 @@ import ./rules/levels { Ticket }
 import ./rules/notebook { Mark, Notebook }
 import ./rules/setter
 
-live saved = storage.slot("street-fair", Progress {})
+live saved = storage.slot("street-fair", Progress {}, on.outside_change: forget_stale_history())
 pub live progress = @saved.value
 
 pub var ticket = first_ticket()
@@ -33,6 +34,7 @@ pub fn open(next: Ticket) {
   @ticket = next
   @chosen_entry = none
   @switched_on = none
+  @history.clear()
 }
 
 task remember_ticket {
@@ -43,7 +45,40 @@ task remember_ticket {
   @saved.change(it => it.latest = code)
 }
 
+pub var history = undo.History<Notebook>.new()
+
+// The notebook as this tab last left it.
+var last_written: Notebook? = none
+
+// If another tab has written in this notebook, Undo would erase its work.
+fn forget_stale_history() {
+  if @last_written != some(@book) { @history.clear() }
+}
+
+// Changes the notebook, as one step that can be undone.
 pub fn write(changed: Notebook) {
+  if changed == @book { return }
+  @history.record(@book)
+  save(changed)
+}
+
+pub fn step_back() {
+  var changed = copy @book
+  if @history.undo(edit changed) { save(changed) }
+}
+
+pub fn step_forward() {
+  var changed = copy @book
+  if @history.redo(edit changed) { save(changed) }
+}
+
+pub fn start_over() {
+  @switched_on = none
+  write(Notebook {})
+}
+
+fn save(changed: Notebook) {
+  @last_written = changed
   (current, solves) = (@ticket, verdict.is_solved(@puzzle, changed.notes(@puzzle.fair)))
   @saved.change(it => it.write(current, changed, solves))
 }

@@ -1,12 +1,15 @@
 // The controls under the notebook.
 import icons { Icon }
+import ../game { Tool }
 import ../hinting
 import ../rules/numbers { below }
-import ../game { Tool }
 
 pub view Toolbar() {
   <div class="toolbar">
     if game.is_solved { <FreePlayTools/> } else { <SolvingTools/> }
+    <button class="ghost end" disabled={game.book.is_blank()} on.click={game.start_over()}>
+      "Start over"
+    </button>
   </div>
 }
 
@@ -22,8 +25,25 @@ view SolvingTools() {
     <ToolButton tool={:pick} icon={icons.check} label="Pick"/>
     <ToolButton tool={:cross} icon={icons.slash} label="Cross out"/>
   </div>
-  <p class="muted">"Each stall is on one cord, and draws 1 to {game.puzzle.fair.max_load} amps."</p>
   <button on.click={hinting.ask()}><Icon name={icons.lightbulb}/>"Get a hint"</button>
+  <button
+    class="icon ghost"
+    aria-label="Undo"
+    data-tip="Undo"
+    disabled={not game.history.can_undo()}
+    on.click={game.step_back()}
+  >
+    <Icon name={icons.undo_2}/>
+  </button>
+  <button
+    class="icon ghost"
+    aria-label="Redo"
+    data-tip="Redo"
+    disabled={not game.history.can_redo()}
+    on.click={game.step_forward()}
+  >
+    <Icon name={icons.redo_2}/>
+  </button>
 }
 
 view ToolButton(tool: Tool, icon: icons.Drawing, label: Str) {

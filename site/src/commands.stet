@@ -1,0 +1,31 @@
+// The keyboard's shortcuts.
+import widgets/shortcuts { Command }
+import ./game
+import ./hinting
+
+pub type Action = earlier | later | swap_tool | hint | undo | redo
+
+const browsing: List<Command<Action>> = [
+  Command { id: :earlier, label: "Earlier entry", keys: "," },
+  Command { id: :later, label: "Later entry", keys: "." },
+]
+
+const solving: List<Command<Action>> = [
+  Command { id: :swap_tool, label: "Swap Pick and Cross out", keys: "x" },
+  Command { id: :hint, label: "Get a hint", keys: "h" },
+  Command { id: :undo, label: "Undo", keys: "mod+z" },
+  Command { id: :redo, label: "Redo", keys: "mod+shift+z" },
+]
+
+pub live available = if game.is_solved { browsing } else { browsing + solving }
+
+pub fn perform(chosen: Action) {
+  match chosen {
+    :earlier => game.turn_page(-1)
+    :later => game.turn_page(1)
+    :swap_tool => game.use_tool(if game.tool == :pick { :cross } else { :pick })
+    :hint => hinting.ask()
+    :undo => game.step_back()
+    :redo => game.step_forward()
+  }
+}

@@ -1,0 +1,57 @@
+import test_tabs { css, open_tab }
+import ../playing { caption, crossed, fill_in, settled, solve_first_fair }
+
+with test_tabs
+
+test "Undo and Redo go back and forth a mark at a time" {
+  tab = open_tab("/")
+  expect tab.is_disabled("Undo") and tab.is_disabled("Start over")
+  fill_in(tab, "Magic", "Red", 2)
+  tab.click("Undo")
+  expect settled(tab, "Magic") == ["R"]
+  tab.click("Redo")
+  expect settled(tab, "Magic") == ["R", "2"] and tab.is_disabled("Redo")
+}
+
+test "starting a solved fair over locks its switches, and can be undone" {
+  tab = open_tab("/")
+  solve_first_fair(tab)
+  tab.click("Start over")
+  expect not tab.is_visible("Case closed") and tab.count(css(".option[aria-pressed=true]")) == 0
+  tab.click("Undo")
+  expect tab.is_visible("Case closed")
+}
+
+test "Undo doesn't carry one fair's notes into another" {
+  tab = open_tab("/")
+  fill_in(tab, "Magic", "Red", 2)
+  tab.click("Village Green No. 1")
+  tab.click(css(".level-market"))
+  expect tab.is_disabled("Undo")
+}
+
+test "Undo is lost to another tab's work on the same fair, but not on another" {
+  tab = open_tab("/")
+  tab.click("Magic is on Red")
+  open_tab("/?fair=market-1").click(css(".stall-card:first-child .cord-2"))
+  expect not tab.is_disabled("Undo")
+  open_tab("/?fair=green-1").click("Magic draws 2 A")
+  expect tab.is_disabled("Undo")
+}
+
+test "each shortcut does what its label says" {
+  tab = open_tab("/")
+  tab.press(".")
+  expect caption(tab).starts_with("6:45")
+  tab.press(",")
+  expect caption(tab).starts_with("6:25")
+  tab.press("x")
+  tab.click("Magic draws 1 A")
+  expect crossed(tab, "Magic") == ["1"]
+  tab.press("ctrl+z")
+  expect crossed(tab, "Magic").is_empty()
+  tab.press("ctrl+shift+z")
+  expect crossed(tab, "Magic") == ["1"]
+  tab.press("h")
+  expect tab.is_visible("Tell me more")
+}
