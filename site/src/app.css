@@ -1,11 +1,23 @@
-.page { max-width: 1500px; margin-inline: auto; padding: 0 20px 20px }
+.page { max-width: 1500px; margin-inline: auto; padding: 0 20px 16px }
 
 main {
   display: grid;
-  grid-template-columns: minmax(0, 1fr) 400px;
-  gap: 12px 20px;
+  grid-template: "stage side" auto "desk side" 1fr / minmax(0, 1fr) 420px;
+  column-gap: 20px;
   align-items: start;
 }
 
-.stage { overflow: hidden; border: 1px solid var(--line); border-radius: 14px }
-.side { display: grid; grid-template-columns: minmax(0, 1fr); gap: 12px }
+.stage, .cards { overflow: hidden; border: 1px solid var(--line); background: var(--card) }
+.stage { grid-area: stage; border-bottom: 0; border-radius: 14px 14px 0 0 }
+.cards { border-top: 0; border-radius: 0 0 14px 14px }
+.desk { grid-area: desk }
+.side { display: grid; grid-area: side; grid-template-columns: minmax(0, 1fr); gap: 12px }
+
+/* In one column, the diary goes between the picture and the cards, since it's read with both. */
+@media (width < 1040px) {
+  .page { padding-inline: 8px }
+  main { display: flex; flex-direction: column; gap: 12px; align-items: stretch }
+  .stage, .cards { border: 1px solid var(--line); border-radius: 14px }
+  .side { display: contents }
+  .side :global(.notice) { order: 1 }
+}

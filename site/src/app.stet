@@ -27,26 +27,32 @@ view Page() {
   >
     <Masthead/>
     <main key={game.ticket}>
-      <div>
-        <div class="stage">
-          <Caption/>
-          <Scene/>
-          if game.is_solved { <Switchboard/> } else { <StallCards/> }
-        </div>
-        <Toolbar/>
+      <div class="stage">
+        <Caption/>
+        <Scene/>
       </div>
       <div class="side">
         <Diary/>
-        if game.is_solved {
-          <Closing/>
-        } else if hinting.hint is some(hint) {
-          <HintPanel hint={hint}/>
-        } else {
-          <HowToPlay/>
-        }
+        <Notice/>
+      </div>
+      <div class="desk">
+        <div class="cards">
+          if game.is_solved { <Switchboard/> } else { <StallCards/> }
+        </div>
+        <Toolbar/>
       </div>
     </main>
     <toasts.ToastList/>
     <tooltips.Tooltips/>
   </div>
+}
+
+view Notice() {
+  if game.is_solved {
+    <Closing/>
+  } else if hinting.hint is some(hint) {
+    <HintPanel hint={hint}/>
+  } else {
+    <HowToPlay/>
+  }
 }

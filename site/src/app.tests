@@ -16,7 +16,7 @@ test "the diary lists every entry, with each stall in its own column" {
   tab = open_tab("/")
   expect tab.texts(css(".diary .time")) == ["6:00", "6:25", "6:45", "7:00"]
   expect tab.texts(css(".diary .headline")) == ["White blew", "Red blew", "All held", "White blew"]
-  expect tab.texts(css(".diary th")) == ["Time", "A", "B", "M", "R", "Fuses"]
+  expect tab.texts(css(".diary th")) == ["Time", "Arcade", "Burger", "Magic", "Ramen", "Fuses"]
   expect tab.count(css(".diary td .lamp")) == 10
   expect tab.attribute(css(".diary tr.shown td:nth-child(3) .lamp"), "aria-label")
     == "Burger went dark"
@@ -57,7 +57,7 @@ test "notes outlast a reload, and each fair has its own" {
   tab.visit("/?fair=green-2")
   expect tab.count(css(".option[aria-pressed=true], .option.crossed")) == 0
   tab.visit("/?fair=green-1")
-  expect settled(tab, "Magic") == ["R", "2"] and crossed(tab, "Ramen") == ["1"]
+  expect settled(tab, "Magic") == ["Red", "2"] and crossed(tab, "Ramen") == ["1"]
 }
 
 test "a link opens its fair, and a bad one opens the latest" {
@@ -86,9 +86,9 @@ test "two tabs keep each other's notes, on one fair or on two" {
   first.click("Magic is on White")
   third.click(css(".stall-card:first-child .cord-2"))
   second.click("Magic draws 2 A")
-  expect settled(first, "Magic") == ["W", "2"] and settled(second, "Magic") == ["W", "2"]
+  expect settled(first, "Magic") == ["White", "2"] and settled(second, "Magic") == ["White", "2"]
   third.reload()
-  expect third.texts(css(".option[aria-pressed=true]")) == ["B"]
+  expect third.texts(css(".option[aria-pressed=true]")) == ["Blue"]
 }
 
 test "saved text that can't be read is no obstacle" {
@@ -104,4 +104,17 @@ test "a fair can be finished even if the browser won't save anything" {
   tab.set_storage_full(true)
   solve_first_fair(tab)
   expect tab.is_visible("Case closed")
+}
+
+test "the largest fair fits a phone and a small laptop" {
+  tab = open_tab("/?fair=carnival-2")
+  for (width, height) in [(360, 740), (820, 1100), (1060, 720), (1280, 760)] {
+    tab.resize(width, height)
+    expect not tab.overflows_horizontally(css("html"))
+    expect not tab.overflows_horizontally(css(".entries"))
+    expect not tab.overflows_horizontally(css(".cards"))
+  }
+
+  toolbar = tab.bounding_box(css(".toolbar"))
+  expect toolbar.y + toolbar.height <= 760.0
 }

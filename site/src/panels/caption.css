@@ -14,3 +14,8 @@ p { margin: 0; line-height: 1.3 }
 .clashes { color: var(--alarm) }
 strong { margin-right: 4px; color: var(--bulb); font: italic 700 1.15em var(--font-heading) }
 button { flex: none }
+
+/* The words wrap here, and the picture shouldn't jump when they change. */
+@media (width < 600px) {
+  .caption { min-height: 108px; gap: 0; padding-inline: 10px 2px }
+}

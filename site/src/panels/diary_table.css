@@ -12,9 +12,11 @@ h2 { margin: 0 4px 2px; font: italic 700 1.35rem var(--font-heading) }
 
 .entries, .entries :global(:is(table, thead, th, td)) { border: 0; border-radius: 0; background: none; box-shadow: none; color: inherit }
 .entries :global(table) { width: 100%; table-layout: auto }
-.entries :global(:is(th, td)) { height: 36px; padding: 0 4px; border-bottom: 1px solid var(--rule) }
+.entries :global(:is(th, td)) { height: 34px; padding: 0 4px; border-bottom: 1px solid var(--rule) }
 .entries :global(th) { height: 30px; color: #75643f; font-size: 0.75rem }
-.entries :global(:is(.stall, th:not(:has(button)))) { padding: 0; text-align: center }
+.entries :global(.stall) { padding: 0 1.5px; text-align: center }
+th.stall :global(svg) { display: inline-block; vertical-align: middle }
+.entries :global(:is(th, td):last-child) { padding-left: 8px }
 .entries :global(tbody tr) { position: relative; background: none }
 .entries :global(tbody tr:hover) { background: #f1e3bd }
 .entries :global(tbody tr.shown) { background: #ffdf94 }
@@ -61,3 +63,11 @@ h2 { margin: 0 4px 2px; font: italic 700 1.35rem var(--font-heading) }
 
 .key { display: flex; gap: 14px; margin: 10px 4px 0; color: #66562f; font-size: 0.8rem }
 .key .lamp { width: 12px; height: 12px; margin: -2px 5px 0 0 }
+
+@media (width < 460px) {
+  .diary { padding-inline: 5px; border-left-width: 4px }
+  .entries :global(.stall) { padding: 0 0.5px }
+  .lamp { width: 21px; height: 21px }
+  .headline, .time { font-size: 0.85rem }
+  .entries :global(:is(th, td):first-child) { padding-inline: 2px 4px }
+}

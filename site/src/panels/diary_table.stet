@@ -25,6 +25,16 @@ pub view Diary() {
   <section class="diary light" aria-labelledby="diary-title">
     <h2 id="diary-title">"The warden’s diary"</h2>
     <data_table.Table table={@table} label="Diary entries" cards={false} class="entries">
+      view header(index, column) {
+        if Trade.from_name(column.field) is some(trade) {
+          <th class="stall" scope="col" data-tip={trade.title}>
+            <Icon name={icon_of(trade)} width="15" height="15"/>
+            <span class="sr-only">{trade.title}</span>
+          </th>
+        } else {
+          <data_table.Header table={@table} index={index} column={column}/>
+        }
+      }
       view row(index, row) {
         <data_table.TableRow
           table={@table}
@@ -43,10 +53,8 @@ pub view Diary() {
   </section>
 }
 
-// No two trades share an initial.
 fn stall_column(trade: Trade) -> data_table.Column {
-  initial = trade.title.first_bytes(1)
-  data_table.column(trade.name, initial, sortable: false, cell_class: "stall", has_data: false)
+  data_table.column(trade.name, trade.title, sortable: false, cell_class: "stall", has_data: false)
 }
 
 view Cell(line: Line, field: Text) {

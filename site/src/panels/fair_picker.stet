@@ -7,7 +7,7 @@ import ../rules/levels { Level, Number, Ticket }
 table blurb(level: Level) -> Str {
   :green    => "Two cords. A gentle start."
   :market   => "Three cords, and heavier loads."
-  :harbor   => "Four cords, branching along the quay."
+  :harbor   => "Four cords, three deep."
   :rain     => "Three cords. Some entries say only that something went dark."
   :carnival => "Five cords, and it’s raining again."
 }

@@ -16,10 +16,10 @@ test "a hint nudges, then explains, and then writes itself down" {
   tab.click("Tell me more")
   expect hint_text(tab)
     == "If Arcade were on Red, then at 6:25 Arcade would have gone dark, but it stayed lit."
-  expect tab.texts(css(".option.hinted")) == ["R"]
+  expect tab.texts(css(".option.hinted")) == ["Red"]
 
   tab.click("Write that down")
-  expect crossed(tab, "Arcade") == ["R"] and hint_text(tab) == ""
+  expect crossed(tab, "Arcade") == ["Red"] and hint_text(tab) == ""
   tab.click("Get a hint")
   expect hint_text(tab) == "Look at 6:25. It tells you something about Burger’s cord."
 }
@@ -44,7 +44,7 @@ test "a mistake is pointed out, and only the wrong part is erased" {
   tab.click("Tell me more")
   expect hint_text(tab) == "You’ve ruled out Ramen’s true load."
   tab.click("Erase it")
-  expect settled(tab, "Ramen") == ["R"]
+  expect settled(tab, "Ramen") == ["Red"]
 }
 
 test "a hint goes when it's dismissed, or the notes or the fair change" {

@@ -1,11 +1,12 @@
 /* The columns line up with the stalls in the picture. */
-.cards { display: grid; grid-auto-columns: minmax(0, 1fr); grid-auto-flow: column; background: var(--card) }
+.stall-cards { display: grid; grid-auto-columns: minmax(0, 1fr); grid-auto-flow: column }
 
 .stall-card {
   display: grid;
+  grid-template-columns: minmax(0, 1fr);
   gap: 7px;
   align-content: start;
-  padding: 8px 4px 12px;
+  padding: 8px 1px 10px;
   border-top: 2px solid var(--line);
   transition: background 0.2s, border-color 0.2s;
 }
@@ -39,7 +40,8 @@ h3 :global(svg) { flex: none }
   transition: background 0.12s, opacity 0.12s;
 }
 
-.option.cord { border-color: var(--color); border-radius: 50%; color: var(--color) }
+.option.cord { border-color: var(--color); border-radius: 15px; color: var(--color) }
+.stall-cards:not(.crowded) .cord { width: auto; padding-inline: 7px; font-size: 0.85rem }
 .option:hover { background: #ffffff1f }
 .option.passed-over { border-color: transparent; opacity: 0.5 }
 .option[aria-pressed="true"] { border-color: var(--color); background: var(--color); color: #17132f }
@@ -47,10 +49,23 @@ h3 :global(svg) { flex: none }
 .crossed::after {
   content: "";
   position: absolute;
-  width: 90%;
-  border-top: 2px solid #ffffff;
+  width: 26px;
+  border-top: 2px solid #b4aed6;
   rotate: -45deg;
 }
 
 .stall-card.hinted { outline: 2px solid var(--bulb); outline-offset: -2px; border-radius: 10px }
 .option.hinted { outline: 2px dashed var(--alarm); background: #ff857733 }
+
+@media (1040px <= width < 1280px) {
+  .crowded .option { width: 26px; height: 26px }
+  .crowded .chips { max-width: 86px; gap: 2px }
+  .crowded h3 { font-size: 0.8rem }
+  .crowded h3 :global(svg) { display: none }
+}
+
+@media (width < 820px) {
+  .stall-cards { grid-auto-flow: row; grid-template-columns: repeat(auto-fill, minmax(165px, 1fr)) }
+  .chips, .crowded .chips { flex-wrap: nowrap; max-width: none; margin-inline: 4px }
+  .option { flex: 0 1 auto; min-width: 0 }
+}

@@ -5,8 +5,11 @@ import ../game
 import ../hinting
 import ../rules/notebook { Mark }
 
+// With this many stalls, a card has room only for each cord's initial.
+live is_crowded = game.trades.size > 5
+
 pub view StallCards() {
-  <div class="cards" class.crowded={game.trades.size > 5}>
+  <div class="stall-cards" class.crowded={@is_crowded}>
     for stall, trade in game.trades key stall { <StallCard stall={stall} trade={trade}/> }
   </div>
 }
@@ -26,7 +29,7 @@ view StallCard(stall: Int, trade: Trade) {
           class="cord cord-{cord}"
           aria-label="{trade.title} is on {cord_name(cord)}"
         >
-          {cord_name(cord).first_bytes(1)}
+          if @is_crowded { {cord_name(cord).first_bytes(1)} } else { {cord_name(cord)} }
         </Chip>
       }
     </div>

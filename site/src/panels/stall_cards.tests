@@ -8,19 +8,19 @@ test "a pick replaces the one before it, and a second click takes it back" {
   tab.click("Magic is on Red")
   tab.click("Magic draws 1 A")
   tab.click("Magic draws 3 A")
-  expect settled(tab, "Magic") == ["R", "3"] and settled(tab, "Ramen").is_empty()
+  expect settled(tab, "Magic") == ["Red", "3"] and settled(tab, "Ramen").is_empty()
   tab.click("Magic draws 3 A")
-  expect settled(tab, "Magic") == ["R"]
+  expect settled(tab, "Magic") == ["Red"]
 }
 
 test "crossing out all but one settles it, and the last can't be crossed out" {
   tab = open_tab("/")
   tab.click("Cross out")
   tab.click("Arcade is on Red")
-  expect crossed(tab, "Arcade") == ["R"] and settled(tab, "Arcade") == ["W"]
+  expect crossed(tab, "Arcade") == ["Red"] and settled(tab, "Arcade") == ["White"]
   tab.click("Arcade is on White")
   expect tab.is_visible("That’s the last one left, and one of them has to be right.")
-  expect crossed(tab, "Arcade") == ["R"]
+  expect crossed(tab, "Arcade") == ["Red"]
   tab.click("Arcade is on Red")
   expect crossed(tab, "Arcade").is_empty() and settled(tab, "Arcade").is_empty()
 }

@@ -3,7 +3,6 @@
   display: grid;
   grid-auto-columns: minmax(0, 1fr);
   grid-auto-flow: column;
-  background: var(--card);
 }
 
 label {
@@ -22,3 +21,7 @@ label:has(:checked) { border-top-color: var(--bulb); background: #ffc8570f }
 .title { display: flex; gap: 5px; align-items: center; font-size: 0.9rem; font-weight: 700 }
 .plug { color: var(--cord); font-size: 0.85rem }
 input { margin: 6px 0 0; scale: 1.25 }
+
+@media (width < 820px) {
+  .switchboard { grid-auto-flow: row; grid-template-columns: repeat(auto-fill, minmax(90px, 1fr)) }
+}

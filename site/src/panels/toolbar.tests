@@ -8,9 +8,9 @@ test "Undo and Redo go back and forth a mark at a time" {
   expect tab.is_disabled("Undo") and tab.is_disabled("Start over")
   fill_in(tab, "Magic", "Red", 2)
   tab.click("Undo")
-  expect settled(tab, "Magic") == ["R"]
+  expect settled(tab, "Magic") == ["Red"]
   tab.click("Redo")
-  expect settled(tab, "Magic") == ["R", "2"] and tab.is_disabled("Redo")
+  expect settled(tab, "Magic") == ["Red", "2"] and tab.is_disabled("Redo")
 }
 
 test "starting a solved fair over locks its switches, and can be undone" {

@@ -1,5 +1,6 @@
 .star { fill: #e6e0ff; opacity: 0.7 }
 .moon { fill: #f6ecc9 }
+.wheel { fill: none; stroke: #8f7fd0; stroke-width: 2; opacity: 0.28 }
 .house { fill: #211b48 }
 .house.shaded { fill: #1b163e }
 .window { fill: #ffffff; opacity: 0.035 }

@@ -51,6 +51,7 @@ pub view Backdrop(width: F64, is_rainy: Bool) {
     }
     <path class="moon" d="M {width - 70.0} 22 a 24 24 0 1 0 26 32 a 21 21 0 0 1 -26 -32"/>
   }
+  <BigWheel/>
   for at, house in houses_along(width) key at {
     <HouseFront house={house} is_shaded={at % 2 == 0}/>
   }
@@ -59,6 +60,18 @@ pub view Backdrop(width: F64, is_rainy: Bool) {
   if is_rainy {
     <rect class="rain" y="-120" width={width} height={height + 120.0} fill="url(#rain)"/>
   }
+}
+
+view BigWheel() {
+  <g transform="translate(96 128)">
+    <g class="wheel">
+      <circle r="92"/>
+      <circle r="60"/>
+      for spoke in 0..12 {
+        <path d="M 0 0 v -92 a 6 6 0 1 0 -0.1 0" transform="rotate({spoke * 30})"/>
+      }
+    </g>
+  </g>
 }
 
 view HouseFront(house: House, is_shaded: Bool) {

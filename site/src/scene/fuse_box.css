@@ -10,6 +10,7 @@
 .cell.sure { fill-opacity: 1 }
 
 .glass { fill: #ffffff22 }
+.doubt { fill: var(--bulb); font-size: 15px; font-weight: 700; text-anchor: middle }
 .caps { fill: #b4b0c8 }
 .filament { fill: none; stroke: var(--bulb); stroke-width: 1.5 }
 .spark { fill: var(--bulb); animation: pop 0.7s var(--wait) backwards }

@@ -19,7 +19,7 @@ pub view FuseBox(cord: Int, rating: Int, fate: Fate, reading: Reading) {
     <text class="rating" x="71" y="-11">"{rating} A"</text>
     <Meter rating={rating} reading={reading}/>
     <text class="reading" y="24">"carrying {wording.amps(reading.least, reading.most)}"</text>
-    <Fuse has_blown={fate == :blew}/>
+    <Fuse fate={fate}/>
   </g>
 }
 
@@ -43,11 +43,13 @@ view Meter(rating: Int, reading: Reading) {
   }
 }
 
-view Fuse(has_blown: Bool) {
+view Fuse(fate: Fate) {
   <g transform="translate(6 -16)">
     <rect class="glass" x="-13" y="-6" width="26" height="12"/>
     <path class="caps" d="M -18 -7 h 6 v 14 h -6 Z M 12 -7 h 6 v 14 h -6 Z"/>
-    if has_blown {
+    if fate == :unknown {
+      <text class="doubt" y="5.5">"?"</text>
+    } else if fate == :blew {
       <path class="filament" d="M -12 0 l 6 3 M 12 0 l -6 -3"/>
       <circle class="flash" r="34" fill="url(#glow)"/>
       <path

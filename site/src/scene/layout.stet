@@ -3,8 +3,8 @@
 import ../rules/puzzle { Fair }
 import ../rules/grid { Grid }
 
-pub const height = 470.0
-pub const street_y = 452.0
+pub const height = 510.0
+pub const street_y = 494.0
 pub const box_width = 164.0
 pub const box_height = 62.0
 
@@ -25,6 +25,15 @@ pub data Layout {
   stall_scale: F64,
 }
 
+// How wide to draw the picture, so that the cards under it stay in the window. It's never shrunk or
+// enlarged far, and never so narrow that the boxes collide. The room is estimated from app.css.
+pub fn width_to_fit(window: (Int, Int), stall_count: Int) -> F64 {
+  room_width = if window.0 < 1040 { window.0 - 16 } else { min(window.0, 1500) - 480 }
+  room_height = window.1 - if stall_count > 5 { 360 } else { 292 }
+  scale = (F64(room_height) / height).clamp(0.74, 1.15)
+  max(F64(room_width) / scale, 560.0).round()
+}
+
 pub fn lay_out(fair: Fair, width: F64) -> Layout {
   boxes = place_boxes(fair.grid, width)
   pitch = width / F64(fair.stall_count)
@@ -36,7 +45,7 @@ pub fn lay_out(fair: Fair, width: F64) -> Layout {
       x: pitch * (F64(at) + 0.5),
       y: street_y,
     }),
-    stall_scale: min(1.15, pitch / stall_width),
+    stall_scale: min(if boxes.size > 3 { 1.0 } else { 1.2 }, pitch / stall_width),
   }
 }
 
@@ -44,7 +53,7 @@ pub fn lay_out(fair: Fair, width: F64) -> Layout {
 fn place_boxes(grid: Grid, width: F64) -> List<Point> {
   order = left_to_right(grid, 0)
   depths = List.filled_by(order.size, cord => depth_of(grid, cord))
-  row_pitch = if depths.has(2) { 76.0 } else { 104.0 }
+  row_pitch = if depths.has(2) { 76.0 } else { 112.0 }
   column_pitch = min(250.0, (width - box_width - 16.0) / F64(max(order.size - 1, 1)))
   List.filled_by(order.size, cord => {
     column = F64(order.find(cord) else panic("a cord isn't in the tree"))
@@ -90,8 +99,11 @@ pub fn Layout.outlet(self, cord: Int, stall: Int) -> Point {
   Point { x: @boxes[cord].x + across * (box_width - 24.0), y: @boxes[cord].y + box_height / 2.0 }
 }
 
+// A lead drops clear of the lowest box before it swings across, so that no box hides it.
 pub fn Layout.lead_path(self, stall: Int, to: Point) -> Text {
   from = @roof(stall)
-  slack = max((from.y - to.y) * 0.7, 36.0)
-  "M {from.x} {from.y} C {from.x} {from.y - slack} {to.x} {to.y + slack} {to.x} {to.y}"
+  clear_y = (@boxes.map(box => box.y).max() else 0.0) + box_height / 2.0
+  bend_y = if (from.x - to.x).abs() < box_width / 2.0 { to.y } else { clear_y }
+  slack = (from.y - bend_y) * 0.8
+  "M {from.x} {from.y} C {from.x} {from.y - slack} {to.x} {bend_y + slack} {to.x} {bend_y} L {to.x} {to.y}"
 }

@@ -17,9 +17,13 @@ pub view Leads(plan: Layout, stall: Int, options: Options, is_running: Bool) {
   }
 }
 
-// The tag that hangs over a stall. It has the stall's load, or the range that's left.
+// The tag that hangs over a stall. It has the stall's load, or the range that's left, and
+// takes the color of its cord.
 pub view LoadTag(options: Options) {
-  <g class="load-tag" class.known={options.loads.size == 1}>
+  <g
+    class={if options.cords is [cord] { "load-tag cord-{cord}" } else { "load-tag" }}
+    class.known={options.loads.size == 1}
+  >
     <rect x="-26" y="-11" width="52" height="22" rx="11"/>
     <text y="5">{wording.amps(options.loads.min() else 0, options.loads.max() else 0)}</text>
   </g>

@@ -8,8 +8,16 @@ import ./fuse_box { FuseBox }
 import ./layout { Point, lay_out }
 import ./leads { Leads, LoadTag }
 
-live plan = lay_out(game.puzzle.fair, 960.0)
+var window_size = Window.size()
+live plan = lay_out(game.puzzle.fair, layout.width_to_fit(@window_size, game.trades.size))
 live grid = game.puzzle.fair.grid
+
+task follow_window {
+  loop {
+    await Window.wait_for(["resize"])
+    @window_size = Window.size()
+  }
+}
 
 pub view Scene() {
   <svg class="scene" viewBox="0 0 {@plan.width} {layout.height}" role="group" aria-label="The fair">
@@ -69,7 +77,7 @@ fn move_to(point: Point) -> Text { "translate({point.x} {point.y})" }
 // The one socket that the whole fair runs from, on a telegraph pole.
 view Socket(at: Point) {
   <g transform={move_to(at)}>
-    <path class="pole" d="M -6 -24 h 12 v 430 h -12 Z M -46 -16 h 92 v 6 h -92 Z"/>
+    <path class="pole" d="M -6 -24 h 12 v 452 h -12 Z M -46 -16 h 92 v 6 h -92 Z"/>
     <rect class="socket" x="-15" y="-15" width="30" height="30" rx="6"/>
     <circle class="plug" r="10"/>
   </g>

@@ -28,9 +28,10 @@ test "a lead runs from a stall to the box that's picked for it" {
   tab.click("Ramen is on Red")
   expect tab.count(css(".lead")) == 1
 
-  // Ramen is the last of four stalls, and Red's box is 164 wide and 62 high around (605, 192).
+  // In a picture 960 wide, Ramen stands at 840, and Red's box is 164 by 62 around (605, 200).
+  tab.resize(1440, 802)
   path = tab.attribute(css(".lead-3.cord-1"), "d") else ""
-  expect path.starts_with("M 840") and path.ends_with(" 657.5 223")
+  expect path.starts_with("M 840") and path.ends_with(" 657.5 231")
 }
 
 test "each entry is ticked or crossed as the notes fill in, and a cross is explained" {
