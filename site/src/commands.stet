@@ -2,8 +2,9 @@
 import widgets/shortcuts { Command }
 import ./game
 import ./hinting
+import ./scene/dragging
 
-pub type Action = earlier | later | swap_tool | hint | undo | redo
+pub type Action = earlier | later | swap_tool | hint | undo | redo | drop_lead
 
 const browsing: List<Command<Action>> = [
   Command { id: :earlier, label: "Earlier entry", keys: "," },
@@ -17,7 +18,15 @@ const solving: List<Command<Action>> = [
   Command { id: :redo, label: "Redo", keys: "mod+shift+z" },
 ]
 
-pub live available = if game.is_solved { browsing } else { browsing + solving }
+const holding: List<Command<Action>> = [Command { id: :drop_lead, label: "Let go", keys: "escape" }]
+
+pub live available = if dragging.drag is not none {
+  holding
+} else if game.is_solved {
+  browsing
+} else {
+  browsing + solving
+}
 
 pub fn perform(chosen: Action) {
   match chosen {
@@ -27,5 +36,6 @@ pub fn perform(chosen: Action) {
     :hint => hinting.ask()
     :undo => game.step_back()
     :redo => game.step_forward()
+    :drop_lead => dragging.cancel()
   }
 }

@@ -95,6 +95,11 @@ pub fn pick(mark: Mark) {
   write(changed)
 }
 
+pub fn plug_in(stall: Int, cord: Int) {
+  mark = Mark { stall, choice: :cord(cord) }
+  if not @book.picked.has(mark) { pick(mark) }
+}
+
 pub fn cross(mark: Mark) {
   var changed = copy @book
   if changed.toggle_cross(@puzzle.fair, mark) {

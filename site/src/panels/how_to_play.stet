@@ -27,7 +27,9 @@ pub view HowToPlay() {
     </ul>
     <details>
       <summary>"Shortcuts"</summary>
-      <p>"Right-click or Shift-click to cross something out."</p>
+      <p>
+        "Right-click or Shift-click to cross something out. With a mouse, drag a stall to a fuse box to plug it in."
+      </p>
       <shortcuts.Sheet commands={commands.available}/>
     </details>
   </section>

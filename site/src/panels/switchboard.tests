@@ -11,7 +11,7 @@ test "only the right answer unlocks the switches" {
   fill_in(tab, "Burger", "Red", 3)
   fill_in(tab, "Magic", "White", 2)
   fill_in(tab, "Ramen", "Red", 3)
-  tab.click(css(".stall-0 .counter"))
+  tab.click(css(".stall-0 .handle"))
   expect tab.count(role(:switch)) == 0 and lights(tab) == ["lit", "dark", "lit", "dark"]
   expect entries_marked(tab, "clashes") == ["7:00"]
 
@@ -31,7 +31,7 @@ test "stalls can be switched on until a fuse blows, and off again" {
   expect lights(tab) == ["off", "lit", "off", "off"]
   expect meters(tab) == ["carrying 4 A", "carrying 4 A"]
 
-  tab.click(css(".stall-2 .counter"))
+  tab.click(css(".stall-2 .handle"))
   expect tab.is_checked(role(:switch, "Magic")) and blown_fuses(tab) == ["White"]
   expect caption(tab) == "Solved! 0 of 4 lit. White blew, and Burger and Magic went dark."
 

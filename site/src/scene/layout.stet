@@ -107,3 +107,11 @@ pub fn Layout.lead_path(self, stall: Int, to: Point) -> Text {
   slack = (from.y - bend_y) * 0.8
   "M {from.x} {from.y} C {from.x} {from.y - slack} {to.x} {bend_y + slack} {to.x} {bend_y} L {to.x} {to.y}"
 }
+
+// The cord whose box is at this point, or nearly.
+pub fn Layout.box_at(self, point: Point) -> Int? {
+  @boxes.find_where(box => {
+    (point.x - box.x).abs() <= box_width / 2.0 + 6.0
+      and (point.y - box.y).abs() <= box_height / 2.0 + 6.0
+  })
+}

@@ -6,3 +6,7 @@
 .load-tag text { fill: #cfc9e8; font-size: 14px; font-weight: 700; text-anchor: middle }
 .load-tag.known rect { fill: var(--cord, var(--bulb)); stroke: var(--cord, var(--bulb)) }
 .load-tag.known text { fill: #17132f }
+
+.held-lead { color: var(--cord, var(--bulb)); pointer-events: none }
+.held-lead path { fill: none; stroke: currentColor; stroke-width: 3.5; stroke-linecap: round }
+.held-lead rect { fill: currentColor; stroke: #0f0d24; stroke-width: 2 }

@@ -1,7 +1,7 @@
 // The leads from a stall to the cords, as the player's notes have them.
 import ../rules/clash { Options }
 import ../wording
-import ./layout { Layout }
+import ./layout { Layout, Point }
 
 // A lead is drawn faintly to each cord that's left, once some have been ruled out.
 pub view Leads(plan: Layout, stall: Int, options: Options, is_running: Bool) {
@@ -15,6 +15,19 @@ pub view Leads(plan: Layout, stall: Int, options: Options, is_running: Bool) {
       />
     }
   }
+}
+
+// A lead that's being dragged. It takes the color of the box that it's over.
+pub view HeldLead(plan: Layout, stall: Int, to: Point) {
+  live from = plan.roof(stall)
+
+  <g class={if plan.box_at(to) is some(cord) { "held-lead cord-{cord}" } else { "held-lead" }}>
+    <path d="M {@from.x} {@from.y} C {@from.x} {@from.y - 60.0} {to.x} {to.y + 80.0} {to.x} {to.y}"/>
+    <g transform="translate({to.x} {to.y})">
+      <path d="M -5 -8 v -9 M 5 -8 v -9"/>
+      <rect x="-11" y="-9" width="22" height="20" rx="6"/>
+    </g>
+  </g>
 }
 
 // The tag that hangs over a stall. It has the stall's load, or the range that's left, and

@@ -4,4 +4,7 @@
 .socket { fill: #8f89b8 }
 .plug { fill: #ece8f7; stroke: #55506b; stroke-width: 2 }
 .cord { fill: none; stroke: var(--cord); stroke-width: 6; stroke-linecap: round }
-.switchable { cursor: pointer }
+
+.handle { fill: transparent; cursor: grab }
+.handle:active { cursor: grabbing }
+.handle.switch { cursor: pointer }

@@ -3,10 +3,11 @@ import ../game
 import ../rules/verdict { read_meter }
 import ./backdrop { Backdrop }
 import ./booth { Booth }
+import ./dragging
 import ./fireworks { Fireworks }
 import ./fuse_box { FuseBox }
 import ./layout { Point, lay_out }
-import ./leads { Leads, LoadTag }
+import ./leads { HeldLead, Leads, LoadTag }
 
 var window_size = Window.size()
 live plan = lay_out(game.puzzle.fair, layout.width_to_fit(@window_size, game.trades.size))
@@ -20,7 +21,15 @@ task follow_window {
 }
 
 pub view Scene() {
-  <svg class="scene" viewBox="0 0 {@plan.width} {layout.height}" role="group" aria-label="The fair">
+  <svg
+    class="scene"
+    viewBox="0 0 {@plan.width} {layout.height}"
+    role="group"
+    aria-label="The fair"
+    on.pointermove={dragging.follow(@plan, event)}
+    on.pointerup={dragging.finish(@plan, event)}
+    on.pointercancel={dragging.cancel()}
+  >
     <Backdrop width={@plan.width} is_rainy={game.ticket.level.is_rainy}/>
     if game.is_solved { <Fireworks width={@plan.width}/> }
     <Socket at={@plan.socket}/>
@@ -46,23 +55,46 @@ pub view Scene() {
       </g>
     }
     for stall in 0..game.trades.size { <Stall stall={stall}/> }
+    if dragging.drag is some(drag) and drag.at is some(at) {
+      <HeldLead plan={@plan} stall={drag.stall} to={at}/>
+    }
   </svg>
 }
 
-// A click here is a shortcut for the stall's switch, which a keyboard can reach.
 view Stall(stall: Int) {
-  <g
-    class="stall-{stall}"
-    class.switchable={game.is_solved}
-    role="presentation"
-    style.--wait="{wait_for(game.notes[stall].cords)}ms"
-    on.click={if game.is_solved { game.flip_switch(stall) }}
-  >
+  <g class="stall-{stall}" style.--wait="{wait_for(game.notes[stall].cords)}ms">
     <g transform="{move_to(@plan.stalls[stall])} scale({@plan.stall_scale})">
       <Booth trade={game.trades[stall]} light={game.moment.light_of(stall)}/>
     </g>
     <g transform={move_to(@plan.roof(stall))}><LoadTag options={game.notes[stall]}/></g>
+    <Handle stall={stall}/>
   </g>
+}
+
+// The pointer's shortcut to the stall's card. It's replaced when the puzzle is solved, so that the
+// drag which solves it doesn't end as a click on the switch.
+view Handle(stall: Int) {
+  live top = @plan.roof(stall)
+  live half = layout.stall_width * @plan.stall_scale / 2.0
+  live outline =
+    "M {@top.x - @half} {@top.y - 12.0} H {@top.x + @half} V {layout.street_y} H {@top.x - @half} Z"
+
+  if game.is_solved {
+    <path
+      class="handle switch"
+      d={@outline}
+      role="presentation"
+      on.click={game.flip_switch(stall)}
+    />
+  } else {
+    <path
+      class="handle"
+      d={@outline}
+      role="presentation"
+      on.pointerdown={dragging.begin(stall, event)}
+      on.pointermove={}
+    />
+  }
 }
 
 // When several fuses blow, they're shown going one after another, farthest first. This is how many

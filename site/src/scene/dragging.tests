@@ -1,0 +1,46 @@
+import test_tabs { BrowserTab, css, open_tab }
+import ../playing { fill_in, lights, settled }
+
+with test_tabs
+
+// Picks up Magic's lead, and holds it over the Red box.
+fn hold_over_red(tab: BrowserTab) {
+  tab.hover(css(".stall-2 .handle"))
+  tab.pointer_down()
+  tab.hover(css(".fuse-box.cord-1"))
+  expect tab.count(css(".held-lead.cord-1")) == 1
+}
+
+test "dropping a lead on a box picks that cord, and doing it twice doesn't take it back" {
+  tab = open_tab("/")
+  tab.resize(each(700, 1400), 900)
+  for _ in 0..2 {
+    hold_over_red(tab)
+    tab.pointer_up()
+    expect settled(tab, "Magic") == ["Red"] and tab.count(css(".held-lead")) == 0
+  }
+}
+
+test "a lead that's dropped elsewhere, or let go with Escape, changes nothing" {
+  tab = open_tab("/")
+  tab.click("Magic is on White")
+  hold_over_red(tab)
+  match each(0..3) {
+    0 => tab.hover(css(".stall-0 .handle"))
+    1 => tab.hover(css("h1"))
+    else => tab.press("escape")
+  }
+
+  tab.pointer_up()
+  expect settled(tab, "Magic") == ["White"] and tab.count(css(".held-lead")) == 0
+}
+
+test "the drag that solves the puzzle doesn't flip a switch" {
+  tab = open_tab("/")
+  fill_in(tab, "Arcade", "White", 3)
+  fill_in(tab, "Burger", "Red", 4)
+  fill_in(tab, "Magic", "White", 2)
+  tab.click("Ramen draws 3 A")
+  tab.drag(css(".stall-3 .handle"), css(".fuse-box.cord-1"))
+  expect tab.is_visible("Case closed") and lights(tab) == ["lit", "off", "lit", "off"]
+}
