@@ -16,17 +16,10 @@ const solving: List<Command<Action>> = [
   Command { id: :hint, label: "Get a hint", keys: "h" },
   Command { id: :undo, label: "Undo", keys: "mod+z" },
   Command { id: :redo, label: "Redo", keys: "mod+shift+z" },
+  Command { id: :drop_lead, label: "Let go of a dragged lead", keys: "escape" },
 ]
 
-const holding: List<Command<Action>> = [Command { id: :drop_lead, label: "Let go", keys: "escape" }]
-
-pub live available = if dragging.drag is not none {
-  holding
-} else if game.is_solved {
-  browsing
-} else {
-  browsing + solving
-}
+pub live available = if game.is_solved { browsing } else { browsing + solving }
 
 pub fn perform(chosen: Action) {
   match chosen {

@@ -19,6 +19,7 @@ h3 :global(svg) { flex: none }
 .running h3 { color: var(--bulb) }
 
 .chips { display: flex; flex-wrap: wrap; gap: 3px; justify-content: center }
+.stall-cards:not(.crowded) .loads { flex-wrap: nowrap; margin-inline: 4px }
 .crowded .chips { max-width: 100px; margin-inline: auto }
 
 .option {
@@ -26,7 +27,9 @@ h3 :global(svg) { flex: none }
   position: relative;
   display: grid;
   place-items: center;
+  flex: 0 1 auto;
   width: 30px;
+  min-width: 0;
   height: 30px;
   min-height: 0;
   padding: 0;
@@ -67,5 +70,4 @@ h3 :global(svg) { flex: none }
 @media (width < 820px) {
   .stall-cards { grid-auto-flow: row; grid-template-columns: repeat(auto-fill, minmax(165px, 1fr)) }
   .chips, .crowded .chips { flex-wrap: nowrap; max-width: none; margin-inline: 4px }
-  .option { flex: 0 1 auto; min-width: 0 }
 }

@@ -33,7 +33,7 @@ view StallCard(stall: Int, trade: Trade) {
         </Chip>
       }
     </div>
-    <div class="chips" role="group" aria-label="Load">
+    <div class="chips loads" role="group" aria-label="Load">
       for load in game.puzzle.fair.loads() {
         <Chip mark={Mark { stall, choice: :load(load) }} aria-label="{trade.title} draws {load} A">
           "{load}"

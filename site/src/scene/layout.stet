@@ -45,7 +45,10 @@ pub fn lay_out(fair: Fair, width: F64) -> Layout {
       x: pitch * (F64(at) + 0.5),
       y: street_y,
     }),
-    stall_scale: min(if boxes.size > 3 { 1.0 } else { 1.2 }, pitch / stall_width),
+    stall_scale: min(
+      if boxes.any(box => box.y > height * 0.45) { 1.0 } else { 1.2 },
+      pitch / stall_width,
+    ),
   }
 }
 

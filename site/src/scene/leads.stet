@@ -22,7 +22,7 @@ pub view HeldLead(plan: Layout, stall: Int, to: Point) {
   live from = plan.roof(stall)
 
   <g class={if plan.box_at(to) is some(cord) { "held-lead cord-{cord}" } else { "held-lead" }}>
-    <path d="M {@from.x} {@from.y} C {@from.x} {@from.y - 60.0} {to.x} {to.y + 80.0} {to.x} {to.y}"/>
+    <path d="M {@from.x} {@from.y - 11.0} C {@from.x} {@from.y - 60.0} {to.x} {to.y + 80.0} {to.x} {to.y}"/>
     <g transform="translate({to.x} {to.y})">
       <path d="M -5 -8 v -9 M 5 -8 v -9"/>
       <rect x="-11" y="-9" width="22" height="20" rx="6"/>
