@@ -107,6 +107,7 @@ test "a fair can be finished even if the browser won't save anything" {
 }
 
 test "the largest fair fits a phone and a small laptop" {
+  set_time_limit(120s)
   tab = open_tab("/?fair=carnival-2")
   for (width, height) in [(360, 740), (820, 1100), (1060, 720), (1280, 760)] {
     tab.resize(width, height)
@@ -117,4 +118,30 @@ test "the largest fair fits a phone and a small laptop" {
 
   toolbar = tab.bounding_box(css(".toolbar"))
   expect toolbar.y + toolbar.height <= 760.0
+}
+
+test "clicking and typing at random breaks nothing" {
+  set_time_limit(240s)
+  tab = open_tab("/")
+  if each(false, true) { solve_first_fair(tab) }
+  expect tab.run_random_steps(120) succeeds
+}
+
+test "on a rainy night, a smudged entry gives away no fuse and no stall" {
+  tab = open_tab("/?fair=rain-1")
+  tab.click("6:00")
+  expect lights(tab) == ["unknown", "off", "unknown", "unknown", "off", "unknown"]
+  expect blown_fuses(tab).is_empty() and tab.count(css(".fuse-box.unknown")) == 3
+  expect tab.texts(css(".diary tr.shown .headline")) == ["Something went dark"]
+  expect tab.count(css(".diary tr.shown .lamp.unknown")) == 4
+}
+
+test "the cords are drawn from the boxes that feed them" {
+  tab = open_tab("/?fair=rain-1")
+  tab.resize(1440, 870)
+  expect tab.texts(css(".fuse-box .rating")) == ["10 A", "9 A", "7 A"]
+
+  // White feeds Red, which feeds Blue. Their boxes are at 230, 480 and 730, and are 164 wide.
+  expect [0, 1, 2].map(cord => tab.attribute(css("path.cord.cord-{cord}"), "d") else "")
+    == ["M 230 24 V 57", "M 312 88 Q 480 88 480 133", "M 562 164 Q 730 164 730 209"]
 }

@@ -11,6 +11,9 @@ import ./solver
 // A person has to add these up in their head.
 const most_running = 4
 
+// The diary is shown as one page.
+const most_entries = 16
+
 pub fn set_puzzle(ticket: Ticket) -> Puzzle {
   var rng = random.stream(ticket.number, Int(ticket.level))
 
@@ -23,6 +26,7 @@ pub fn set_puzzle(ticket: Ticket) -> Puzzle {
     if Puzzle.of(fair, candidates) is none { continue }
 
     var entries = without_spares(fair, add_until_determined(fair, candidates))
+    if entries.size > most_entries { continue }
     if ticket.level.is_rainy and entries.count(entry => entry.report == :smudged) < 2 { continue }
     rng.shuffle(edit entries)
     if Puzzle.of(fair, entries) is some(puzzle) { return puzzle }

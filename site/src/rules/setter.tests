@@ -33,6 +33,7 @@ test "each level's puzzles are as it describes them, and need every entry" {
       made = set_puzzle(Ticket { level, number: Number(number) })
       expect made.fair.stall_count == level.stall_count and made.fair.max_load == level.max_load
       expect made.diary.any(entry => entry.report == :smudged) == level.is_rainy
+      expect made.diary.size <= 16
       expect made.diary.all(entry => 2 <= entry.running.size <= 4)
       for at in 0..made.diary.size {
         expect Puzzle.of(made.fair, made.diary[..at] + made.diary[at + 1..]) is none
