@@ -29,17 +29,28 @@ pub fn Grid.of(cords: List<Cord>) -> Grid? {
 
 // Whether the way from `cord` back to the socket goes through `fuse`. A cord's own fuse is on it.
 pub fn Grid.feeds(self, fuse: Int, cord: Int) -> Bool {
+  claim result == is_upstream(@cords, fuse, cord)
   claim never panics
   claim terminates
 
   var at = cord
   while at > fuse {
+    invariant is_upstream(@cords, fuse, at) == is_upstream(@cords, fuse, cord)
     decreases max(at, -1) + 1
 
     at = @cords.get(at)?.parent else return false
   }
 
   at == fuse
+}
+
+spec fn is_upstream(cords: [Cord], fuse: Int, cord: Int) -> Bool {
+  claim if result { fuse <= cord }
+  decreases max(cord, 0)
+
+  if cord == fuse { return true }
+  parent = cords.get(cord)?.parent else return false
+  0 <= parent < cord and is_upstream(cords, fuse, parent)
 }
 
 // Whether a stall on `cord` still draws through `fuse` when that fuse's turn comes. It doesn't if a
@@ -108,4 +119,28 @@ proof fn same_beyond(grid: Grid, fuse: Int, wiring: [Plug], running: [Int], a: [
     stall => grid.share(wiring[stall], fuse, a),
     stall => grid.share(wiring[stall], fuse, b),
   )
+}
+
+// What a stall draws through `fuse` once everything has settled.
+spec fn lit_share(grid: Grid, plug: Plug, fuse: Int, blown: [Int]) -> Int {
+  if grid.feeds(fuse, plug.cord) and not grid.is_cut_off(plug.cord, blown) { plug.load } else { 0 }
+}
+
+// The harm that fuses are there to prevent: the stalls that stay lit never overload any cord.
+pub proof fn no_cord_is_left_overloaded(grid: Grid, wiring: [Plug], running: [Int], fuse: Int) {
+  require every stall in running { 0 <= stall < wiring.size }
+  require 0 <= fuse < grid.cords.size
+  claim running.sum(stall => lit_share(grid, wiring[stall], fuse, grid.settle(wiring, running)))
+    <= grid.cords[fuse].rating
+
+  blown = grid.settle(wiring, running)
+  if blown.has(fuse) {
+    sum_le(running, stall => lit_share(grid, wiring[stall], fuse, blown), _ => 0)
+  } else {
+    sum_le(
+      running,
+      stall => lit_share(grid, wiring[stall], fuse, blown),
+      stall => grid.share(wiring[stall], fuse, blown),
+    )
+  }
 }
