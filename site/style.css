@@ -10,9 +10,9 @@
   --background: light-dark(#f8efd8, #100e26);
   --card: light-dark(#f8efd8, #1b1839);
   --popover: light-dark(#f8efd8, #1f1b40);
-  --secondary: light-dark(#f1e3bd, #2b2655);
-  --muted: light-dark(#f1e3bd, #26214d);
-  --accent: light-dark(#f1e3bd, #363067);
+  --secondary: light-dark(#f8efd8, #2b2655);
+  --muted: light-dark(#f8efd8, #26214d);
+  --accent: light-dark(#f8efd8, #363067);
   --muted-foreground: light-dark(#66562f, #b4aed6);
   --line: #37325f;
   --bulb: #ffc857;

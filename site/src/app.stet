@@ -4,13 +4,13 @@ import widgets/toasts
 import widgets/tooltips
 import ./commands
 import ./game
-import ./panels/how_to_play { HowToPlay }
 import ./hinting
-import ./panels/hint_panel { HintPanel }
 import ./panels/caption { Caption }
 import ./panels/closing { Closing }
-import ./panels/masthead { Masthead }
 import ./panels/diary_table { Diary }
+import ./panels/hint_panel { HintPanel }
+import ./panels/how_to_play { HowToPlay }
+import ./panels/masthead { Masthead }
 import ./panels/stall_cards { StallCards }
 import ./panels/switchboard { Switchboard }
 import ./panels/toolbar { Toolbar }

@@ -3,14 +3,14 @@ import router
 import storage
 import extra/undo
 import widgets/toasts
-import ./rules/progress { Progress }
-import ./rules/verdict
 import ./cast
 import ./rules/diary { Entry }
 import ./rules/free_play
 import ./rules/levels { Ticket }
 import ./rules/notebook { Mark, Notebook }
+import ./rules/progress { Progress }
 import ./rules/setter
+import ./rules/verdict
 
 live saved = storage.slot("street-fair", Progress {}, on.outside_change: forget_stale_history())
 pub live progress = @saved.value

@@ -1,9 +1,9 @@
+import ./grid
 import ./helpers { small_puzzle }
 import ./levels { Level, Number, Ticket }
 import ./notebook { Notebook }
 import ./setter { set_puzzle }
 import ./verdict { is_solved }
-import ./grid
 
 test "the first hint needs no sums" {
   expect find_hint(small_puzzle(), small_puzzle().fair.blank_notes())

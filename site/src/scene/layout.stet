@@ -1,7 +1,7 @@
 // Where things go in the picture. The socket is at the top, the cords branch down the house fronts,
 // and the stalls stand in a row on the street.
-import ../rules/puzzle { Fair }
 import ../rules/grid { Grid }
+import ../rules/puzzle { Fair }
 
 pub const height = 510.0
 pub const street_y = 494.0
