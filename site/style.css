@@ -12,7 +12,7 @@
   --popover: light-dark(#f8efd8, #1f1b40);
   --secondary: light-dark(#f8efd8, #2b2655);
   --muted: light-dark(#f8efd8, #26214d);
-  --accent: light-dark(#f8efd8, #363067);
+  --accent: light-dark(#f8efd8, #2f2a5c);
   --muted-foreground: light-dark(#66562f, #b4aed6);
   --line: #37325f;
   --bulb: #ffc857;

@@ -57,6 +57,7 @@ pub proof fn totals_are_bounds(
   claim least_on(grid, fuse, notes, running, blown) <= grid.load_on(fuse, wiring, running, blown)
   claim grid.load_on(fuse, wiring, running, blown) <= most_on(grid, fuse, notes, running, blown)
 
+  // Each bound holds stall by stall, and so it holds of the sums.
   sum_le(
     running,
     stall => notes[stall].least_share(grid, fuse, blown),
@@ -140,10 +141,6 @@ fn could_blow(grid: Grid, notes: [Options], running: [Int]) -> Bool {
   }
 
   for fuse, cord in grid.cords {
-    invariant every done in 0..fuse {
-      most_on(grid, done, notes, running, []) <= grid.cords[done].rating
-    }
-
     if most_on(grid, fuse, notes, running, []) > cord.rating { return true }
   }
 

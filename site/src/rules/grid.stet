@@ -35,7 +35,6 @@ pub fn Grid.feeds(self, fuse: Int, cord: Int) -> Bool {
 
   var at = cord
   while at > fuse {
-    invariant is_upstream(@cords, fuse, at) == is_upstream(@cords, fuse, cord)
     decreases max(at, -1) + 1
 
     at = @cords.get(at)?.parent else return false
@@ -89,6 +88,9 @@ pub fn Grid.settle(self, wiring: [Plug], running: [Int]) -> List<Int> {
   var blown = List<Int>()
   for fuse, cord in reverse @cords {
     invariant every other in blown { fuse <= other < @cords.size }
+
+    // The fuses that have had their turn are settled for good, since a nearer one can't affect
+    // them.
     invariant every done in fuse..@cords.size {
       blown.has(done) == (@load_on(done, wiring, running, blown) > @cords[done].rating)
     }
@@ -113,12 +115,6 @@ proof fn same_beyond(grid: Grid, fuse: Int, wiring: [Plug], running: [Int], a: [
   require every other in a { other <= fuse or b.has(other) }
   require every other in b { other <= fuse or a.has(other) }
   claim grid.load_on(fuse, wiring, running, a) == grid.load_on(fuse, wiring, running, b)
-
-  sum_same(
-    running,
-    stall => grid.share(wiring[stall], fuse, a),
-    stall => grid.share(wiring[stall], fuse, b),
-  )
 }
 
 // What a stall draws through `fuse` once everything has settled.
@@ -132,15 +128,4 @@ pub proof fn no_cord_is_left_overloaded(grid: Grid, wiring: [Plug], running: [In
   require 0 <= fuse < grid.cords.size
   claim running.sum(stall => lit_share(grid, wiring[stall], fuse, grid.settle(wiring, running)))
     <= grid.cords[fuse].rating
-
-  blown = grid.settle(wiring, running)
-  if blown.has(fuse) {
-    sum_le(running, stall => lit_share(grid, wiring[stall], fuse, blown), _ => 0)
-  } else {
-    sum_le(
-      running,
-      stall => lit_share(grid, wiring[stall], fuse, blown),
-      stall => grid.share(wiring[stall], fuse, blown),
-    )
-  }
 }

@@ -25,11 +25,7 @@ pub fn Fair.loads(self) -> List<Amps> {
   claim every load: Amps { result.has(load) == (1 <= load <= @max_load) }
 
   var loads = List<Amps>()
-  for at in 0..@max_load {
-    invariant every load: Amps { loads.has(load) == (1 <= load <= at) }
-
-    loads.push(Amps(at + 1))
-  }
+  for at in 0..@max_load { loads.push(Amps(at + 1)) }
 
   loads
 }
