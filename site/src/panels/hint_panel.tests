@@ -73,6 +73,7 @@ test "a rainy night can be played to its end on hints" {
     tab.click("Write that down")
   }
 
+  expect tab.has_text(css(".notice"), "explains all 7 entries")
   expect tab.texts(css(".switchboard .plug"))
     == ["3 A on Blue", "3 A on Blue", "5 A on Red", "1 A on Blue", "5 A on Blue", "2 A on White"]
 }

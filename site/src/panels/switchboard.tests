@@ -1,4 +1,4 @@
-import test_tabs { css, open_tab, role }
+import test_tabs { BrowserTab, css, open_tab, role }
 import ../playing {
   blown_fuses, caption, entries_marked, fill_in, lights, meters, solve_first_fair,
 }
@@ -55,4 +55,39 @@ test "a diary entry sets the switches as they were then" {
   expect tab.texts(css(".diary tr.shown .time")) == ["7:00"]
   tab.click(role(:switch, "Arcade"))
   expect tab.count(css(".diary tr.shown")) == 0
+}
+
+fn solve_third_market(tab: BrowserTab) {
+  fill_in(tab, "Arcade", "Blue", 5)
+  fill_in(tab, "Lemonade", "Red", 3)
+  fill_in(tab, "Popcorn", "Red", 4)
+  fill_in(tab, "Ramen", "Blue", 1)
+  fill_in(tab, "Waltzer", "White", 5)
+}
+
+test "when two fuses blow, each one's stalls go dark in their turn" {
+  tab = open_tab("/?fair=market-3")
+  solve_third_market(tab)
+  tab.click("Everything on")
+  expect caption(tab)
+    == "Solved! 1 of 5 lit. Blue and Red blew, and Arcade, Lemonade, Popcorn and Ramen went dark."
+  waits = [0, 1, 2, 3].map(stall => tab.attribute(css(".stall-{stall}"), "style") else "")
+  expect waits.map(style => style.contains("500ms")) == [false, true, true, false]
+}
+
+test "the switches start afresh on a fair that's solved again, and on another fair" {
+  tab = open_tab("/")
+  solve_first_fair(tab)
+  tab.click("Everything off")
+  tab.click("Start over")
+  solve_first_fair(tab)
+  expect caption(tab) == "Solved! 2 of 4 lit. Every fuse is holding."
+
+  tab.click("Everything off")
+  tab.click("Try Market Street")
+  tab.click("Market Street No. 1")
+  tab.type("Or go to Market Street No.", "3")
+  tab.click("Go")
+  solve_third_market(tab)
+  expect caption(tab) == "Solved! 3 of 5 lit. Every fuse is holding."
 }

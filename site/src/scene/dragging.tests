@@ -1,4 +1,4 @@
-import test_tabs { BrowserTab, css, open_tab }
+import test_tabs { BrowserTab, css, open_blank_tab, open_tab }
 import ../playing { fill_in, lights, settled }
 
 with test_tabs
@@ -43,4 +43,15 @@ test "the drag that solves the puzzle doesn't flip a switch" {
   tab.click("Ramen draws 3 A")
   tab.drag(css(".stall-3 .handle"), css(".fuse-box.cord-1"))
   expect tab.is_visible("Case closed") and lights(tab) == ["lit", "off", "lit", "off"]
+}
+
+test "a touch that's interrupted leaves no lead in the air" {
+  tab = open_blank_tab()
+  tab.add_touch_screen()
+  tab.visit("/")
+  tab.finger_down(css(".stall-2 .handle"), 30.0, 60.0)
+  tab.finger_move(css(".stall-2 .handle"), 33.0, 60.0)
+  expect tab.count(css(".held-lead")) == 1
+  tab.cancel_touch()
+  expect tab.count(css(".held-lead")) == 0 and settled(tab, "Magic").is_empty()
 }

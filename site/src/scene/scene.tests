@@ -47,3 +47,11 @@ test "each entry is ticked or crossed as the notes fill in, and a cross is expla
   expect entries_marked(tab, "fits") == ["6:45"] and entries_marked(tab, "clashes").is_empty()
   expect remark(tab) == "Your notes fit this entry."
 }
+
+test "a lead is dotted to each cord that's left, and solid once there's only one" {
+  tab = open_tab("/?fair=market-3")
+  tab.right_click("Arcade is on Red")
+  expect tab.count(css(".lead.unsure")) == 2 and tab.count(css(".lead.cord-1")) == 0
+  tab.right_click("Arcade is on White")
+  expect tab.count(css(".lead")) == 1 and tab.count(css(".lead.cord-2:not(.unsure)")) == 1
+}
