@@ -24,6 +24,19 @@ test "a hint nudges, then explains, and then writes itself down" {
   expect hint_text(tab) == "Look at 6:25. It tells you something about Burger’s cord."
 }
 
+test "a hint about a cord names the fuse that blew, even if the notes would blow another" {
+  tab = open_tab("/")
+  fill_in(tab, "Arcade", "White", 3)
+  fill_in(tab, "Magic", "White", 2)
+  fill_in(tab, "Ramen", "Red", 3)
+  tab.click("Get a hint")
+  tab.click("Get a hint")
+  expect tab.texts(css(".hinted h3")) == ["Burger"]
+  expect tab.texts(css(".option.hinted")) == ["White"]
+  expect hint_text(tab)
+    == "If Burger were on White, then at 6:25 Burger wouldn’t be behind Red, the only fuse that blew, but it went dark."
+}
+
 test "a hint about loads does the sum from the player's own notes" {
   tab = open_tab("/")
   fill_in(tab, "Arcade", "White", 3)

@@ -1,0 +1,42 @@
+import test_tabs { open_tab }
+import ../playing { entries_marked, fill_in, remark }
+
+with test_tabs
+
+test "a stall that went dark isn't behind the fuse that blew, even if the notes blow another" {
+  tab = open_tab("/")
+  fill_in(tab, "Arcade", "White", 3)
+  fill_in(tab, "Burger", "White", 4)
+  fill_in(tab, "Magic", "White", 2)
+  fill_in(tab, "Ramen", "Red", 3)
+  expect entries_marked(tab, "clashes") == ["6:25"]
+  expect entries_marked(tab, "fits") == ["6:00", "6:45", "7:00"]
+  expect remark(tab)
+    == "By your notes, Burger wouldn’t be behind Red, the only fuse that blew, but it went dark."
+}
+
+test "a stall that stayed lit is behind the fuse that blew, even if the notes blow none" {
+  tab = open_tab("/")
+  fill_in(tab, "Arcade", "Red", 1)
+  fill_in(tab, "Burger", "White", 1)
+  fill_in(tab, "Magic", "White", 1)
+  fill_in(tab, "Ramen", "Red", 1)
+  expect remark(tab) == "By your notes, Arcade would be behind Red, which blew, but it stayed lit."
+}
+
+test "a stall isn't behind a fuse that's farther out than its own" {
+  tab = open_tab("/?fair=carnival-7")
+  fill_in(tab, "Lemonade", "Red", 6)
+  fill_in(tab, "Waltzer", "Green", 4)
+  tab.click("7:25")
+  expect remark(tab)
+    == "By your notes, Lemonade wouldn’t be behind Green, the only fuse that blew, but it went dark."
+}
+
+test "a reason names both fuses that blew" {
+  tab = open_tab("/?fair=rain-5")
+  tab.click("Arcade is on White")
+  tab.click("6:00")
+  expect remark(tab)
+    == "By your notes, Arcade wouldn’t be behind Blue or Red, the only fuses that blew, but it went dark."
+}
