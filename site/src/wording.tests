@@ -1,4 +1,9 @@
-import ./rules/helpers { forked_grid, legible }
+import ./rules/clash { Options, find_clash }
+import ./rules/helpers { Small, any_grid, any_running, any_wiring, forked_grid, legible }
+import ./rules/levels { Level, Number, Ticket }
+import ./rules/notebook { Notebook }
+import ./rules/numbers { below, subsets_below }
+import ./rules/setter { set_puzzle }
 
 const trades: List<Trade> = [:arcade, :burger, :coffee, :gelato]
 
@@ -30,4 +35,69 @@ test "each kind of clash is explained with its own numbers" {
     "Blue would have carried at most 4 A, too little to blow its 5 A fuse.",
     "every fuse would have held, but something went dark.",
   ]
+}
+
+// The fuses between a cord and the socket.
+fn fuses_before(grid: Grid, cord: Int) -> List<Int> {
+  parent = grid.cords[cord].parent else return [cord]
+  fuses_before(grid, parent) + [cord]
+}
+
+// Reads a reason as a player would. If it mentions a stall, it has to agree with the entry, and be
+// true of every cord that the notes leave open.
+fn expect_true(reason: Str, grid: Grid, names: [Trade], entry: Entry, notes: [Options]) {
+  stall = names.find_where(trade => reason.contains(trade.title)) else return
+  name = names[stall].title
+  named = below(grid.cords.size).filter(fuse => reason.contains(cord_name(fuse)))
+  ways = notes[stall].cords.map(cord => fuses_before(grid, cord))
+  if entry.light_of(stall) == :dark {
+    expect reason.starts_with("{name} wouldn’t be behind ") and reason.ends_with("it went dark.")
+    expect named == entry.known_blown().sorted()
+    expect ways.all(way => not named.any(fuse => way.has(fuse)))
+  } else {
+    expect entry.light_of(stall) == :lit
+    expect reason.starts_with("{name} would be behind ") and reason.ends_with("it stayed lit.")
+    expect named.all(fuse => entry.fate_of(fuse) == :blew and ways.any(way => way.has(fuse)))
+    expect ways.all(way => named.any(fuse => way.has(fuse)))
+  }
+
+  expect reason.contains(" or ") == (named.size > 1)
+}
+
+test "what a cross says about a light is true, whichever cords are open" (
+  main_rating: Small,
+  branches: [(Small, Small); 4],
+  plugs: [(Small, Small); 8],
+  bits: u8,
+) {
+  grid = any_grid(main_rating, branches)
+  wiring = any_wiring(grid, plugs)
+  running = any_running(~bits, wiring.size)
+  entry = Entry { running, report: :legible(diary.outcome_of(grid, wiring, running)) }
+  for stall in running {
+    var notes = wiring.map(plug => Options { cords: [plug.cord], loads: [plug.load] })
+    for cords in subsets_below(grid.cords.size).filter(cords => not cords.is_empty()) {
+      notes[stall].cords = cords
+      found = find_clash(grid, notes, entry) else continue
+      expect_true(consequence(found, grid, Trade.all), grid, Trade.all, entry, notes)
+    }
+  }
+}
+
+test "what a hint says about a light is true of each cord that it supposes" {
+  set_time_limit(120s)
+  ticket = Ticket { level: Level.all[each(0..5)], number: Number(each(5, 7)) }
+  (puzzle, names) = (set_puzzle(ticket), cast.trades_at(ticket))
+  var book = Notebook {}
+  while hints.find_hint(puzzle, book.notes(puzzle.fair)) is some(:step(step)) {
+    var supposed = book.notes(puzzle.fair)
+    cords = puzzle.fair.cords().filter(cord => step.ruled_out.has(:cord(cord)))
+    if not cords.is_empty() { supposed[step.stall].cords = cords }
+    told = explanation(:step(step), puzzle.fair.grid, names)
+    reason = told.cut_text("then at {time_of(step.entry)} ").1 else panic("it names no entry")
+    expect_true(reason, puzzle.fair.grid, names, puzzle.diary[step.entry], supposed)
+    book.cross_all(step.stall, step.ruled_out)
+  }
+
+  expect not book.is_blank()
 }
