@@ -19,7 +19,10 @@ It's written in Stet, whose pages are experimental. It has been tried only in Ch
 - **Pick a cord and a load** on each stall's card, or drag a stall to a fuse box with a mouse.
   Right-click, or use Cross out, to rule something out.
 - An entry gets a tick when your notes fit it, and a cross, with the reason, when they can't.
-- **A hint** first says where to look, and spells out the sum if you ask again.
+- **A hint** first says where to look, and spells out the reason if you ask again.
+- A reason about a stall's light compares its cord with the fuses that the entry says blew. If the
+  stall went dark, it names them all, and the stall would be behind none. If it stayed lit, it names
+  the one that the stall would be behind. A stall is behind each fuse between it and the socket.
 - There are five levels, each numbered from 1 to 9999. The smallest has few fairs that really differ.
   The address names the fair, so it can be sent to a friend. Notes are kept in the browser.
 

@@ -31,6 +31,8 @@ pub fn amps(least: Int, most: Int) -> Text {
 
 fn fuses_blew(blown: [Int]) -> Text { "{list_of(blown.map(cord_name))} blew" }
 
+fn either_fuse(fuses: [Int]) -> Text { list_of(fuses.map(cord_name), last_word: "or") }
+
 // What happened, in two or three words.
 pub fn headline(entry: Entry) -> Text {
   match entry.report {
@@ -59,11 +61,17 @@ pub fn story(entry: Entry, trades: [Trade]) -> Text {
 }
 
 // What would follow from some notes, and how the diary says otherwise. It ends a sentence that
-// begins with "By your notes," or "If Magic drew 3 A, then".
+// begins with "By your notes," or "If Magic drew 3 A, then". It says where a stall would be, and
+// not what its light would do, since the notes may blow other fuses than the entry's.
 pub fn consequence(clash: Clash, grid: Grid, trades: [Trade]) -> Text {
   match clash {
-    :stayed_lit(stall) => "{trades[stall].title} would have gone dark, but it stayed lit."
-    :went_dark(stall) => "{trades[stall].title} would have stayed lit, but it went dark."
+    :stayed_lit(stall, behind) => {
+      "{trades[stall].title} would be behind {either_fuse(behind)}, which blew, but it stayed lit."
+    }
+    :went_dark(stall, blown) => {
+      noun = if blown.size == 1 { "fuse" } else { "fuses" }
+      "{trades[stall].title} wouldn’t be behind {either_fuse(blown)}, the only {noun} that blew, but it went dark."
+    }
     :too_much(fuse, least) => {
       "{cord_name(fuse)} would have carried at least {least} A, but its {grid.cords[fuse].rating} A fuse held."
     }

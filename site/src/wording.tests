@@ -26,11 +26,19 @@ test "each kind of entry is told in full" {
 
 test "each kind of clash is explained with its own numbers" {
   told = [
-    Clash.stayed_lit(1), :went_dark(2), :too_much(1, 8), :too_little(2, 4), :nothing_blows,
+    Clash.stayed_lit(1, [1]),
+    :stayed_lit(1, [2, 1]),
+    :went_dark(2, [3]),
+    :went_dark(2, [3, 2, 1]),
+    :too_much(1, 8),
+    :too_little(2, 4),
+    :nothing_blows,
   ].map(clash => consequence(clash, forked_grid(), trades))
   expect told == [
-    "Burger would have gone dark, but it stayed lit.",
-    "Coffee would have stayed lit, but it went dark.",
+    "Burger would be behind Red, which blew, but it stayed lit.",
+    "Burger would be behind Blue or Red, which blew, but it stayed lit.",
+    "Coffee wouldn’t be behind Green, the only fuse that blew, but it went dark.",
+    "Coffee wouldn’t be behind Green, Blue or Red, the only fuses that blew, but it went dark.",
     "Red would have carried at least 8 A, but its 6 A fuse held.",
     "Blue would have carried at most 4 A, too little to blow its 5 A fuse.",
     "every fuse would have held, but something went dark.",

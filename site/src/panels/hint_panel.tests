@@ -15,7 +15,7 @@ test "a hint nudges, then explains, and then writes itself down" {
 
   tab.click("Tell me more")
   expect hint_text(tab)
-    == "If Arcade were on Red, then at 6:25 Arcade would have gone dark, but it stayed lit."
+    == "If Arcade were on Red, then at 6:25 Arcade would be behind Red, which blew, but it stayed lit."
   expect tab.texts(css(".option.hinted")) == ["Red"]
 
   tab.click("Write that down")

@@ -15,8 +15,10 @@ pub spec fn allows(notes: [Options], wiring: [Plug]) -> Bool {
 
 // Why some notes can't be squared with an entry.
 pub type Clash =
-  | stayed_lit(stall: Int)
-  | went_dark(stall: Int)
+  // Each of the stall's cords is behind one of these fuses, which blew.
+  | stayed_lit(stall: Int, behind: List<Int>)
+  // None of the stall's cords is behind any of the fuses that blew.
+  | went_dark(stall: Int, blown: List<Int>)
   | too_much(fuse: Int, least: Int)
   | too_little(fuse: Int, most: Int)
   | nothing_blows
@@ -96,8 +98,11 @@ fn clash_of_lights(grid: Grid, notes: [Options], running: [Int], outcome: Outcom
 
   for stall in running {
     was_dark = outcome.dark.has(stall)
-    if notes[stall].cords.all(cord => grid.is_cut_off(cord, outcome.blown) != was_dark) {
-      return if was_dark { :went_dark(stall) } else { :stayed_lit(stall) }
+    cords = notes[stall].cords
+    if cords.all(cord => grid.is_cut_off(cord, outcome.blown) != was_dark) {
+      if was_dark { return :went_dark(stall, outcome.blown) }
+      behind = outcome.blown.filter(fuse => cords.any(cord => grid.feeds(fuse, cord)))
+      return :stayed_lit(stall, behind)
     }
   }
 

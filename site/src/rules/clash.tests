@@ -6,8 +6,8 @@ fn clash_with(entry: Entry, options: [(List<Int>, List<Amps>)]) -> Clash? {
 
 test "a stall that stayed lit isn't behind a blown fuse, and one that went dark is" {
   entry = legible([0, 1, 2], [1], [0, 1])
-  expect clash_with(entry, [([1], [4]), ([3], [4]), ([1, 3], [1])]) == some(:stayed_lit(2))
-  expect clash_with(entry, [([1], [4]), ([0, 2], [4]), ([2], [1])]) == some(:went_dark(1))
+  expect clash_with(entry, [([1], [4]), ([3], [4]), ([1, 3], [1])]) == some(:stayed_lit(2, [1]))
+  expect clash_with(entry, [([1], [4]), ([0, 2], [4]), ([2], [1])]) == some(:went_dark(1, [1]))
   expect clash_with(entry, [([1], [4]), ([2, 3], [4]), ([1, 2], [1])]) is none
 }
 

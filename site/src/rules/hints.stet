@@ -48,7 +48,7 @@ spec fn is_sound(puzzle: Puzzle, step: Step) -> Bool {
 
 // Steps that need no sums come first, then short sums, and then those that rule out more.
 fn effort(puzzle: Puzzle, step: Step) -> (Int, Int) {
-  terms = if step.clash is :stayed_lit(_) | :went_dark(_) {
+  terms = if step.clash is :stayed_lit(_, _) | :went_dark(_, _) {
     0
   } else {
     puzzle.diary[step.entry].running.size
@@ -82,6 +82,9 @@ fn step_among(
 // Returns a clash that's true in both cases, if they're of the same kind.
 fn common_reason(a: Clash, b: Clash) -> Clash? {
   match (a, b) {
+    (:stayed_lit(stall, x), :stayed_lit(other, y)) if stall == other => {
+      :stayed_lit(stall, x + y.filter(fuse => not x.has(fuse)))
+    }
     (:too_much(fuse, x), :too_much(other, y)) if fuse == other => :too_much(fuse, min(x, y))
     (:too_little(fuse, x), :too_little(other, y)) if fuse == other => :too_little(fuse, max(x, y))
     else => if a == b { a } else { none }

@@ -7,7 +7,7 @@ import ./verdict { is_solved }
 
 test "the first hint needs no sums" {
   expect find_hint(small_puzzle(), small_puzzle().fair.blank_notes())
-    == some(:step(Step { entry: 2, stall: 0, ruled_out: [:cord(0)], clash: :went_dark(0) }))
+    == some(:step(Step { entry: 2, stall: 0, ruled_out: [:cord(0)], clash: :went_dark(0, [1]) }))
 }
 
 test "loads that clash in the same way go together, with a total that's true of them all" {
@@ -24,6 +24,11 @@ test "loads that clash in the same way go together, with a total that's true of 
   var blank = small_puzzle().fair.blank_notes()
   expect step_among(small_puzzle(), blank, 0, 3, [:load(1), :load(2), :load(3), :load(4)])
     == Step { entry: 0, stall: 3, ruled_out: [:load(1), :load(2)], clash: :too_little(0, 6) }
+}
+
+test "cords behind different blown fuses go together, with a reason that names each fuse once" {
+  expect common_reason(:stayed_lit(4, [1]), :stayed_lit(4, [2])) == some(:stayed_lit(4, [1, 2]))
+  expect common_reason(:stayed_lit(4, [1, 2]), :stayed_lit(4, [1])) == some(:stayed_lit(4, [1, 2]))
 }
 
 test "a mistake is pointed out before anything else" {
