@@ -57,6 +57,10 @@ These are claims in site/src/rules, and hold for any tree of cords and any diary
 - **Notes that still allow the answer never get a cross,** and the range on a meter includes the load
   of every wiring that the notes allow, given the fuses that the entry says blew (verdict.stet).
 - **A hint never rules out the truth,** and reports a mistake just when there is one (hints.stet).
+- **The facts in a reason about a stall's light are true** of every wiring that the notes, with any
+  cord that a hint supposes, allow. Either the stall went dark, and is behind none of the fuses that
+  blew, or it stayed lit, and is behind one of the fuses given, all of which blew (verdict.stet,
+  hints.stet). Putting those facts into words is only tested.
 
 ## What's only tested
 
@@ -66,7 +70,9 @@ These are claims in site/src/rules, and hold for any tree of cords and any diary
   49,995 puzzles were also set and solved by hints once, outside the tests.
 - That an entry whose stalls are all filled in gets a tick just when it fits, and that the meters'
   ranges are no wider than the notes make them.
-- The reasons given for crosses and hints, and turning marks in the notebook into notes.
+- The words of each reason, the reasons that are about loads, and that a lit stall's reason names no
+  fuse that it couldn't be behind.
+- Turning marks in the notebook into notes.
 - All that the page draws, says and saves. Page tests read back the diary, the meters, the leads and
   the switches.
 

@@ -23,6 +23,28 @@ pub type Clash =
   | too_little(fuse: Int, most: Int)
   | nothing_blows
 
+// Whether a clash has a stall's light, and the fuses that blew, as the entry does.
+pub spec fn Clash.quotes(self, entry: Entry) -> Bool {
+  match self {
+    :stayed_lit(stall, behind) => {
+      entry.light_of(stall) == :lit and behind.all(fuse => entry.fate_of(fuse) == :blew)
+    }
+    :went_dark(stall, blown) => entry.light_of(stall) == :dark and blown == entry.known_blown()
+    :too_much(_, _) | :too_little(_, _) | :nothing_blows => true
+  }
+}
+
+// Whether what a clash says about a stall's cord is true of this wiring.
+pub spec fn Clash.describes(self, grid: Grid, wiring: [Plug]) -> Bool {
+  match self {
+    :stayed_lit(stall, behind) =>
+      wiring.get(stall) is some(plug) and grid.is_cut_off(plug.cord, behind)
+    :went_dark(stall, blown) =>
+      wiring.get(stall) is some(plug) and not grid.is_cut_off(plug.cord, blown)
+    :too_much(_, _) | :too_little(_, _) | :nothing_blows => true
+  }
+}
+
 // What a stall is sure to add to the load on `fuse`.
 pub fn Options.least_share(self, grid: Grid, fuse: Int, blown: [Int]) -> Amps {
   if @cords.all(cord => grid.reaches(cord, fuse, blown)) { @loads.min() else 0 } else { 0 }
@@ -77,6 +99,11 @@ pub fn find_clash(grid: Grid, notes: [Options], entry: Entry) -> Clash? {
   require entry.is_about(notes.size)
   claim every wiring: List<Plug> {
     if allows(notes, wiring) and entry.fits(grid, wiring) { result is none }
+  }
+
+  claim if result is some(found) { found.quotes(entry) }
+  claim every wiring: List<Plug> {
+    if allows(notes, wiring) and result is some(found) { found.describes(grid, wiring) }
   }
 
   match entry.report {

@@ -1,5 +1,6 @@
 // Finds the next thing that a stuck player could work out.
 import ./clash { Clash, Options, allows }
+import ./grid { Plug }
 import ./notebook { Mark }
 import ./puzzle { Puzzle }
 import ./solver { Choice, clash_if, is_true_of }
@@ -17,6 +18,7 @@ pub fn find_hint(puzzle: Puzzle, notes: [Options]) -> Hint? {
   // It points out a mistake just when there is one, and never rules out the truth.
   claim (result is some(:mistake(_))) == not allows(notes, puzzle.answer)
   claim if result is some(:step(step)) { is_sound(puzzle, step) }
+  claim if result is some(:step(step)) { has_true_reason(puzzle, notes, step) }
 
   for stall, plug in puzzle.answer {
     if not notes[stall].cords.has(plug.cord) {
@@ -30,7 +32,15 @@ pub fn find_hint(puzzle: Puzzle, notes: [Options]) -> Hint? {
 
   var steps = List<Step>()
   for at, entry in puzzle.diary {
+    invariant every step in steps {
+      is_sound(puzzle, step) and has_true_reason(puzzle, notes, step)
+    }
+
     for stall in entry.running {
+      invariant every step in steps {
+        is_sound(puzzle, step) and has_true_reason(puzzle, notes, step)
+      }
+
       cords = notes[stall].cords.map(cord => Choice.cord(cord))
       loads = notes[stall].loads.map(load => Choice.load(load))
       if step_among(puzzle, notes, at, stall, cords) is some(step) { steps.push(step) }
@@ -44,6 +54,18 @@ pub fn find_hint(puzzle: Puzzle, notes: [Options]) -> Hint? {
 spec fn is_sound(puzzle: Puzzle, step: Step) -> Bool {
   0 <= step.stall < puzzle.answer.size
     and every choice in step.ruled_out { not is_true_of(choice, puzzle.answer[step.stall]) }
+}
+
+// Whether what a step says about a stall is true whichever of its choices is supposed.
+spec fn has_true_reason(puzzle: Puzzle, notes: [Options], step: Step) -> Bool {
+  entry = puzzle.diary.get(step.entry) else return false
+  step.clash.quotes(entry) and 0 <= step.stall < notes.size and every choice in step.ruled_out {
+    every wiring: List<Plug> {
+      if allows(notes, wiring) and is_true_of(choice, wiring[step.stall]) {
+        step.clash.describes(puzzle.fair.grid, wiring)
+      }
+    }
+  }
 }
 
 // Steps that need no sums come first, then short sums, and then those that rule out more.
@@ -67,9 +89,16 @@ fn step_among(
   require 0 <= entry < puzzle.diary.size and 0 <= stall < notes.size
   proved require allows(notes, puzzle.answer)
   claim if result is some(step) { is_sound(puzzle, step) }
+  claim if result is some(step) { has_true_reason(puzzle, notes, step) }
 
   var ruled_out = List<Choice>(), reason: Clash? = none
   for choice in choices {
+    invariant if reason is some(so_far) {
+      has_true_reason(puzzle, notes, Step { entry, stall, ruled_out, clash: so_far })
+    } else {
+      ruled_out.is_empty()
+    }
+
     found = clash_if(puzzle.fair.grid, notes, puzzle.diary[entry], stall, choice) else continue
     shared = common_reason(reason else found, found) else continue
     reason = shared

@@ -18,6 +18,13 @@ pub fn clash_if(grid: Grid, notes: [Options], entry: Entry, stall: Int, choice: 
     }
   }
 
+  claim if result is some(found) { found.quotes(entry) }
+  claim every wiring: List<Plug> {
+    if allows(notes, wiring) and is_true_of(choice, wiring[stall]) and result is some(found) {
+      found.describes(grid, wiring)
+    }
+  }
+
   var supposed = notes.list()
   match choice {
     :cord(cord) => supposed[stall].cords = [cord]
