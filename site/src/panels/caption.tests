@@ -1,5 +1,5 @@
 import test_tabs { open_tab }
-import ../playing { entries_marked, fill_in, remark }
+import ../playing { entries_marked, fill_in, meters, remark }
 
 with test_tabs
 
@@ -39,4 +39,20 @@ test "a reason names both fuses that blew" {
   tab.click("6:00")
   expect remark(tab)
     == "By your notes, Arcade wouldn’t be behind Blue or Red, the only fuses that blew, but it went dark."
+}
+
+const meter_warning = "The meters show the loads before any fuse blew."
+
+test "a smudged entry says that its meters are from before any fuse blew" {
+  tab = open_tab("/?fair=rain-1")
+  tab.click("6:45")
+  expect remark(tab) == meter_warning
+  fill_in(tab, "Coffee", "Blue", 3)
+  fill_in(tab, "Magic", "Blue", 5)
+  expect entries_marked(tab, "fits") == ["6:45"]
+  expect meters(tab) == ["carrying 8 A", "carrying 8 A", "carrying 8 A"]
+  expect remark(tab) == "Your notes fit this entry. {meter_warning}"
+  tab.click("Magic draws 1 A")
+  expect remark(tab)
+    == "By your notes, every fuse would have held, but something went dark. {meter_warning}"
 }
