@@ -1,4 +1,4 @@
-import test_tabs { open_tab }
+import test_tabs { BrowserTab, css, open_tab }
 import ../playing { entries_marked, fill_in, meters, remark }
 
 with test_tabs
@@ -55,4 +55,41 @@ test "a smudged entry says that its meters are from before any fuse blew" {
   tab.click("Magic draws 1 A")
   expect remark(tab)
     == "By your notes, every fuse would have held, but something went dark. {meter_warning}"
+}
+
+// Turns through the whole diary, and returns how many entries warn about their meters.
+fn count_warnings(tab: BrowserTab) -> Int {
+  var warnings = 0
+  for time in tab.texts(css(".diary .time")) {
+    tab.click(time)
+    is_warned = tab.screen().contains(meter_warning)
+    expect is_warned == (tab.count(css(".fuse-box.unknown")) > 0)
+    if is_warned { warnings += 1 }
+  }
+
+  warnings
+}
+
+test "the meters come with a warning just when the picture can't tell what blew" {
+  set_time_limit(120s)
+  tab = open_tab("/?fair=rain-1")
+  answer: List<(Text, Text, Int)> = [
+    ("Arcade", "Blue", 3),
+    ("Coffee", "Blue", 3),
+    ("Gelato", "Red", 5),
+    ("Karaoke", "Blue", 1),
+    ("Magic", "Blue", 5),
+    ("Ramen", "White", 2),
+  ]
+
+  for (stall, cord, load) in answer {
+    expect count_warnings(tab) == 3
+    fill_in(tab, stall, "White", 1)
+    expect count_warnings(tab) == 3
+    tab.click("Undo")
+    tab.click("Undo")
+    fill_in(tab, stall, cord, load)
+  }
+
+  expect tab.is_visible("Case closed") and count_warnings(tab) == 0
 }
