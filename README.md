@@ -15,7 +15,7 @@ It's written in Stet, whose pages are experimental. It has been tried only in Ch
 ## How to play
 
 - **Click a diary entry** to replay it. Each fuse's meter shows what your notes allow it to have
-  carried.
+  carried. A smudged entry's meters show the loads before any fuse blew, and its caption says so.
 - **Pick a cord and a load** on each stall's card, or drag a stall to a fuse box with a mouse.
   Right-click, or use Cross out, to rule something out.
 - An entry gets a tick when your notes fit it, and a cross, with the reason, when they can't.

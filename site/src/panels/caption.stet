@@ -25,17 +25,7 @@ view EntryCaption() {
         <strong>"{wording.time_of(game.shown_entry)} "</strong>
         {wording.story(game.moment, game.trades)}
       </p>
-      match game.verdicts[game.shown_entry] {
-        :undecided => <p class="remark muted">
-          "The meters show what your notes allow each fuse to have carried."
-        </p>
-        :fits => <p class="remark fits">"Your notes fit this entry."</p>
-        :clashes(clash) => {
-          <p class="remark clashes">
-            "By your notes, {wording.consequence(clash, game.puzzle.fair.grid, game.trades)}"
-          </p>
-        }
-      }
+      <Remark/>
     </div>
     <button class="icon ghost small" aria-label="Earlier entry" on.click={game.turn_page(-1)}>
       <Icon name={icons.chevron_left}/>
@@ -44,4 +34,23 @@ view EntryCaption() {
       <Icon name={icons.chevron_right}/>
     </button>
   </div>
+}
+
+view Remark() {
+  live is_smudged = game.moment.report == :smudged
+
+  <p class="remark muted">
+    match game.verdicts[game.shown_entry] {
+      :undecided => if not @is_smudged {
+        "The meters show what your notes allow each fuse to have carried."
+      }
+      :fits => <span class="fits">"Your notes fit this entry."</span>
+      :clashes(clash) => {
+        <span class="clashes">
+          "By your notes, {wording.consequence(clash, game.puzzle.fair.grid, game.trades)}"
+        </span>
+      }
+    }
+    if @is_smudged { " The meters show the loads before any fuse blew." }
+  </p>
 }
