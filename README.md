@@ -74,7 +74,7 @@ These are claims in site/src/rules, and hold for any tree of cords and any diary
   fuse that it couldn't be behind.
 - Turning marks in the notebook into notes.
 - All that the page draws, says and saves. Page tests read back the diary, the meters, the leads and
-  the switches.
+  the switches, and check that long reasons fit a phone.
 
 How the animations look was only checked by eye, in still pictures.
 

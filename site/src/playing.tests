@@ -49,3 +49,13 @@ pub fn solve_first_fair(tab: BrowserTab) {
   fill_in(tab, "Magic", "White", 2)
   fill_in(tab, "Ramen", "Red", 3)
 }
+
+// Whether all of an element's words lie within its frame.
+pub fn is_whole(tab: BrowserTab, target: Str, frame: Str) -> Bool {
+  (inner, outer) = (tab.bounding_box(target), tab.bounding_box(frame))
+  not tab.overflows_horizontally(target)
+    and outer.x <= inner.x
+    and inner.x + inner.width <= outer.x + outer.width
+    and outer.y <= inner.y
+    and inner.y + inner.height <= outer.y + outer.height
+}

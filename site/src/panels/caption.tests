@@ -1,5 +1,5 @@
 import test_tabs { BrowserTab, css, open_tab }
-import ../playing { entries_marked, fill_in, meters, remark }
+import ../playing { entries_marked, fill_in, is_whole, meters, remark }
 
 with test_tabs
 
@@ -92,4 +92,20 @@ test "the meters come with a warning just when the picture can't tell what blew"
   }
 
   expect tab.is_visible("Case closed") and count_warnings(tab) == 0
+}
+
+test "the longest remarks can be read whole on a phone, and don't move the picture" {
+  set_time_limit(120s)
+  tab = open_tab("/?fair=rain-5")
+  tab.resize(360, 740)
+  height = tab.bounding_box(css(".caption")).height
+  fill_in(tab, "Arcade", "White", 1)
+  for (time, ending) in [("6:00", "fuses that blew, but it went dark."), ("7:25", meter_warning)] {
+    tab.click(time)
+    expect remark(tab).starts_with("By your notes") and remark(tab).ends_with(ending)
+    expect is_whole(tab, css(".remark"), css(".caption"))
+    expect is_whole(tab, css(".caption"), css(".stage"))
+    expect not tab.overflows_horizontally(css("html"))
+    expect tab.bounding_box(css(".caption")).height == height
+  }
 }

@@ -1,5 +1,5 @@
 import test_tabs { BrowserTab, css, open_tab }
-import ../playing { caption, crossed, fill_in, settled }
+import ../playing { caption, crossed, fill_in, is_whole, settled }
 
 with test_tabs
 
@@ -35,6 +35,22 @@ test "a hint about a cord names the fuse that blew, even if the notes would blow
   expect tab.texts(css(".option.hinted")) == ["White"]
   expect hint_text(tab)
     == "If Burger were on White, then at 6:25 Burger wouldn’t be behind Red, the only fuse that blew, but it went dark."
+}
+
+test "a hint that names two fuses can be read whole on a phone" {
+  set_time_limit(120s)
+  tab = open_tab("/?fair=rain-5")
+  tab.resize(360, 740)
+  tab.click("Karaoke is on Red")
+  tab.click("Ramen is on Red")
+  tab.click("Get a hint")
+  tab.click("Tell me more")
+  expect hint_text(tab)
+    == "If Arcade were on White, then at 6:00 Arcade wouldn’t be behind Blue or Red, the only fuses that blew, but it went dark."
+  expect is_whole(tab, css(".hint p"), css(".hint"))
+  panel = tab.bounding_box(css(".hint"))
+  expect panel.x >= 0.0 and panel.x + panel.width <= 360.0
+  expect panel.y >= 0.0 and panel.y + panel.height <= 740.0
 }
 
 test "a hint about loads does the sum from the player's own notes" {
