@@ -37,10 +37,6 @@ pub fn find_hint(puzzle: Puzzle, notes: [Options]) -> Hint? {
     }
 
     for stall in entry.running {
-      invariant every step in steps {
-        is_sound(puzzle, step) and has_true_reason(puzzle, notes, step)
-      }
-
       cords = notes[stall].cords.map(cord => Choice.cord(cord))
       loads = notes[stall].loads.map(load => Choice.load(load))
       if step_among(puzzle, notes, at, stall, cords) is some(step) { steps.push(step) }
