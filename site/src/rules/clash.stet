@@ -19,30 +19,48 @@ pub type Clash =
   | stayed_lit(stall: Int, behind: List<Int>)
   // None of the stall's cords is behind any of the fuses that blew.
   | went_dark(stall: Int, blown: List<Int>)
+  // A fuse held, but would have carried this much or more.
   | too_much(fuse: Int, least: Int)
+  // A fuse blew, but would have carried this much or less.
   | too_little(fuse: Int, most: Int)
   | nothing_blows
 
-// Whether a clash has a stall's light, and the fuses that blew, as the entry does.
-pub spec fn Clash.quotes(self, entry: Entry) -> Bool {
+// Whether a clash has the lights and the fuses as the entry does, and a total that's on the wrong
+// side of its fuse's rating.
+pub spec fn Clash.quotes(self, grid: Grid, entry: Entry) -> Bool {
   match self {
     :stayed_lit(stall, behind) => {
       entry.light_of(stall) == :lit and behind.all(fuse => entry.fate_of(fuse) == :blew)
     }
     :went_dark(stall, blown) => entry.light_of(stall) == :dark and blown == entry.known_blown()
-    :too_much(_, _) | :too_little(_, _) | :nothing_blows => true
+    :too_much(fuse, least) =>
+      entry.fate_of(fuse) == :held and grid.cords.get(fuse) is some(cord) and least > cord.rating
+    :too_little(fuse, most) =>
+      entry.fate_of(fuse) == :blew and grid.cords.get(fuse) is some(cord) and most <= cord.rating
+    :nothing_blows => entry.report == :smudged
   }
 }
 
-// Whether what a clash says about a stall's cord is true of this wiring.
-pub spec fn Clash.describes(self, grid: Grid, wiring: [Plug]) -> Bool {
-  match self {
+// Whether what a clash says about a stall's cord, or about the loads, is true of this wiring. A
+// total takes the entry's blown fuses as given, whichever ones this wiring would really blow.
+pub spec fn Clash.describes(self, grid: Grid, entry: Entry, wiring: [Plug]) -> Bool {
+  entry.is_about(wiring.size) and match self {
     :stayed_lit(stall, behind) =>
       wiring.get(stall) is some(plug) and grid.is_cut_off(plug.cord, behind)
     :went_dark(stall, blown) =>
       wiring.get(stall) is some(plug) and not grid.is_cut_off(plug.cord, blown)
-    :too_much(_, _) | :too_little(_, _) | :nothing_blows => true
+    :too_much(fuse, least) =>
+      grid.load_on(fuse, wiring, entry.running, entry.known_blown()) >= least
+    :too_little(fuse, most) =>
+      grid.load_on(fuse, wiring, entry.running, entry.known_blown()) <= most
+    :nothing_blows => grid.settle(wiring, entry.running).is_empty()
   }
+}
+
+// A reason is never beside the point. If it's true of a wiring, that wiring doesn't fit the entry.
+pub proof fn a_true_reason_refutes(clash: Clash, grid: Grid, entry: Entry, wiring: [Plug]) {
+  require clash.quotes(grid, entry) and clash.describes(grid, entry, wiring)
+  claim not entry.fits(grid, wiring)
 }
 
 // What a stall is sure to add to the load on `fuse`.
@@ -101,9 +119,9 @@ pub fn find_clash(grid: Grid, notes: [Options], entry: Entry) -> Clash? {
     if allows(notes, wiring) and entry.fits(grid, wiring) { result is none }
   }
 
-  claim if result is some(found) { found.quotes(entry) }
+  claim if result is some(found) { found.quotes(grid, entry) }
   claim every wiring: List<Plug> {
-    if allows(notes, wiring) and result is some(found) { found.describes(grid, wiring) }
+    if allows(notes, wiring) and result is some(found) { found.describes(grid, entry, wiring) }
   }
 
   match entry.report {

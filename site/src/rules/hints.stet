@@ -52,16 +52,18 @@ spec fn is_sound(puzzle: Puzzle, step: Step) -> Bool {
     and every choice in step.ruled_out { not is_true_of(choice, puzzle.answer[step.stall]) }
 }
 
-// Whether what a step says about a stall is true whichever of its choices is supposed.
+// Whether a step's reason is true whichever of its choices is supposed.
 spec fn has_true_reason(puzzle: Puzzle, notes: [Options], step: Step) -> Bool {
   entry = puzzle.diary.get(step.entry) else return false
-  step.clash.quotes(entry) and 0 <= step.stall < notes.size and every choice in step.ruled_out {
-    every wiring: List<Plug> {
-      if allows(notes, wiring) and is_true_of(choice, wiring[step.stall]) {
-        step.clash.describes(puzzle.fair.grid, wiring)
+  step.clash.quotes(puzzle.fair.grid, entry)
+    and 0 <= step.stall < notes.size
+    and every choice in step.ruled_out {
+      every wiring: List<Plug> {
+        if allows(notes, wiring) and is_true_of(choice, wiring[step.stall]) {
+          step.clash.describes(puzzle.fair.grid, entry, wiring)
+        }
       }
     }
-  }
 }
 
 // Steps that need no sums come first, then short sums, and then those that rule out more.

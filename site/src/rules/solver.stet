@@ -18,10 +18,10 @@ pub fn clash_if(grid: Grid, notes: [Options], entry: Entry, stall: Int, choice: 
     }
   }
 
-  claim if result is some(found) { found.quotes(entry) }
+  claim if result is some(found) { found.quotes(grid, entry) }
   claim every wiring: List<Plug> {
     if allows(notes, wiring) and is_true_of(choice, wiring[stall]) and result is some(found) {
-      found.describes(grid, wiring)
+      found.describes(grid, entry, wiring)
     }
   }
 

@@ -14,11 +14,11 @@ pub fn judge(puzzle: Puzzle, notes: [Options], at: Int) -> Verdict {
   // A player who has made no mistake is never told that they have.
   claim if allows(notes, puzzle.answer) { result is not :clashes(_) }
 
-  // What a cross says about a stall is true however the rest of the notes are filled in.
-  claim if result is :clashes(found) { found.quotes(puzzle.diary[at]) }
+  // What a cross says is true however the rest of the notes are filled in.
+  claim if result is :clashes(found) { found.quotes(puzzle.fair.grid, puzzle.diary[at]) }
   claim every wiring: List<Plug> {
     if allows(notes, wiring) and result is :clashes(found) {
-      found.describes(puzzle.fair.grid, wiring)
+      found.describes(puzzle.fair.grid, puzzle.diary[at], wiring)
     }
   }
 
