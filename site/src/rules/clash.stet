@@ -1,7 +1,7 @@
 // The reasoning that a player can do with one diary entry. It adds up the least and the most that
 // each fuse could have carried, and compares those totals with what the fuse did.
 import ./diary { Entry, Outcome }
-import ./grid { Amps, Grid, Plug }
+import ./grid { Amps, Grid, Plug, settles_one_way }
 
 // What hasn't been ruled out for one stall. A list of these, one for each stall, is called notes.
 pub data Options { cords: List<Int>, loads: List<Amps> }
@@ -112,9 +112,41 @@ pub proof fn totals_are_bounds(
   )
 }
 
+// Whether each light and each fuse, taken by itself, could have done what the entry says.
+pub spec fn is_plausible(grid: Grid, notes: [Options], entry: Entry) -> Bool {
+  entry.is_about(notes.size) and match entry.report {
+    :legible(outcome) => {
+      lights_agree(grid, notes, entry.running, outcome)
+        and totals_agree(grid, notes, entry.running, outcome.blown)
+    }
+    :smudged => any fuse, cord in grid.cords {
+      most_on(grid, fuse, notes, entry.running, []) > cord.rating
+    }
+  }
+}
+
+spec fn lights_agree(grid: Grid, notes: [Options], running: [Int], outcome: Outcome) -> Bool {
+  every stall in running {
+    any cord in notes[stall].cords {
+      grid.is_cut_off(cord, outcome.blown) == outcome.dark.has(stall)
+    }
+  }
+}
+
+spec fn totals_agree(grid: Grid, notes: [Options], running: [Int], blown: [Int]) -> Bool {
+  every fuse, cord in grid.cords {
+    if blown.has(fuse) {
+      most_on(grid, fuse, notes, running, blown) > cord.rating
+    } else {
+      least_on(grid, fuse, notes, running, blown) <= cord.rating
+    }
+  }
+}
+
 // Returns a reason why no wiring that the notes allow can fit the entry, if it can see one.
 pub fn find_clash(grid: Grid, notes: [Options], entry: Entry) -> Clash? {
   require entry.is_about(notes.size)
+  claim (result is none) == is_plausible(grid, notes, entry)
   claim every wiring: List<Plug> {
     if allows(notes, wiring) and entry.fits(grid, wiring) { result is none }
   }
@@ -133,8 +165,68 @@ pub fn find_clash(grid: Grid, notes: [Options], entry: Entry) -> Clash? {
   }
 }
 
+// Whether the notes leave just one cord and one load for each of these stalls.
+pub spec fn are_filled_in(notes: [Options], stalls: [Int]) -> Bool {
+  every stall in stalls {
+    0 <= stall < notes.size and notes[stall].cords.size == 1 and notes[stall].loads.size == 1
+  }
+}
+
+// Once an entry's stalls are filled in, no misfit gets past `find_clash`. `truth` only shows that
+// the entry is one that a fair could write.
+pub proof fn no_clash_is_a_fit(
+  grid: Grid,
+  notes: [Options],
+  entry: Entry,
+  truth: [Plug],
+  wiring: [Plug],
+) {
+  require is_plausible(grid, notes, entry) and entry.fits(grid, truth)
+  require allows(notes, wiring) and are_filled_in(notes, entry.running)
+  claim entry.fits(grid, wiring)
+
+  (running, blown) = (entry.running, entry.known_blown())
+  prove every fuse in 0..grid.cords.size {
+    least_on(grid, fuse, notes, running, blown) == grid.load_on(fuse, wiring, running, blown)
+      and most_on(grid, fuse, notes, running, blown) == grid.load_on(fuse, wiring, running, blown)
+  } by {
+    totals_are_exact(grid, fuse, notes, wiring, running, blown)
+  }
+
+  if entry.report is :legible(written) {
+    settles_one_way(grid, wiring, running, blown)
+    prove every stall in running {
+      grid.is_cut_off(wiring[stall].cord, blown) == written.dark.has(stall)
+        and grid.is_cut_off(truth[stall].cord, blown) == written.dark.has(stall)
+    }
+
+    filter_same(
+      running,
+      stall => grid.is_cut_off(wiring[stall].cord, blown),
+      stall => grid.is_cut_off(truth[stall].cord, blown),
+    )
+  } else {
+    diary.a_blown_fuse_shows(grid, wiring, running)
+    prove not grid.settle(wiring, running).is_empty()
+  }
+}
+
+proof fn totals_are_exact(
+  grid: Grid,
+  fuse: Int,
+  notes: [Options],
+  wiring: [Plug],
+  running: [Int],
+  blown: [Int],
+) {
+  require allows(notes, wiring) and are_filled_in(notes, running)
+  claim least_on(grid, fuse, notes, running, blown) == grid.load_on(fuse, wiring, running, blown)
+  claim most_on(grid, fuse, notes, running, blown) == grid.load_on(fuse, wiring, running, blown)
+}
+
 fn clash_of_lights(grid: Grid, notes: [Options], running: [Int], outcome: Outcome) -> Clash? {
   require every stall in running { 0 <= stall < notes.size }
+  claim (result is none) == lights_agree(grid, notes, running, outcome)
   claim every wiring: List<Plug> {
     if allows(notes, wiring) and diary.outcome_of(grid, wiring, running) == outcome {
       result is none
@@ -156,6 +248,7 @@ fn clash_of_lights(grid: Grid, notes: [Options], running: [Int], outcome: Outcom
 
 fn clash_of_totals(grid: Grid, notes: [Options], running: [Int], blown: [Int]) -> Clash? {
   require every stall in running { 0 <= stall < notes.size }
+  claim (result is none) == totals_agree(grid, notes, running, blown)
   claim every wiring: List<Plug> {
     if allows(notes, wiring) and grid.settle(wiring, running) == blown { result is none }
   }

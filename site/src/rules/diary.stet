@@ -45,6 +45,20 @@ pub fn outcome_of(grid: Grid, wiring: [Plug], running: [Int]) -> Outcome {
   Outcome { dark: running.filter(stall => grid.is_cut_off(wiring[stall].cord, blown)), blown }
 }
 
+// No fuse blows unseen: something goes dark just when a fuse has blown.
+pub proof fn a_blown_fuse_shows(grid: Grid, wiring: [Plug], running: [Int]) {
+  require every stall in running { 0 <= stall < wiring.size }
+  claim outcome_of(grid, wiring, running).dark.is_empty() == grid.settle(wiring, running).is_empty()
+
+  blown = grid.settle(wiring, running)
+  dark = outcome_of(grid, wiring, running).dark
+  if blown.first() is some(fuse) and dark.is_empty() {
+    prove blown.has(fuse)
+    prove every stall in running { not dark.has(stall) }
+    sum_le(running, stall => grid.share(wiring[stall], fuse, blown), _ => 0)
+  }
+}
+
 // Whether a fair that was wired this way would have done what the entry says.
 pub fn Entry.fits(self, grid: Grid, wiring: [Plug]) -> Bool {
   if not @is_about(wiring.size) { return false }

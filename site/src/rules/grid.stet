@@ -84,6 +84,7 @@ pub fn Grid.settle(self, wiring: [Plug], running: [Int]) -> List<Int> {
   }
 
   claim every fuse in result { 0 <= fuse < @cords.size }
+  claim is_farthest_first(result)
 
   var blown = List<Int>()
   for fuse, cord in reverse @cords {
@@ -107,6 +108,46 @@ pub fn Grid.settle(self, wiring: [Plug], running: [Int]) -> List<Int> {
   }
 
   blown
+}
+
+pub spec fn is_farthest_first(fuses: [Int]) -> Bool {
+  every later in 0..fuses.size {
+    every earlier in 0..later { fuses[earlier] > fuses[later] }
+  }
+}
+
+// Whether these are just the fuses that are overloaded, given what the farther ones cut off.
+pub spec fn keeps_the_rule(grid: Grid, wiring: [Plug], running: [Int], blown: [Int]) -> Bool {
+  blown.all(fuse => 0 <= fuse < grid.cords.size) and every fuse, cord in grid.cords {
+    blown.has(fuse) == (grid.load_on(fuse, wiring, running, blown) > cord.rating)
+  }
+}
+
+// Fuses can settle in only one way, so a list that keeps the rule is the one that `settle` gives.
+pub proof fn settles_one_way(grid: Grid, wiring: [Plug], running: [Int], blown: [Int]) {
+  require every stall in running { 0 <= stall < wiring.size }
+  require is_farthest_first(blown) and keeps_the_rule(grid, wiring, running, blown)
+  claim grid.settle(wiring, running) == blown
+
+  settled = grid.settle(wiring, running)
+  agree_from(0, grid, wiring, running, settled, blown)
+  prove every fuse in settled { blown.has(fuse) }
+  prove every fuse in blown { settled.has(fuse) }
+  same_members_sorted(settled, blown, (a, b) => a > b)
+}
+
+// Two lists that keep the rule agree on the farthest fuse, and so on the next, and so on.
+proof fn agree_from(fuse: Int, grid: Grid, wiring: [Plug], running: [Int], a: [Int], b: [Int]) {
+  require every stall in running { 0 <= stall < wiring.size }
+  require fuse >= 0
+  require keeps_the_rule(grid, wiring, running, a) and keeps_the_rule(grid, wiring, running, b)
+  claim every other in fuse..grid.cords.size { a.has(other) == b.has(other) }
+  decreases max(grid.cords.size - fuse, 0)
+
+  if fuse < grid.cords.size {
+    agree_from(fuse + 1, grid, wiring, running, a, b)
+    same_beyond(grid, fuse, wiring, running, a, b)
+  }
 }
 
 // The load on a fuse depends only on which farther fuses have blown.

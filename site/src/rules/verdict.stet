@@ -1,5 +1,5 @@
 // How the player's notes stand against the diary.
-import ./clash { Clash, Options, allows, find_clash, least_on, most_on }
+import ./clash { Clash, Options, allows, are_filled_in, find_clash, least_on, most_on }
 import ./diary { Entry }
 import ./grid { Grid, Plug }
 import ./puzzle { Puzzle }
@@ -13,6 +13,22 @@ pub fn judge(puzzle: Puzzle, notes: [Options], at: Int) -> Verdict {
 
   // A player who has made no mistake is never told that they have.
   claim if allows(notes, puzzle.answer) { result is not :clashes(_) }
+
+  // A tick is true of every wiring that the notes allow, and a cross says that none of them fits.
+  claim every wiring: List<Plug> {
+    if allows(notes, wiring) and result != :undecided {
+      (result == :fits) == puzzle.diary[at].fits(puzzle.fair.grid, wiring)
+    }
+  } by {
+    if result == :fits {
+      clash.no_clash_is_a_fit(puzzle.fair.grid, notes, puzzle.diary[at], puzzle.answer, wiring)
+    }
+  }
+
+  // An entry whose stalls are filled in gets one or the other, and no other entry gets a tick.
+  claim if result is not :clashes(_) {
+    (result == :fits) == are_filled_in(notes, puzzle.diary[at].running)
+  }
 
   // What a cross says is true however the rest of the notes are filled in.
   claim if result is :clashes(found) { found.quotes(puzzle.fair.grid, puzzle.diary[at]) }
