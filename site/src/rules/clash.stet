@@ -13,6 +13,11 @@ pub spec fn allows(notes: [Options], wiring: [Plug]) -> Bool {
   }
 }
 
+// Whether every stall still has a cord and a load.
+pub spec fn has_answers(notes: [Options]) -> Bool {
+  every options in notes { options.cords.size > 0 and options.loads.size > 0 }
+}
+
 // Why some notes can't be squared with an entry.
 pub type Clash =
   // Each of the stall's cords is behind one of these fuses, which blew.
@@ -110,6 +115,55 @@ pub proof fn totals_are_bounds(
     stall => grid.share(wiring[stall], fuse, blown),
     stall => notes[stall].most_share(grid, fuse, blown),
   )
+}
+
+// Neither total could be any closer, since some wiring that the notes allow comes to each.
+pub proof fn totals_are_reached(
+  grid: Grid,
+  fuse: Int,
+  notes: [Options],
+  running: [Int],
+  blown: [Int],
+) {
+  require has_answers(notes) and every stall in running { 0 <= stall < notes.size }
+  claim any wiring: List<Plug> {
+    allows(notes, wiring)
+      and grid.load_on(fuse, wiring, running, blown) == least_on(grid, fuse, notes, running, blown)
+  }
+
+  claim any wiring: List<Plug> {
+    allows(notes, wiring)
+      and grid.load_on(fuse, wiring, running, blown) == most_on(grid, fuse, notes, running, blown)
+  }
+
+  light = notes.map(options => lightest_plug(options, grid, fuse, blown))
+  prove allows(notes, light)
+  prove grid.load_on(fuse, light, running, blown) == least_on(grid, fuse, notes, running, blown)
+  heavy = notes.map(options => heaviest_plug(options, grid, fuse, blown))
+  prove allows(notes, heavy)
+  prove grid.load_on(fuse, heavy, running, blown) == most_on(grid, fuse, notes, running, blown)
+}
+
+fn lightest_plug(options: Options, grid: Grid, fuse: Int, blown: [Int]) -> Plug {
+  claim if options.cords.size > 0 and options.loads.size > 0 {
+    options.cords.has(result.cord)
+      and options.loads.has(result.load)
+      and grid.share(result, fuse, blown) == options.least_share(grid, fuse, blown)
+  }
+
+  away = options.cords.first_where(cord => not grid.reaches(cord, fuse, blown))
+  Plug { cord: away else options.cords.first() else 0, load: options.loads.min() else 0 }
+}
+
+fn heaviest_plug(options: Options, grid: Grid, fuse: Int, blown: [Int]) -> Plug {
+  claim if options.cords.size > 0 and options.loads.size > 0 {
+    options.cords.has(result.cord)
+      and options.loads.has(result.load)
+      and grid.share(result, fuse, blown) == options.most_share(grid, fuse, blown)
+  }
+
+  through = options.cords.first_where(cord => grid.reaches(cord, fuse, blown))
+  Plug { cord: through else options.cords.first() else 0, load: options.loads.max() else 0 }
 }
 
 // Whether each light and each fuse, taken by itself, could have done what the entry says.

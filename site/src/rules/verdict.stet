@@ -1,5 +1,5 @@
 // How the player's notes stand against the diary.
-import ./clash { Clash, Options, allows, are_filled_in, find_clash, least_on, most_on }
+import ./clash { Clash, Options, allows, are_filled_in, find_clash, has_answers, least_on, most_on }
 import ./diary { Entry }
 import ./grid { Grid, Plug }
 import ./puzzle { Puzzle }
@@ -65,8 +65,22 @@ pub fn read_meter(grid: Grid, notes: [Options], entry: Entry, fuse: Int) -> Read
     clash.totals_are_bounds(grid, fuse, notes, wiring, entry.running, entry.known_blown())
   }
 
+  // The range is no wider than it has to be, since the notes allow a wiring at each end of it.
+  claim if has_answers(notes) {
+    is_possible(result.least, grid, notes, entry, fuse)
+      and is_possible(result.most, grid, notes, entry, fuse)
+  } by {
+    clash.totals_are_reached(grid, fuse, notes, entry.running, entry.known_blown())
+  }
+
   Reading {
     least: least_on(grid, fuse, notes, entry.running, entry.known_blown()),
     most: most_on(grid, fuse, notes, entry.running, entry.known_blown()),
+  }
+}
+
+spec fn is_possible(load: Int, grid: Grid, notes: [Options], entry: Entry, fuse: Int) -> Bool {
+  any wiring: List<Plug> {
+    allows(notes, wiring) and grid.load_on(fuse, wiring, entry.running, entry.known_blown()) == load
   }
 }
