@@ -2,6 +2,7 @@
 // each fuse could have carried, and compares those totals with what the fuse did.
 import ./diary { Entry, Outcome }
 import ./grid { Amps, Grid, Plug, settles_one_way }
+import ./numbers { is_rising }
 
 // What hasn't been ruled out for one stall. A list of these, one for each stall, is called notes.
 pub data Options { cords: List<Int>, loads: List<Amps> }
@@ -16,6 +17,11 @@ pub spec fn allows(notes: [Options], wiring: [Plug]) -> Bool {
 // Whether every stall still has a cord and a load.
 pub spec fn has_answers(notes: [Options]) -> Bool {
   every options in notes { options.cords.size > 0 and options.loads.size > 0 }
+}
+
+// Whether no cord or load is listed twice, so that a list of one means that it's settled.
+pub spec fn has_no_repeats(notes: [Options]) -> Bool {
+  every options in notes { is_rising(options.cords) and is_rising(options.loads) }
 }
 
 // Why some notes can't be squared with an entry.

@@ -15,3 +15,9 @@ pub fn subsets_below(count: Size) -> List<List<Int>> {
 }
 
 expect subsets_below(2) == [[], [0], [1], [0, 1]]
+
+pub spec fn is_rising(numbers: [Int]) -> Bool {
+  every later in 0..numbers.size {
+    every earlier in 0..later { numbers[earlier] < numbers[later] }
+  }
+}

@@ -2,8 +2,8 @@
 import ./clash { Options, allows }
 import ./diary { Entry }
 import ./grid { Amps, Grid, Plug }
-import ./numbers { below }
-import ./solver
+import ./numbers { below, is_rising }
+import ./solver { Choice }
 
 // What the player is told, apart from the diary. Each stall draws from 1 A to `max_load`.
 pub data Fair { grid: Grid, stall_count: Size, max_load: Amps }
@@ -15,6 +15,14 @@ pub spec fn Fair.could_have(self, wiring: [Plug]) -> Bool {
   }
 }
 
+// Whether a stall's card has this choice on it.
+pub spec fn Fair.offers(self, choice: Choice) -> Bool {
+  match choice {
+    :cord(cord) => 0 <= cord < @grid.cords.size
+    :load(load) => 1 <= load <= @max_load
+  }
+}
+
 pub fn Fair.cords(self) -> List<Int> {
   claim every cord: Int { result.has(cord) == (0 <= cord < @grid.cords.size) }
 
@@ -23,6 +31,7 @@ pub fn Fair.cords(self) -> List<Int> {
 
 pub fn Fair.loads(self) -> List<Amps> {
   claim every load: Amps { result.has(load) == (1 <= load <= @max_load) }
+  claim is_rising(result)
 
   var loads = List<Amps>()
   for at in 0..@max_load { loads.push(Amps(at + 1)) }
