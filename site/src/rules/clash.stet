@@ -24,6 +24,15 @@ pub spec fn has_no_repeats(notes: [Options]) -> Bool {
   every options in notes { is_rising(options.cords) and is_rising(options.loads) }
 }
 
+pub spec fn Options.is_within(self, wider: Options) -> Bool {
+  @cords.all(cord => wider.cords.has(cord)) and @loads.all(load => wider.loads.has(load))
+}
+
+// Whether these notes have ruled out all that the wider ones have.
+pub spec fn are_within(notes: [Options], wider: [Options]) -> Bool {
+  notes.size == wider.size and every stall, options in notes { options.is_within(wider[stall]) }
+}
+
 // Why some notes can't be squared with an entry.
 pub type Clash =
   // Each of the stall's cords is behind one of these fuses, which blew.
@@ -201,6 +210,45 @@ spec fn totals_agree(grid: Grid, notes: [Options], running: [Int], blown: [Int])
       least_on(grid, fuse, notes, running, blown) <= cord.rating
     }
   }
+}
+
+// Crossing more out never hides a clash.
+pub proof fn wider_is_plausible(grid: Grid, notes: [Options], wider: [Options], entry: Entry) {
+  require has_answers(notes) and are_within(notes, wider) and is_plausible(grid, notes, entry)
+  claim is_plausible(grid, wider, entry)
+
+  (running, blown) = (entry.running, entry.known_blown())
+  prove every fuse in 0..grid.cords.size {
+    least_on(grid, fuse, wider, running, blown) <= least_on(grid, fuse, notes, running, blown)
+      and most_on(grid, fuse, notes, running, blown) <= most_on(grid, fuse, wider, running, blown)
+  } by {
+    totals_widen(grid, fuse, notes, wider, running, blown)
+  }
+}
+
+proof fn totals_widen(
+  grid: Grid,
+  fuse: Int,
+  notes: [Options],
+  wider: [Options],
+  running: [Int],
+  blown: [Int],
+) {
+  require every stall in running { 0 <= stall < notes.size }
+  require has_answers(notes) and are_within(notes, wider)
+  claim least_on(grid, fuse, wider, running, blown) <= least_on(grid, fuse, notes, running, blown)
+  claim most_on(grid, fuse, notes, running, blown) <= most_on(grid, fuse, wider, running, blown)
+
+  sum_le(
+    running,
+    stall => wider[stall].least_share(grid, fuse, blown),
+    stall => notes[stall].least_share(grid, fuse, blown),
+  )
+  sum_le(
+    running,
+    stall => notes[stall].most_share(grid, fuse, blown),
+    stall => wider[stall].most_share(grid, fuse, blown),
+  )
 }
 
 // Returns a reason why no wiring that the notes allow can fit the entry, if it can see one.

@@ -1,9 +1,9 @@
 // A puzzle, which can't be made unless its diary determines every cord and every load.
-import ./clash { Options, allows }
+import ./clash { Options, allows, are_within }
 import ./diary { Entry }
 import ./grid { Amps, Grid, Plug }
 import ./numbers { below, is_rising }
-import ./solver { Choice }
+import ./solver { Choice, is_dead_end }
 
 // What the player is told, apart from the diary. Each stall draws from 1 A to `max_load`.
 pub data Fair { grid: Grid, stall_count: Size, max_load: Amps }
@@ -39,10 +39,21 @@ pub fn Fair.loads(self) -> List<Amps> {
   loads
 }
 
+// Whether these notes have only what's on the stalls' cards.
+pub spec fn Fair.could_note(self, notes: [Options]) -> Bool {
+  notes.size == @stall_count and every options in notes {
+    options.cords.all(cord => @offers(:cord(cord)))
+      and options.loads.all(load => @offers(:load(load)))
+  }
+}
+
 // The notes of someone who hasn't read the diary yet.
 pub fn Fair.blank_notes(self) -> List<Options> {
   claim result.size == @stall_count
   claim every wiring: List<Plug> { allows(result, wiring) == @could_have(wiring) }
+  claim every notes: List<Options> {
+    if @could_note(notes) { are_within(notes, result) }
+  }
 
   List.filled(@stall_count, Options { cords: @cords(), loads: @loads() })
 }
@@ -62,6 +73,19 @@ pub type Puzzle {
   claim every wiring: List<Plug> {
     if @fair.is_explained_by(@diary, wiring) { wiring == @answer }
   }
+  // Nobody has to guess. The diary has more to tell until nothing is left but the answer.
+  claim every notes: List<Options> {
+    if @fair.could_note(notes) and is_dead_end(@fair.grid, notes, @diary) {
+      leave_only(notes, @answer)
+    }
+  }
+
+pub spec fn leave_only(notes: [Options], wiring: [Plug]) -> Bool {
+  notes.size == wiring.size and every stall, plug in wiring {
+    notes[stall].cords.all(cord => cord == plug.cord)
+      and notes[stall].loads.all(load => load == plug.load)
+  }
+}
 
 // Returns none unless the solver can work out the whole wiring from the diary.
 pub fn Puzzle.of(fair: Fair, diary: [Entry]) -> Puzzle? {

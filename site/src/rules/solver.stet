@@ -1,7 +1,7 @@
 // Solves a puzzle as a player would. It takes one entry at a time, supposes each option in turn,
 // and crosses out those that clash. It never guesses.
 import json { Json }
-import ./clash { Clash, Options, allows, find_clash }
+import ./clash { Clash, Options, allows, are_within, find_clash, has_answers, is_plausible }
 import ./diary { Entry }
 import ./grid { Amps, Grid, Plug }
 
@@ -9,9 +9,62 @@ import ./grid { Amps, Grid, Plug }
 pub type Choice = cord(Int) | load(Amps)
 pub Choice is Json
 
+// The notes as they'd be if `choice` were picked for the stall.
+spec fn supposing(notes: [Options], stall: Int, choice: Choice) -> [Options] {
+  notes.with_item_at(stall, match choice {
+    :cord(cord) => Options { ..notes[stall], cords: [cord] }
+    :load(load) => Options { ..notes[stall], loads: [load] }
+  })
+}
+
+// Whether the entry is still plausible once `choice` is supposed of the stall.
+pub spec fn survives(
+  grid: Grid,
+  notes: [Options],
+  entry: Entry,
+  stall: Int,
+  choice: Choice,
+) -> Bool {
+  is_plausible(grid, supposing(notes, stall, choice), entry)
+}
+
+// Whether the entry rules out none of a stall's options.
+pub spec fn tells_nothing(grid: Grid, notes: [Options], entry: Entry, stall: Int) -> Bool {
+  (every cord in notes[stall].cords { survives(grid, notes, entry, stall, :cord(cord)) })
+    and every load in notes[stall].loads { survives(grid, notes, entry, stall, :load(load)) }
+}
+
+// Whether a player with these notes could get no further, one entry at a time.
+pub spec fn is_dead_end(grid: Grid, notes: [Options], diary: [Entry]) -> Bool {
+  has_answers(notes) and every entry in diary {
+    every stall in entry.running { tells_nothing(grid, notes, entry, stall) }
+  }
+}
+
+proof fn survives_in_wider(
+  grid: Grid,
+  notes: [Options],
+  wider: [Options],
+  entry: Entry,
+  stall: Int,
+  choice: Choice,
+) {
+  require 0 <= stall < notes.size and has_answers(notes) and are_within(notes, wider)
+  require survives(grid, notes, entry, stall, choice)
+  claim survives(grid, wider, entry, stall, choice)
+
+  clash.wider_is_plausible(
+    grid,
+    supposing(notes, stall, choice),
+    supposing(wider, stall, choice),
+    entry,
+  )
+}
+
 // Returns the clash that would follow if `choice` were true of the stall.
 pub fn clash_if(grid: Grid, notes: [Options], entry: Entry, stall: Int, choice: Choice) -> Clash? {
   require entry.is_about(notes.size) and 0 <= stall < notes.size
+  claim (result is none) == survives(grid, notes, entry, stall, choice)
   claim every wiring: List<Plug> {
     if allows(notes, wiring) and entry.fits(grid, wiring) and is_true_of(choice, wiring[stall]) {
       result is none
@@ -52,6 +105,21 @@ pub fn surviving(grid: Grid, notes: [Options], entry: Entry, stall: Int) -> Opti
 
   claim every cord in result.cords { notes[stall].cords.has(cord) }
   claim every load in result.loads { notes[stall].loads.has(load) }
+  claim every stuck: List<Options> {
+    if are_within(stuck, notes)
+        and has_answers(stuck)
+        and tells_nothing(grid, stuck, entry, stall) {
+      stuck[stall].is_within(result)
+    }
+  } by {
+    prove every cord in stuck[stall].cords { survives(grid, notes, entry, stall, :cord(cord)) } by {
+      survives_in_wider(grid, stuck, notes, entry, stall, :cord(cord))
+    }
+
+    prove every load in stuck[stall].loads { survives(grid, notes, entry, stall, :load(load)) } by {
+      survives_in_wider(grid, stuck, notes, entry, stall, :load(load))
+    }
+  }
 
   var left = copy notes[stall]
   if left.cords.size > 1 {
@@ -75,6 +143,12 @@ pub fn narrow(grid: Grid, edit notes: List<Options>, entry: Entry) -> Bool {
 
   claim every wiring: List<Plug> {
     if allows(old notes, wiring) and entry.fits(grid, wiring) { allows(notes, wiring) }
+  }
+
+  claim every stuck: List<Options> {
+    if are_within(stuck, old notes) and is_dead_end(grid, stuck, [entry]) {
+      are_within(stuck, notes)
+    }
   }
 
   var has_changed = false
@@ -101,6 +175,11 @@ pub fn deduce(grid: Grid, edit notes: List<Options>, diary: [Entry]) {
     if allows(old notes, wiring) and every entry in diary { entry.fits(grid, wiring) } {
       allows(notes, wiring)
     }
+  }
+
+  // It never gets past a place where a player could be stuck, whatever order they worked in.
+  claim every stuck: List<Options> {
+    if are_within(stuck, old notes) and is_dead_end(grid, stuck, diary) { are_within(stuck, notes) }
   }
 
   var has_changed = true
