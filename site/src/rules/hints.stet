@@ -1,9 +1,10 @@
 // Finds the next thing that a stuck player could work out.
-import ./clash { Clash, Options, allows }
+import ./clash { Clash, Options, allows, has_no_repeats }
 import ./grid { Plug }
 import ./notebook { Mark }
 import ./puzzle { Puzzle }
-import ./solver { Choice, clash_if, is_true_of }
+import ./solver { Choice, clash_if, is_dead_end, is_true_of, survives, tells_nothing }
+import ./verdict { is_solved }
 
 // Some of a stall's options, all of which clash with one entry in the same way.
 pub data Step { entry: Int, stall: Int, ruled_out: List<Choice>, clash: Clash }
@@ -11,12 +12,18 @@ pub data Step { entry: Int, stall: Int, ruled_out: List<Choice>, clash: Clash }
 // A mistake holds the truth that the notes have ruled out.
 pub type Hint = mistake(Mark) | step(Step)
 
-// Returns none only if the puzzle is solved.
 pub fn find_hint(puzzle: Puzzle, notes: [Options]) -> Hint? {
   require notes.size == puzzle.fair.stall_count
 
+  // Nobody has to guess, since there's a hint until the puzzle is solved.
+  claim if puzzle.fair.could_note(notes) and has_no_repeats(notes) {
+    (result is none) == is_solved(puzzle, notes)
+  }
+
   // It points out a mistake just when there is one, and never rules out the truth.
   claim (result is some(:mistake(_))) == not allows(notes, puzzle.answer)
+  claim if result is some(:mistake(truth)) { is_lost_truth(puzzle, notes, truth) }
+  claim if result is some(:step(step)) { is_news(puzzle, notes, step) }
   claim if result is some(:step(step)) { is_sound(puzzle, step) }
   claim if result is some(:step(step)) { has_true_reason(puzzle, notes, step) }
 
@@ -31,20 +38,44 @@ pub fn find_hint(puzzle: Puzzle, notes: [Options]) -> Hint? {
   }
 
   var steps = List<Step>()
-  for at, entry in puzzle.diary {
+  for at in 0..puzzle.diary.size {
     invariant every step in steps {
-      is_sound(puzzle, step) and has_true_reason(puzzle, notes, step)
+      is_sound(puzzle, step)
+        and has_true_reason(puzzle, notes, step)
+        and is_news(puzzle, notes, step)
     }
 
-    for stall in entry.running {
-      cords = notes[stall].cords.map(cord => Choice.cord(cord))
-      loads = notes[stall].loads.map(load => Choice.load(load))
-      if step_among(puzzle, notes, at, stall, cords) is some(step) { steps.push(step) }
-      if step_among(puzzle, notes, at, stall, loads) is some(step) { steps.push(step) }
-    }
+    invariant if steps.is_empty() { is_dead_end(puzzle.fair.grid, notes, puzzle.diary[..at]) }
+
+    steps.append(steps_from(puzzle, notes, at))
   }
 
   :step(try steps.min_by(step => effort(puzzle, step)))
+}
+
+spec fn is_left(options: Options, choice: Choice) -> Bool {
+  match choice {
+    :cord(cord) => options.cords.has(cord)
+    :load(load) => options.loads.has(load)
+  }
+}
+
+spec fn is_lost_truth(puzzle: Puzzle, notes: [Options], mark: Mark) -> Bool {
+  0 <= mark.stall < notes.size
+    and is_true_of(mark.choice, puzzle.answer[mark.stall])
+    and not is_left(notes[mark.stall], mark.choice)
+}
+
+// Whether a step rules out something, and only what's still open: either cords or loads, of a stall
+// that's in its entry.
+spec fn is_news(puzzle: Puzzle, notes: [Options], step: Step) -> Bool {
+  entry = puzzle.diary.get(step.entry) else return false
+  first = step.ruled_out.first() else return false
+  entry.running.has(step.stall)
+    and 0 <= step.stall < notes.size
+    and every choice in step.ruled_out {
+      is_left(notes[step.stall], choice) and (choice is :cord(_)) == (first is :cord(_))
+    }
 }
 
 spec fn is_sound(puzzle: Puzzle, step: Step) -> Bool {
@@ -77,6 +108,36 @@ fn effort(puzzle: Puzzle, step: Step) -> (Int, Int) {
   (terms, -step.ruled_out.size)
 }
 
+// What one entry rules out: for each of its stalls, a step about cords and a step about loads.
+fn steps_from(puzzle: Puzzle, notes: [Options], at: Int) -> List<Step> {
+  require 0 <= at < puzzle.diary.size
+  proved require allows(notes, puzzle.answer)
+  claim every step in result {
+    is_sound(puzzle, step) and has_true_reason(puzzle, notes, step) and is_news(puzzle, notes, step)
+  }
+
+  claim if result.is_empty() {
+    every stall in puzzle.diary[at].running {
+      tells_nothing(puzzle.fair.grid, notes, puzzle.diary[at], stall)
+    }
+  }
+
+  var steps = List<Step>()
+  for stall in puzzle.diary[at].running {
+    cords = notes[stall].cords.map(cord => Choice.cord(cord))
+    loads = notes[stall].loads.map(load => Choice.load(load))
+    prove every cord in notes[stall].cords { cords.has(:cord(cord)) }
+    prove every load in notes[stall].loads { loads.has(:load(load)) }
+    if step_among(puzzle, notes, at, stall, cords) is some(step) { steps.push(step) }
+    if step_among(puzzle, notes, at, stall, loads) is some(step) { steps.push(step) }
+    prove if steps.is_empty() {
+      tells_nothing(puzzle.fair.grid, notes, puzzle.diary[at], stall)
+    }
+  }
+
+  steps
+}
+
 fn step_among(
   puzzle: Puzzle,
   notes: [Options],
@@ -86,6 +147,17 @@ fn step_among(
 ) -> Step? {
   require 0 <= entry < puzzle.diary.size and 0 <= stall < notes.size
   proved require allows(notes, puzzle.answer)
+  claim (result is none) == every choice in choices {
+    survives(puzzle.fair.grid, notes, puzzle.diary[entry], stall, choice)
+  }
+
+  claim if result is some(step) {
+    step.entry == entry
+      and step.stall == stall
+      and step.ruled_out.size > 0
+      and step.ruled_out.all(choice => choices.has(choice))
+  }
+
   claim if result is some(step) { is_sound(puzzle, step) }
   claim if result is some(step) { has_true_reason(puzzle, notes, step) }
 
