@@ -1,6 +1,6 @@
 // The hint that's showing. It begins as a nudge, and is only spelled out if the player asks again.
 import ./game
-import ./rules/hints { Hint, find_hint }
+import ./rules/hints { Hint, find_hint, followed }
 import ./rules/notebook { Mark }
 
 pub var hint: Hint? = none
@@ -22,13 +22,7 @@ task drop_stale_hint {
 }
 
 pub fn follow() {
-  var changed = copy game.book
-  match @hint else return {
-    :mistake(truth) => changed.reopen(truth)
-    :step(step) => changed.cross_all(step.stall, step.ruled_out)
-  }
-
-  game.write(changed)
+  if @hint is some(hint) { game.write(followed(game.book, hint)) }
 }
 
 pub live stall: Int? = match @hint {

@@ -1,7 +1,7 @@
 // Finds the next thing that a stuck player could work out.
-import ./clash { Clash, Options, allows, has_no_repeats }
+import ./clash { Clash, Options, allows, are_within, has_no_repeats }
 import ./grid { Plug }
-import ./notebook { Mark }
+import ./notebook { Mark, Notebook }
 import ./puzzle { Puzzle }
 import ./solver { Choice, clash_if, is_dead_end, is_true_of, survives, tells_nothing }
 import ./verdict { is_solved }
@@ -51,6 +51,34 @@ pub fn find_hint(puzzle: Puzzle, notes: [Options]) -> Hint? {
   }
 
   :step(try steps.min_by(step => effort(puzzle, step)))
+}
+
+// Returns the notebook with the hint written down.
+pub fn followed(take book: Notebook, hint: Hint) -> Notebook {
+  match hint {
+    :mistake(truth) => book.reopen(truth)
+    :step(step) => book.cross_all(step.stall, step.ruled_out)
+  }
+
+  book
+}
+
+// Hints alone solve a puzzle, from any notebook. First each one mends a mistake and makes no other.
+// Then each crosses something out and keeps the truth. Neither can go on forever.
+pub proof fn hints_lead_to_the_answer(puzzle: Puzzle, book: Notebook) {
+  spec notes = book.notes(puzzle.fair)
+  claim (find_hint(puzzle, notes) is none) == is_solved(puzzle, notes)
+  claim if find_hint(puzzle, notes) is some(hint) {
+    next = followed(book, hint).notes(puzzle.fair)
+    if allows(notes, puzzle.answer) {
+      allows(next, puzzle.answer) and are_within(next, notes) and not are_within(notes, next)
+    } else {
+      are_within(notes, next)
+        and hint is :mistake(truth)
+        and is_lost_truth(puzzle, notes, truth)
+        and is_left(next[truth.stall], truth.choice)
+    }
+  }
 }
 
 spec fn is_left(options: Options, choice: Choice) -> Bool {

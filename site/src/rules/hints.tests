@@ -41,11 +41,8 @@ test "a mistake is pointed out before anything else" {
 fn hints_finish(puzzle: Puzzle, take book: Notebook) -> Bool {
   for _ in 0..200 {
     notes = book.notes(puzzle.fair)
-    match find_hint(puzzle, notes) {
-      none => return is_solved(puzzle, notes)
-      some(:mistake(mark)) => book.reopen(mark)
-      some(:step(step)) => book.cross_all(step.stall, step.ruled_out)
-    }
+    hint = find_hint(puzzle, notes) else return is_solved(puzzle, notes)
+    book = followed(book, hint)
   }
 
   false
