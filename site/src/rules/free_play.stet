@@ -13,6 +13,8 @@ pub fn try_out(puzzle: Puzzle, running: [Int]) -> Entry {
 
 // As many stalls as can run at once without blowing a fuse.
 pub fn brightest(puzzle: Puzzle) -> List<Int> {
+  claim puzzle.fair.grid.settle(puzzle.answer, result).is_empty()
+
   safe = subsets_below(puzzle.answer.size)
     .filter(running => puzzle.fair.grid.settle(puzzle.answer, running).is_empty())
   safe.max_by(running => running.size) else panic("a fuse blew with nothing running")

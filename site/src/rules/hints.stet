@@ -14,6 +14,8 @@ pub type Hint = mistake(Mark) | step(Step)
 
 pub fn find_hint(puzzle: Puzzle, notes: [Options]) -> Hint? {
   require notes.size == puzzle.fair.stall_count
+  claim never panics
+  claim terminates
 
   // Nobody has to guess, since there's a hint until the puzzle is solved.
   claim if puzzle.fair.could_note(notes) and has_no_repeats(notes) {

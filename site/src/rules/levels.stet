@@ -33,3 +33,8 @@ pub fn Ticket.from_code(code: Str) -> Ticket? {
   (level, number) = code.cut('-')
   Ticket { level: try Level.from_name(level), number: try Number.of(try (try number).to_int()) }
 }
+
+// So no two puzzles share a link, or a place for their notes.
+pub proof fn codes_read_back(ticket: Ticket) {
+  claim Ticket.from_code(ticket.code()) == some(ticket)
+}

@@ -17,6 +17,18 @@ pub fn Progress.notebook(self, ticket: Ticket) -> Notebook {
 
 // A puzzle stays solved, even if it's started over.
 pub fn Progress.write(edit self, ticket: Ticket, book: Notebook, is_solved: Bool) {
+  claim @notebook(ticket) == book
+  claim every other: Ticket {
+    if other != ticket { @notebook(other) == (old self).notebook(other) }
+  } by {
+    levels.codes_read_back(ticket)
+    levels.codes_read_back(other)
+  }
+
+  claim every code: Text {
+    @solved.has(code) == ((old @solved).has(code) or (is_solved and code == ticket.code()))
+  }
+
   @notebooks[ticket.code()] = book
   if is_solved { @solved.push_unique(ticket.code()) }
 }

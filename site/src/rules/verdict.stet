@@ -10,6 +10,8 @@ pub type Verdict = undecided | fits | clashes(Clash)
 
 pub fn judge(puzzle: Puzzle, notes: [Options], at: Int) -> Verdict {
   require notes.size == puzzle.fair.stall_count and 0 <= at < puzzle.diary.size
+  claim never panics
+  claim terminates
 
   // A player who has made no mistake is never told that they have.
   claim if allows(notes, puzzle.answer) { result is not :clashes(_) }
