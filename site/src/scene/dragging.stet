@@ -8,6 +8,13 @@ pub data Drag { stall: Int, pointer: Int, at: Point? = none }
 pub var drag: Drag? = none
 
 pub fn begin(stall: Int, event: PointerEvent) {
+  // Only the main button picks up a lead. A page test can't hold down another, so it's proved.
+  claim if event.button == 0 and old @drag is none {
+    @drag is some(held) and held.stall == stall and held.pointer == event.id
+  } else {
+    identical(@drag, old @drag)
+  }
+
   if event.button == 0 and @drag is none { @drag = Drag { stall, pointer: event.id } }
 }
 

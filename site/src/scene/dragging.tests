@@ -55,3 +55,18 @@ test "a touch that's interrupted leaves no lead in the air" {
   tab.cancel_touch()
   expect tab.count(css(".held-lead")) == 0 and settled(tab, "Magic").is_empty()
 }
+
+test "a second finger doesn't take, move or drop the first one's lead" {
+  tab = open_blank_tab()
+  tab.add_touch_screen()
+  tab.visit("/")
+  tab.finger_down(css(".stall-2 .handle"), 30.0, 60.0)
+  tab.finger_move(css(".stall-2 .handle"), 33.0, 60.0)
+  lead = tab.attribute(css(".held-lead > path"), "d")
+  expect lead is not none
+
+  tab.finger_down(css(".stall-0 .handle"), 30.0, 60.0, finger: 2)
+  tab.finger_move(css(".stall-0 .handle"), 33.0, 60.0, finger: 2)
+  tab.finger_up(finger: 2)
+  expect tab.attribute(css(".held-lead > path"), "d") == lead
+}
