@@ -50,6 +50,11 @@ pub fn solve_first_fair(tab: BrowserTab) {
   fill_in(tab, "Ramen", "Red", 3)
 }
 
+// The drawing of the icon inside an element, to compare with another.
+pub fn icon_in(tab: BrowserTab, selector: Str) -> Text {
+  tab.attribute(css("{selector} svg path"), "d") else panic("{selector} has no icon")
+}
+
 // Whether all of an element's words lie within its frame.
 pub fn is_whole(tab: BrowserTab, target: Str, frame: Str) -> Bool {
   (inner, outer) = (tab.bounding_box(target), tab.bounding_box(frame))

@@ -73,6 +73,7 @@ test "when two fuses blow, each one's stalls go dark in their turn" {
     == "Solved! 1 of 5 lit. Blue and Red blew, and Arcade, Lemonade, Popcorn and Ramen went dark."
   waits = [0, 1, 2, 3].map(stall => tab.attribute(css(".stall-{stall}"), "style") else "")
   expect waits.map(style => style.contains("500ms")) == [false, true, true, false]
+  expect tab.texts(css("g[style*='500ms'] > .fuse-box .name")) == ["Red"]
 }
 
 test "the switches start afresh on a fair that's solved again, and on another fair" {

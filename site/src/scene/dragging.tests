@@ -70,3 +70,30 @@ test "a second finger doesn't take, move or drop the first one's lead" {
   tab.finger_up(finger: 2)
   expect tab.attribute(css(".held-lead > path"), "d") == lead
 }
+
+test "a held lead hangs from the stall that it was taken from" {
+  tab = open_tab("/")
+  tab.resize(1440, 802)
+  hold_over_red(tab)
+  expect (tab.attribute(css(".held-lead > path"), "d") else "").starts_with("M 600 ")
+}
+
+test "a held lead is let go if the fair is solved meanwhile, or another is opened" {
+  tab = open_tab("/")
+  tab.resize(1440, 802)
+  fill_in(tab, "Arcade", "White", 3)
+  fill_in(tab, "Burger", "Red", 4)
+  fill_in(tab, "Magic", "White", 2)
+  tab.click("Ramen is on Red")
+  hold_over_red(tab)
+  if each(false, true) {
+    tab.press_in("Ramen draws 3 A", "enter")
+    expect tab.is_visible("Case closed")
+  } else {
+    tab.press_in("Village Green No. 1", "enter")
+    tab.press_in(css(".level-market"), "enter")
+    expect tab.is_visible("Market Street No. 1")
+  }
+
+  expect tab.count(css(".held-lead")) == 0
+}

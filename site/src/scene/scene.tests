@@ -1,5 +1,5 @@
 import test_tabs { css, open_tab }
-import ../playing { entries_marked, fill_in, meters, remark }
+import ../playing { entries_marked, fill_in, icon_in, meters, remark, solve_first_fair }
 
 with test_tabs
 
@@ -54,4 +54,63 @@ test "a lead is dotted to each cord that's left, and solid once there's only one
   expect tab.count(css(".lead.unsure")) == 2 and tab.count(css(".lead.cord-1")) == 0
   tab.right_click("Arcade is on White")
   expect tab.count(css(".lead")) == 1 and tab.count(css(".lead.cord-2:not(.unsure)")) == 1
+}
+
+test "each booth stands in its card's place, with its card's sign and its own tag" {
+  tab = open_tab("/")
+  tab.resize(1440, 802)
+  for stall, x in [120, 360, 600, 840] {
+    expect icon_in(tab, ".stall-{stall} .sign")
+      == icon_in(tab, ".stall-card:nth-child({stall + 1}) h3")
+    for part in [".booth", ".load-tag"] {
+      place = tab.attribute(css(".stall-{stall} > g:has(> {part})"), "transform") else ""
+      expect place.starts_with("translate({x} ")
+    }
+  }
+}
+
+test "a tag looks sure only of what's settled" {
+  tab = open_tab("/")
+  tab.right_click("Arcade draws 1 A")
+  tab.right_click("Arcade draws 2 A")
+  expect tab.count(css(".load-tag.known, .load-tag.cord-0, .load-tag.cord-1")) == 0
+  tab.right_click("Arcade draws 4 A")
+  tab.click("Arcade is on Red")
+  expect tab.texts(css(".load-tag.known")) == ["3 A"]
+  expect tab.texts(css(".load-tag.cord-1")) == ["3 A"]
+}
+
+test "a lead is dimmed while its stall isn't running" {
+  tab = open_tab("/")
+  tab.click("Arcade is on White")
+  expect tab.count(css(".lead-0:not(.idle)")) == 1
+  tab.click("7:00")
+  expect tab.count(css(".lead-0.idle")) == 1
+}
+
+test "a meter's faint cells run up to the most that it could carry" {
+  tab = open_tab("/")
+  tab.click("6:45")
+  fill_in(tab, "Magic", "White", 2)
+  tab.click("Ramen is on White")
+  tab.right_click("Ramen draws 4 A")
+  expect meters(tab) == ["carrying 3–5 A", "carrying 0 A"]
+  expect tab.count(css(".cell.sure")) == 3 and tab.count(css(".cell.maybe")) == 2
+  expect tab.count(css(".cell.over.maybe")) == 0
+}
+
+test "only a fuse that blew is drawn broken" {
+  tab = open_tab("/")
+  expect tab.texts(css(".fuse-box:has(.spark) .name")) == ["Red"]
+  tab.click("6:45")
+  expect tab.count(css(".spark")) == 0 and tab.count(css(".filament")) == 2
+}
+
+test "there are fireworks only once it's solved, and rain only on a rainy level" {
+  tab = open_tab("/")
+  expect tab.count(css(".firework, rect.rain")) == 0
+  solve_first_fair(tab)
+  expect tab.count(css(".firework")) > 0
+  tab.visit("/?fair=rain-1")
+  expect tab.count(css("rect.rain")) == 1
 }
