@@ -50,6 +50,14 @@ pub fn solve_first_fair(tab: BrowserTab) {
   fill_in(tab, "Ramen", "Red", 3)
 }
 
+pub fn solve_third_market(tab: BrowserTab) {
+  fill_in(tab, "Arcade", "Blue", 5)
+  fill_in(tab, "Lemonade", "Red", 3)
+  fill_in(tab, "Popcorn", "Red", 4)
+  fill_in(tab, "Ramen", "Blue", 1)
+  fill_in(tab, "Waltzer", "White", 5)
+}
+
 // The drawing of the icon inside an element, to compare with another.
 pub fn icon_in(tab: BrowserTab, selector: Str) -> Text {
   tab.attribute(css("{selector} svg path"), "d") else panic("{selector} has no icon")

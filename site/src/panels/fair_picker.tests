@@ -33,3 +33,11 @@ test "a fair can be opened by its number, if there is one" {
   tab.click("Go")
   expect tab.address() == "/?fair=green-37"
 }
+
+test "the picker marks the level that's being played, and gives each one's size" {
+  tab = open_tab("/?fair=market-3")
+  tab.click("Market Street No. 3")
+  expect tab.texts(css(".level[aria-current=true] strong")) == ["Market Street"]
+  expect tab.texts(css(".level small")).map(about => "{about.cut('.').0}")
+    == ["4 stalls", "5 stalls", "7 stalls", "6 stalls", "8 stalls"]
+}

@@ -39,3 +39,18 @@ test "the cards of the stalls in the shown entry stand out" {
   tab.click("7:00")
   expect tab.texts(css(".stall-card.running h3")) == ["Burger", "Magic"]
 }
+
+test "what a pick passes over is dimmed, and only a crossing is announced as one" {
+  tab = open_tab("/")
+  tab.right_click("Magic draws 1 A")
+  tab.click("Magic draws 3 A")
+  expect tab.texts(css(".option.passed-over")) == ["1", "2", "4"]
+  expect tab.texts(css(".option[aria-description='Crossed out']")) == ["1"]
+}
+
+test "a crowded card has each cord's initial, and just the loads that the rules allow" {
+  tab = open_tab("/?fair=carnival-1")
+  expect tab.texts(css(".stall-card:last-child .option"))
+    == ["W", "R", "B", "G", "P", "1", "2", "3", "4", "5", "6"]
+  expect tab.has_text(css(".notice"), "how many amps it draws, from 1 to 6.")
+}

@@ -1,6 +1,7 @@
 import test_tabs { BrowserTab, css, open_tab, role }
 import ../playing {
   blown_fuses, caption, entries_marked, fill_in, lights, meters, solve_first_fair,
+  solve_third_market,
 }
 
 with test_tabs
@@ -20,6 +21,7 @@ test "only the right answer unlocks the switches" {
   expect caption(tab) == "Solved! 2 of 4 lit. Every fuse is holding."
   expect tab.texts(css(".switchboard .plug"))
     == ["3 A on White", "4 A on Red", "2 A on White", "3 A on Red"]
+  expect tab.texts(css(".switchboard .cord-1 .title")) == ["Burger", "Ramen"]
 }
 
 test "stalls can be switched on until a fuse blows, and off again" {
@@ -55,14 +57,6 @@ test "a diary entry sets the switches as they were then" {
   expect tab.texts(css(".diary tr.shown .time")) == ["7:00"]
   tab.click(role(:switch, "Arcade"))
   expect tab.count(css(".diary tr.shown")) == 0
-}
-
-fn solve_third_market(tab: BrowserTab) {
-  fill_in(tab, "Arcade", "Blue", 5)
-  fill_in(tab, "Lemonade", "Red", 3)
-  fill_in(tab, "Popcorn", "Red", 4)
-  fill_in(tab, "Ramen", "Blue", 1)
-  fill_in(tab, "Waltzer", "White", 5)
 }
 
 test "when two fuses blow, each one's stalls go dark in their turn" {

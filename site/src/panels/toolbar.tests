@@ -55,3 +55,11 @@ test "each shortcut does what its label says" {
   tab.press("h")
   expect tab.is_visible("Tell me more")
 }
+
+test "the tool in hand is the one that's pressed, and its shortcut swaps both ways" {
+  tab = open_tab("/")
+  for tool in ["Pick", "Cross out", "Pick"] {
+    expect tab.texts(css(".segmented [aria-pressed=true]")) == ["{tool}"]
+    tab.press("x")
+  }
+}

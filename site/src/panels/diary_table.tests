@@ -1,0 +1,41 @@
+import test_tabs { css, open_tab }
+import ../playing { fill_in, icon_in }
+
+with test_tabs
+
+test "each lamp looks as its label says" {
+  tab = open_tab("/")
+  expect tab.count(css("td .lamp.lit[aria-label$='stayed lit']")) == 4
+  expect tab.count(css("td .lamp.dark-lamp[aria-label$='went dark']")) == 6
+}
+
+test "a headline has the color of the fuse that blew" {
+  tab = open_tab("/")
+  expect tab.texts(css(".headline.blew.cord-0")) == ["White blew", "White blew"]
+  expect tab.texts(css(".headline.blew.cord-1")) == ["Red blew"]
+  expect tab.texts(css(".headline:not(.blew)")) == ["All held"]
+}
+
+test "only the shown entry's time is pressed" {
+  tab = open_tab("/")
+  tab.click("7:00")
+  expect tab.texts(css(".time[aria-pressed=true]")) == ["7:00"]
+}
+
+test "a tick and a cross each have their own drawing and label" {
+  tab = open_tab("/")
+  fill_in(tab, "Magic", "White", 2)
+  fill_in(tab, "Ramen", "Red", 3)
+  expect tab.attribute(css(".tick.fits"), "aria-label") == "Fits your notes"
+  tick = icon_in(tab, ".tick.fits")
+  expect tick == icon_in(tab, ".segmented button:first-child")
+  tab.click("Ramen draws 4 A")
+  expect tab.attribute(css(".tick.clashes"), "aria-label") == "Clashes with your notes"
+  expect icon_in(tab, ".tick.clashes") != tick
+}
+
+test "the key explains an unreadable lamp only where there can be one" {
+  expect open_tab("/?fair=green-1").texts(css(".key > span")) == ["stayed lit", "went dark"]
+  expect open_tab("/?fair=rain-1").texts(css(".key > span"))
+    == ["stayed lit", "went dark", "can’t be read"]
+}
