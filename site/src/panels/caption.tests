@@ -41,6 +41,10 @@ test "a reason names both fuses that blew" {
     == "By your notes, Arcade wouldn’t be behind Blue or Red, the only fuses that blew, but it went dark."
 }
 
+test "an entry that's undecided says what its meters show" {
+  expect remark(open_tab("/")) == "The meters show what your notes allow each fuse to have carried."
+}
+
 const meter_warning = "The meters show the loads before any fuse blew."
 
 test "a smudged entry says that its meters are from before any fuse blew" {

@@ -1,5 +1,5 @@
 import test_tabs { css, open_tab }
-import ../playing { solve_first_fair }
+import ../playing { fill_in, solve_first_fair }
 
 with test_tabs
 
@@ -40,4 +40,13 @@ test "the picker marks the level that's being played, and gives each one's size"
   expect tab.texts(css(".level[aria-current=true] strong")) == ["Market Street"]
   expect tab.texts(css(".level small")).map(about => "{about.cut('.').0}")
     == ["4 stalls", "5 stalls", "7 stalls", "6 stalls", "8 stalls"]
+}
+
+test "a fair that's filled in wrongly doesn't count as solved" {
+  tab = open_tab("/")
+  for stall in ["Arcade", "Burger", "Magic", "Ramen"] { fill_in(tab, stall, "Red", 3) }
+  tab.click("Village Green No. 1")
+  expect tab.count(css(".level .badge")) == 0
+  tab.click(css(".level-green"))
+  expect tab.address() == "/?fair=green-1"
 }

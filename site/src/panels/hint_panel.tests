@@ -60,6 +60,7 @@ test "a hint about loads does the sum from the player's own notes" {
   fill_in(tab, "Ramen", "Red", 3)
   tab.click("Magic is on White")
   tab.click("Get a hint")
+  expect hint_text(tab) == "Look at 6:45. It tells you something about Magic’s load."
   tab.click("Get a hint")
   expect hint_text(tab)
     == "If Magic drew 3 or 4 A, then at 6:45 White would have carried at least 6 A, but its 5 A fuse held."
@@ -74,6 +75,17 @@ test "a mistake is pointed out, and only the wrong part is erased" {
   expect hint_text(tab) == "You’ve ruled out Ramen’s true load."
   tab.click("Erase it")
   expect settled(tab, "Ramen") == ["Red"]
+}
+
+test "a mistake about a cord is called one, and its card stands out" {
+  tab = open_tab("/")
+  fill_in(tab, "Magic", "Red", 2)
+  tab.click("Get a hint")
+  tab.click("Tell me more")
+  expect hint_text(tab) == "You’ve ruled out Magic’s true cord."
+  expect tab.texts(css(".hinted h3")) == ["Magic"]
+  tab.click("Erase it")
+  expect settled(tab, "Magic") == ["2"]
 }
 
 test "a hint goes when it's dismissed, or the notes or the fair change" {

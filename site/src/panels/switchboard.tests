@@ -86,3 +86,20 @@ test "the switches start afresh on a fair that's solved again, and on another fa
   solve_third_market(tab)
   expect caption(tab) == "Solved! 3 of 5 lit. Every fuse is holding."
 }
+
+test "switching a diary entry's stalls on in any order marks that entry" {
+  tab = open_tab("/")
+  solve_first_fair(tab)
+  tab.click("Everything off")
+  tab.click(role(:switch, "Ramen"))
+  tab.click(role(:switch, "Arcade"))
+  expect tab.texts(css(".diary tr.shown .time")) == ["6:00"]
+  expect caption(tab) == "Solved! 0 of 4 lit. White blew, and Arcade and Ramen went dark."
+}
+
+test "free play begins with every fuse holding, whichever entry was being read" {
+  tab = open_tab("/")
+  tab.click("7:00")
+  solve_first_fair(tab)
+  expect caption(tab) == "Solved! 2 of 4 lit. Every fuse is holding."
+}

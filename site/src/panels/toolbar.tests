@@ -63,3 +63,10 @@ test "the tool in hand is the one that's pressed, and its shortcut swaps both wa
     tab.press("x")
   }
 }
+
+test "the keys that write in the notebook do nothing once the fair is solved" {
+  tab = open_tab("/")
+  solve_first_fair(tab)
+  tab.press("ctrl+z")
+  expect tab.is_visible("Case closed")
+}
