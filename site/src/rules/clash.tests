@@ -31,6 +31,11 @@ test "what a farther fuse cut off doesn't count against a nearer one" {
   expect clash_with(entry, [([3], [4]), ([3], [4]), ([1], [6])]) is none
 }
 
+test "a total takes the entry's fuses as given, even where the notes would blow another first" {
+  // On either of its cords, the first stall would blow that cord's fuse and spare fuse 0.
+  expect clash_with(legible([0, 1], [], []), [([2, 3], [6]), ([0], [4])]) == some(:too_much(0, 10))
+}
+
 test "a smudged entry needs some fuse that could have blown" {
   entry = Entry { running: [0, 1], report: :smudged }
   expect clash_with(entry, [([2], [3]), ([1, 2], [1, 2])]) == some(:nothing_blows)
