@@ -159,6 +159,7 @@ pub proof fn totals_are_reached(
   prove grid.load_on(fuse, heavy, running, blown) == most_on(grid, fuse, notes, running, blown)
 }
 
+// A stall's part in the wiring that loads `fuse` least. Only the proof above uses it, or the next.
 fn lightest_plug(options: Options, grid: Grid, fuse: Int, blown: [Int]) -> Plug {
   claim if options.cords.size > 0 and options.loads.size > 0 {
     options.cords.has(result.cord)
@@ -303,11 +304,8 @@ pub proof fn no_clash_is_a_fit(
 
   if entry.report is :legible(written) {
     settles_one_way(grid, wiring, running, blown)
-    prove every stall in running {
-      grid.is_cut_off(wiring[stall].cord, blown) == written.dark.has(stall)
-        and grid.is_cut_off(truth[stall].cord, blown) == written.dark.has(stall)
-    }
 
+    // The same fuses blow, and `lights_agree` has the same stalls behind them.
     filter_same(
       running,
       stall => grid.is_cut_off(wiring[stall].cord, blown),
@@ -315,7 +313,6 @@ pub proof fn no_clash_is_a_fit(
     )
   } else {
     diary.a_blown_fuse_shows(grid, wiring, running)
-    prove not grid.settle(wiring, running).is_empty()
   }
 }
 

@@ -54,7 +54,8 @@ pub proof fn a_blown_fuse_shows(grid: Grid, wiring: [Plug], running: [Int]) {
   dark = outcome_of(grid, wiring, running).dark
   if blown.first() is some(fuse) and dark.is_empty() {
     prove blown.has(fuse)
-    prove every stall in running { not dark.has(stall) }
+
+    // With nothing dark, that fuse carried nothing, and so it can't have blown.
     sum_le(running, stall => grid.share(wiring[stall], fuse, blown), _ => 0)
   }
 }

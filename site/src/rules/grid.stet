@@ -133,6 +133,8 @@ pub proof fn settles_one_way(grid: Grid, wiring: [Plug], running: [Int], blown: 
   agree_from(0, grid, wiring, running, settled, blown)
   prove every fuse in settled { blown.has(fuse) }
   prove every fuse in blown { settled.has(fuse) }
+
+  // They have the same fuses, and both are in order.
   same_members_sorted(settled, blown, (a, b) => a > b)
 }
 

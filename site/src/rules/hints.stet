@@ -156,13 +156,8 @@ fn steps_from(puzzle: Puzzle, notes: [Options], at: Int) -> List<Step> {
   for stall in puzzle.diary[at].running {
     cords = notes[stall].cords.map(cord => Choice.cord(cord))
     loads = notes[stall].loads.map(load => Choice.load(load))
-    prove every cord in notes[stall].cords { cords.has(:cord(cord)) }
-    prove every load in notes[stall].loads { loads.has(:load(load)) }
     if step_among(puzzle, notes, at, stall, cords) is some(step) { steps.push(step) }
     if step_among(puzzle, notes, at, stall, loads) is some(step) { steps.push(step) }
-    prove if steps.is_empty() {
-      tells_nothing(puzzle.fair.grid, notes, puzzle.diary[at], stall)
-    }
   }
 
   steps

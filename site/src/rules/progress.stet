@@ -20,9 +20,6 @@ pub fn Progress.write(edit self, ticket: Ticket, book: Notebook, is_solved: Bool
   claim @notebook(ticket) == book
   claim every other: Ticket {
     if other != ticket { @notebook(other) == (old self).notebook(other) }
-  } by {
-    levels.codes_read_back(ticket)
-    levels.codes_read_back(other)
   }
 
   claim every code: Text {
