@@ -18,7 +18,8 @@ It's written in Stet, whose pages are experimental. It has been tried only in Ch
   carried. A smudged entry's meters show the loads before any fuse blew, and its caption says so.
 - **Pick a cord and a load** on each stall's card, or drag a stall to a fuse box with a mouse.
   Right-click, or use Cross out, to rule something out.
-- An entry gets a tick when your notes fit it, and a cross, with the reason, when they can't.
+- An entry gets a tick when your notes fit it, and a cross, with the reason, when they clash with it.
+  A reason's total takes the entry's blown fuses as given.
 - **A hint** first says where to look, and spells out the reason if you ask again.
 - A reason about a stall's light compares its cord with the fuses that the entry says blew. If the
   stall went dark, it names them all, and the stall would be behind none. If it stayed lit, it names
@@ -48,35 +49,67 @@ The brief left some things open, and they were decided this way.
 These are claims in site/src/rules, and hold for any tree of cords and any diary.
 
 - **A fuse blows just when its load exceeds its rating,** leaving out what farther fuses have cut
-  off. A stall goes dark just when it's running behind a blown fuse, and the stalls that stay lit
-  never overload a cord (grid.stet, diary.stet).
+  off, and that can come out only one way. A stall goes dark just when it's running behind a blown
+  fuse, and the stalls that stay lit never overload a cord (grid.stet, diary.stet).
 - **Every puzzle has exactly one answer.** Its diary is true of that wiring, and of no other whose
   loads are in range (puzzle.stet). The setter isn't trusted for this. A proved solver checks each
   diary as it's made.
+- **Nobody has to guess.** Whatever is in the notebook, there's a hint until the puzzle is solved.
+  If the truth has been ruled out, the hint names a piece of it, and following the hint puts that
+  back. Otherwise it crosses out something that's still open and isn't true, by one entry alone
+  (puzzle.stet, hints.stet). The cards have only so many choices, so that has to end at the answer.
 - **A full set of notes is accepted just when it explains the whole diary** (verdict.stet).
-- **Notes that still allow the answer never get a cross,** and the range on a meter includes the load
-  of every wiring that the notes allow, given the fuses that the entry says blew (verdict.stet).
-- **A hint never rules out the truth,** and reports a mistake just when there is one (hints.stet).
-- **The facts in a reason about a stall's light are true** of every wiring that the notes, with any
-  cord that a hint supposes, allow. Either the stall went dark, and is behind none of the fuses that
-  blew, or it stayed lit, and is behind one of the fuses given, all of which blew (verdict.stet,
-  hints.stet). Putting those facts into words is only tested.
+- **A tick means that every wiring which the notes allow fits the entry, and a cross that none
+  does.** An entry whose stalls are all filled in gets one or the other (verdict.stet).
+- **A meter's range is exact.** Given the fuses that the entry says blew, it includes the load of
+  every wiring that the notes allow, and some such wiring is at each end (verdict.stet).
+- **The facts in every reason are true** of every wiring that the notes, with whatever a hint
+  supposes, allow, and they contradict the entry (clash.stet, verdict.stet, hints.stet). It's one of
+  these:
+  - A stall went dark, and is behind none of the fuses that blew.
+  - A stall stayed lit, and is behind one of the fuses given, all of which blew.
+  - A fuse held, and carries at least the total given, which is over its rating.
+  - A fuse blew, and carries at most the total given, which is within its rating.
+  - The entry is smudged, and no fuse blows.
+- **The notes are just what the notebook leaves open:** each cord and load on a card that isn't
+  crossed out, or passed over by a pick. A pick or a crossing changes no other question's answers,
+  and a crossing never takes a card's last cord or last load (notebook.stet).
+- **Writing one fair's notes changes no other's,** and a solved fair stays solved. A link's code
+  reads back as the fair that it names (progress.stet, levels.stet).
+- Free play shows what the answer really does, and the stalls that it begins with blow no fuse
+  (free_play.stet). Finding a hint or judging an entry always ends, and never panics.
+
+One claim is about the page: only the main button starts a drag (scene/dragging.stet). It rests on
+Stet's experimental model of a page's state.
+
+### Where the proofs stop
+
+- **A total takes the entry's blown fuses as given.** It doesn't ask which fuses the notes would
+  really blow. So "White would have carried at least 6 A" can appear where the notes would blow Red
+  first and spare White. That's intended, and the cross is right either way.
+- Until an entry's stalls are all filled in, it can be unmarked even though no wiring fits it, since
+  each light and each fuse is tried by itself.
+- The claims share the code's definitions of a fuse's load (`load_on`), of fitting an entry (`fits`)
+  and of an open choice (`is_open`). Tests compare the first with a separate model, and the others
+  with examples worked by hand.
+- They end at the values that the rules return. Passing the rules the right notes and entry, and
+  drawing or wording the result, is only tested.
 
 ## What's only tested
 
-- That the setter always finds a puzzle, favors close entries, and gives the same puzzle for the
-  same number.
-- That the hints always have a next step, so that nobody has to guess. The tests try a sample. All
-  49,995 puzzles were also set and solved by hints once, outside the tests.
-- That an entry whose stalls are all filled in gets a tick just when it fits, and that the meters'
-  ranges are no wider than the notes make them.
-- The words of each reason, the reasons that are about loads, and that a lit stall's reason names no
-  fuse that it couldn't be behind.
-- Turning marks in the notebook into notes.
-- All that the page draws, says and saves. Page tests read back the diary, the meters, the leads and
-  the switches, and check that long reasons fit a phone.
+- That the setter always finds a puzzle, and favors close entries. The tests try a sample. All
+  49,995 puzzles were also set once, outside the tests.
+- That a number always stands for the same puzzle. The first fair of each level is written out in
+  full, with its ratings, stall names and diary, and 25 of each level are held to a checksum.
+- The words of each reason, that its total is the closest that the notes give, and that a lit
+  stall's reason names no fuse that it couldn't be behind.
+- That the easiest hint comes first, that free play begins with as many stalls as it can, that a
+  card shows its last choice as settled, and which fair comes next.
+- All that the page draws, says and saves, and Undo. Page tests read back the diary, the cards, the
+  meters, the leads and the switches, load notes that were saved earlier, and check that long
+  reasons fit a phone.
 
-How the animations look was only checked by eye, in still pictures.
+How the animations and the colors look was only checked by eye, in still pictures.
 
 ## The code
 
@@ -88,8 +121,8 @@ How the animations look was only checked by eye, in still pictures.
 | panels/ | The diary, the cards and the other controls. |
 | cast.stet, wording.stet | Names and sentences. |
 
-A change to the setter or the levels changes which puzzle a number stands for, and so spoils saved
-notes and links. A test pins the first puzzle of each level, to catch that.
+A change to the setter, the solver, the levels or the cast can change which puzzle a number stands
+for, and so spoil saved notes and links. links.tests is there to catch that.
 
 Of Stet's own parts, it uses the look, data_table, dialog, toasts, tooltips, shortcuts, icons and
 undo. It leaves out sortable, since dragging a lead joins two points in a picture and puts no list in
