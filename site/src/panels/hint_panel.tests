@@ -77,6 +77,17 @@ test "a mistake is pointed out, and only the wrong part is erased" {
   expect settled(tab, "Ramen") == ["Red"]
 }
 
+test "erasing a wrong pick keeps the crossings that were under it" {
+  tab = open_tab("/")
+  tab.right_click("Ramen draws 1 A")
+  tab.right_click("Ramen draws 2 A")
+  tab.click("Ramen draws 4 A")
+  tab.click("Get a hint")
+  tab.click("Tell me more")
+  tab.click("Erase it")
+  expect crossed(tab, "Ramen") == ["1", "2"] and settled(tab, "Ramen").is_empty()
+}
+
 test "a mistake about a cord is called one, and its card stands out" {
   tab = open_tab("/")
   fill_in(tab, "Magic", "Red", 2)
