@@ -1,7 +1,7 @@
 // Finds the next thing that a stuck player could work out.
 import ./clash { Clash, Options, allows, are_within, has_no_repeats }
 import ./grid { Plug }
-import ./notebook { Mark, Notebook }
+import ./notebook { Mark, Notebook, are_rivals }
 import ./puzzle { Puzzle }
 import ./solver { Choice, clash_if, is_dead_end, is_true_of, survives, tells_nothing }
 import ./verdict { is_solved }
@@ -57,6 +57,17 @@ pub fn find_hint(puzzle: Puzzle, notes: [Options]) -> Hint? {
 
 // Returns the notebook with the hint written down.
 pub fn followed(take book: Notebook, hint: Hint) -> Notebook {
+  // The harm: a hint that rubs out good work. A pick goes only if it's about the mistake's
+  // question, and a crossing only if that question's true answer is crossed out too.
+  claim every mark in (old book).picked {
+    result.picked.has(mark) or (hint is :mistake(truth) and are_rivals(mark, truth))
+  }
+
+  claim every mark in (old book).crossed {
+    result.crossed.has(mark)
+      or (hint is :mistake(truth) and are_rivals(mark, truth) and (old book).crossed.has(truth))
+  }
+
   match hint {
     :mistake(truth) => book.reopen(truth)
     :step(step) => book.cross_all(step.stall, step.ruled_out)

@@ -13,7 +13,7 @@ pub data Notebook { picked: List<Mark> = [], crossed: List<Mark> = [] }
 pub Notebook is Json
 
 // Whether two marks answer the same question, such as which cord one stall is on.
-fn are_rivals(a: Mark, b: Mark) -> Bool {
+pub fn are_rivals(a: Mark, b: Mark) -> Bool {
   a.stall == b.stall and (a.choice is :cord(_)) == (b.choice is :cord(_))
 }
 
