@@ -20,7 +20,9 @@ It's written in Stet, whose pages are experimental. It has been tried only in Ch
   Right-click, or use Cross out, to rule something out.
 - An entry gets a tick when your notes fit it, and a cross, with the reason, when they clash with it.
   A reason's total takes the entry's blown fuses as given.
-- **A hint** first says where to look, and spells out the reason if you ask again.
+- **A hint** first says where to look, and spells out the reason if you ask again. If it finds a
+  mistake, Erase it takes back a wrong pick. If the truth is crossed out, it clears that stall's
+  cords or its loads, so as not to give the answer away.
 - A reason about a stall's light compares its cord with the fuses that the entry says blew. If the
   stall went dark, it names them all, and the stall would be behind none. If it stayed lit, it names
   the one that the stall would be behind. A stall is behind each fuse between it and the socket.
@@ -58,6 +60,8 @@ These are claims in site/src/rules, and hold for any tree of cords and any diary
   If the truth has been ruled out, the hint names a piece of it, and following the hint puts that
   back. Otherwise it crosses out something that's still open and isn't true, by one entry alone
   (puzzle.stet, hints.stet). The cards have only so many choices, so that has to end at the answer.
+- **A hint erases nothing but what's written about its mistake:** one stall's cords, or its loads.
+  It leaves the crossings there too, unless the truth is among them (hints.stet).
 - **A full set of notes is accepted just when it explains the whole diary** (verdict.stet).
 - **A tick means that every wiring which the notes allow fits the entry, and a cross that none
   does.** An entry whose stalls are all filled in gets one or the other (verdict.stet).

@@ -88,6 +88,15 @@ test "erasing a wrong pick keeps the crossings that were under it" {
   expect crossed(tab, "Ramen") == ["1", "2"] and settled(tab, "Ramen").is_empty()
 }
 
+test "erasing a wrong crossing doesn't show which one it was" {
+  tab = open_tab("/")
+  for chip in ["is on White", "draws 1 A", "draws 3 A"] { tab.right_click("Ramen {chip}") }
+  tab.click("Get a hint")
+  tab.click("Tell me more")
+  tab.click("Erase it")
+  expect crossed(tab, "Ramen") == ["White"]
+}
+
 test "a mistake about a cord is called one, and its card stands out" {
   tab = open_tab("/")
   fill_in(tab, "Magic", "Red", 2)

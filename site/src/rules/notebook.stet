@@ -170,12 +170,18 @@ pub fn Notebook.cross_all(edit self, stall: Int, choices: [Choice]) {
   for choice in choices { @crossed.push_unique(Mark { stall, choice }) }
 }
 
-// Erases all that's written about the question that `mark` answers.
+// Takes back the pick on the question that `mark` answers. If `mark` is crossed out, all of that
+// question's crossings go too, since erasing just the one would give the answer away.
 pub fn Notebook.reopen(edit self, mark: Mark) {
+  claim @is_open(mark)
   claim every other: Mark {
-    @is_open(other) == (are_rivals(other, mark) or (old self).is_open(other))
+    @is_open(other) == if are_rivals(other, mark) {
+      (old @crossed).has(mark) or not (old @crossed).has(other)
+    } else {
+      (old self).is_open(other)
+    }
   }
 
   @picked.retain(other => not are_rivals(other, mark))
-  @crossed.retain(other => not are_rivals(other, mark))
+  if @crossed.has(mark) { @crossed.retain(other => not are_rivals(other, mark)) }
 }
