@@ -53,6 +53,17 @@ test "a hint that names two fuses can be read whole on a phone" {
   expect panel.y >= 0.0 and panel.y + panel.height <= 740.0
 }
 
+test "on a phone, the last card can be scrolled clear of a hint that's about it" {
+  set_time_limit(120s)
+  tab = open_tab("/?fair=carnival-1")
+  tab.resize(360, 740)
+  tab.click("Sushi draws 1 A")
+  tab.click("Get a hint")
+  expect hint_text(tab) == "There’s a mistake on Sushi’s card."
+  tab.scroll_by(css(".hint"), 0.0, 5000.0)
+  expect not tab.bounding_box(css(".hint")).overlaps(tab.bounding_box("Sushi draws 1 A"))
+}
+
 test "a hint about loads does the sum from the player's own notes" {
   tab = open_tab("/")
   fill_in(tab, "Arcade", "White", 3)
