@@ -64,6 +64,24 @@ test "on a phone, the last card can be scrolled clear of a hint that's about it"
   expect not tab.bounding_box(css(".hint")).overlaps(tab.bounding_box("Sushi draws 1 A"))
 }
 
+test "at any size, a hint stays in view, and at the page's end it covers nothing" {
+  set_time_limit(120s)
+  tab = open_tab("/?fair={each("green-1", "carnival-2")}")
+  tab.click("Get a hint")
+  tab.click("Tell me more")
+  for (width, height) in [(360, 740), (740, 360), (820, 1100), (1039, 700), (1040, 500)] {
+    tab.resize(width, height)
+    for distance in [-5000.0, 5000.0] {
+      tab.scroll_by(css(".hint"), 0.0, distance)
+      panel = tab.bounding_box(css(".hint"))
+      expect panel.y >= 0.0 and panel.y + panel.height <= F64(height)
+    }
+
+    hint = tab.bounding_box(css(".hint"))
+    expect not tab.bounding_boxes(css(".stage, .diary, .desk")).any(part => part.overlaps(hint))
+  }
+}
+
 test "a hint about loads does the sum from the player's own notes" {
   tab = open_tab("/")
   fill_in(tab, "Arcade", "White", 3)
