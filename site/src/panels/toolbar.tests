@@ -30,6 +30,17 @@ test "Undo doesn't carry one fair's notes into another" {
   expect tab.is_disabled("Undo")
 }
 
+test "Start over can still be undone after choosing the fair that's already open" {
+  tab = open_tab("/")
+  fill_in(tab, "Magic", "Red", 2)
+  tab.click("Start over")
+  tab.click("Village Green No. 1")
+  tab.click(css(".level-green"))
+  expect tab.address() == "/?fair=green-1" and not tab.is_disabled("Undo")
+  tab.click("Undo")
+  expect settled(tab, "Magic") == ["Red", "2"]
+}
+
 test "Undo is lost to another tab's work on the same fair, but not on another" {
   tab = open_tab("/")
   tab.click("Magic is on Red")
