@@ -1,4 +1,4 @@
-import test_tabs { css, open_tab }
+import test_tabs { css, open_tab, role }
 import ../playing { caption, crossed, fill_in, settled, solve_first_fair }
 
 with test_tabs
@@ -38,6 +38,29 @@ test "Start over can still be undone after choosing the fair that's already open
   tab.click(css(".level-green"))
   expect tab.address() == "/?fair=green-1" and not tab.is_disabled("Undo")
   tab.click("Undo")
+  expect settled(tab, "Magic") == ["Red", "2"]
+}
+
+type Detour = same_level | same_number | close_picker | hint | turn_page | swap_tool | open_twin
+
+test "whatever leaves the fair and its notes alone leaves Undo and Redo alone" {
+  tab = open_tab("/")
+  fill_in(tab, "Magic", "Red", 2)
+  tab.click("Undo")
+  detour = Detour.all[each(0..Detour.all.size)]
+  if detour is :same_level | :same_number | :close_picker { tab.click("Village Green No. 1") }
+  match detour {
+    :same_level => tab.click(css(".level-green"))
+    :same_number => tab.click("Go")
+    :close_picker => tab.click("Close")
+    :hint => tab.press("h")
+    :turn_page => tab.press(".")
+    :swap_tool => tab.press("x")
+    :open_twin => open_tab("/?fair=green-1").close()
+  }
+
+  expect tab.is_enabled(role(:button, "Undo")) and tab.is_enabled("Redo")
+  tab.click("Redo")
   expect settled(tab, "Magic") == ["Red", "2"]
 }
 
