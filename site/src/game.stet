@@ -31,6 +31,7 @@ fn first_ticket() -> Ticket {
 }
 
 pub fn open(next: Ticket) {
+  if next == @ticket { return }
   @ticket = next
   @chosen_entry = none
   @switched_on = none
