@@ -91,6 +91,16 @@ test "two tabs keep each other's notes, on one fair or on two" {
   expect third.texts(css(".option[aria-pressed=true]")) == ["Blue"]
 }
 
+test "a tab that hasn't heard of another's notes doesn't write over them" {
+  elsewhere = open_tab("/", browser: "other")
+  fill_in(elsewhere, "Arcade", "White", 3)
+  tab = open_tab("/")
+  tab.store(:local, "street-fair", elsewhere.stored(:local, "street-fair"), is_heard: false)
+  tab.click("Ramen is on Red")
+  tab.reload()
+  expect settled(tab, "Arcade") == ["White", "3"]
+}
+
 test "saved text that can't be read is no obstacle" {
   tab = open_tab("/")
   tab.store(:local, "street-fair", "not what was saved")
