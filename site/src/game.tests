@@ -1,0 +1,55 @@
+import test_tabs { BrowserTab, css, open_tab }
+import ./playing { fill_in }
+
+with test_tabs
+
+type Writing = pick | cross | hint | undo | redo | start_over
+
+fn write_by(tab: BrowserTab, writing: Writing) {
+  match writing {
+    :pick => tab.click("Ramen is on Red")
+    :cross => tab.right_click("Ramen draws 1 A")
+    :hint => for label in ["Get a hint", "Tell me more", "Write that down"] { tab.click(label) }
+    :undo => tab.press("ctrl+z")
+    :redo => tab.press("ctrl+shift+z")
+    :start_over => tab.click("Start over")
+  }
+}
+
+fn marks(tab: BrowserTab) -> List<Text> {
+  tab.texts(css(".option[aria-pressed=true], .option.crossed"))
+}
+
+// Returns a tab on the first fair, with a step to undo and one to redo, and a second tab. That has
+// put the first stall of this fair on White, and the first tab hasn't heard.
+fn tabs_out_of_step(code: Str) -> (BrowserTab, BrowserTab) {
+  tab = open_tab("/")
+  fill_in(tab, "Magic", "White", 2)
+  tab.press("ctrl+z")
+  other = open_tab("/", browser: "other")
+  other.store(:local, "street-fair", tab.stored(:local, "street-fair"))
+  other.visit("/?fair={code}")
+  other.click(css(".stall-card:first-child .cord-0"))
+  tab.store(:local, "street-fair", other.stored(:local, "street-fair"), is_heard: false)
+  (tab, other)
+}
+
+test "no way of writing erases notes that the tab hasn't seen, and nor does Undo afterward" {
+  (tab, other) = tabs_out_of_step("green-1")
+  write_by(tab, Writing.all[each(0..Writing.all.size)])
+  expect marks(tab) == ["White", "White"]
+  tab.press("ctrl+z")
+  tab.reload()
+  expect marks(tab) == marks(other)
+}
+
+test "unseen notes on another fair are kept, and don't get in the way" {
+  (tab, _) = tabs_out_of_step("green-2")
+  write_by(tab, Writing.all[each(0..Writing.all.size)])
+  written = marks(tab)
+  expect written != ["White"]
+  tab.reload()
+  expect marks(tab) == written
+  tab.visit("/?fair=green-2")
+  expect marks(tab) == ["White"]
+}
