@@ -28,6 +28,8 @@ It's written in Stet, whose pages are experimental. It has been tried only in Ch
   the one that the stall would be behind. A stall is behind each fuse between it and the socket.
 - There are five levels, each numbered from 1 to 9999. The smallest has few fairs that really differ.
   The address names the fair, so it can be sent to a friend. Notes are kept in the browser.
+- If a tab hasn't yet heard that another changed the same fair's notes, its next mark isn't made. It
+  shows the newer notes, and says so.
 
 ## The rules
 
@@ -78,8 +80,9 @@ These are claims in site/src/rules, and hold for any tree of cords and any diary
 - **The notes are just what the notebook leaves open:** each cord and load on a card that isn't
   crossed out, or passed over by a pick. A pick or a crossing changes no other question's answers,
   and a crossing never takes a card's last cord or last load (notebook.stet).
-- **Writing one fair's notes changes no other's,** and a solved fair stays solved. A link's code
-  reads back as the fair that it names (progress.stet, levels.stet).
+- **Writing one fair's notes changes no other's,** and replaces only the notes that it was based on.
+  A solved fair still counts as solved afterward. A link's code reads back as the fair that it names
+  (progress.stet, levels.stet).
 - Free play shows what the answer really does, and the stalls that it begins with blow no fuse
   (free_play.stet). Finding a hint or judging an entry always ends, and never panics.
 

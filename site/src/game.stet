@@ -80,8 +80,12 @@ pub fn start_over() {
 
 fn save(changed: Notebook) {
   @last_written = changed
-  (current, solves) = (@ticket, verdict.is_solved(@puzzle, changed.notes(@puzzle.fair)))
-  @saved.change(it => it.write(current, changed, solves))
+  (current, seen) = (@ticket, copy @book)
+  solves = verdict.is_solved(@puzzle, changed.notes(@puzzle.fair))
+  if not @saved.change(it => it.write(current, seen, changed, solves)) {
+    @history.clear()
+    toasts.show("Another tab had changed these notes. Have a look, and try again.")
+  }
 }
 
 // What a plain click in the notebook does.

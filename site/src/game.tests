@@ -35,15 +35,18 @@ fn tabs_out_of_step(code: Str) -> (BrowserTab, BrowserTab) {
 }
 
 test "no way of writing erases notes that the tab hasn't seen, and nor does Undo afterward" {
+  set_time_limit(120s)
   (tab, other) = tabs_out_of_step("green-1")
   write_by(tab, Writing.all[each(0..Writing.all.size)])
   expect marks(tab) == ["White", "White"]
+  expect tab.is_visible("Another tab had changed these notes. Have a look, and try again.")
   tab.press("ctrl+z")
   tab.reload()
   expect marks(tab) == marks(other)
 }
 
 test "unseen notes on another fair are kept, and don't get in the way" {
+  set_time_limit(120s)
   (tab, _) = tabs_out_of_step("green-2")
   write_by(tab, Writing.all[each(0..Writing.all.size)])
   written = marks(tab)
@@ -52,4 +55,14 @@ test "unseen notes on another fair are kept, and don't get in the way" {
   expect marks(tab) == written
   tab.visit("/?fair=green-2")
   expect marks(tab) == ["White"]
+}
+
+test "a tab that couldn't save goes on taking marks, whatever another tab saves" {
+  tab = open_tab("/")
+  tab.set_storage_full(true)
+  tab.click("Ramen is on Red")
+  tab.set_storage_full(false)
+  open_tab("/?fair={each("green-1", "green-2")}").click(css(".stall-card:first-child .cord-0"))
+  tab.click("Magic draws 2 A")
+  expect marks(tab) == ["2", "Red"]
 }

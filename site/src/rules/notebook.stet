@@ -175,11 +175,12 @@ pub fn Notebook.cross_all(edit self, stall: Int, choices: [Choice]) {
 pub fn Notebook.reopen(edit self, mark: Mark) {
   claim @is_open(mark)
   claim every other: Mark {
-    @is_open(other) == if are_rivals(other, mark) {
-      (old @crossed).has(mark) or not (old @crossed).has(other)
-    } else {
-      (old self).is_open(other)
-    }
+    @is_open(other)
+      == if are_rivals(other, mark) {
+        (old @crossed).has(mark) or not (old @crossed).has(other)
+      } else {
+        (old self).is_open(other)
+      }
   }
 
   @picked.retain(other => not are_rivals(other, mark))

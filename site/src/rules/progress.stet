@@ -15,19 +15,30 @@ pub fn Progress.notebook(self, ticket: Ticket) -> Notebook {
   @notebooks.get(ticket.code()) else Notebook {}
 }
 
-// A puzzle stays solved, even if it's started over.
-pub fn Progress.write(edit self, ticket: Ticket, book: Notebook, is_solved: Bool) {
-  claim @notebook(ticket) == book
+// Replaces the notebook that the player has `seen`. Returns false, and changes nothing, if another
+// has been saved since. A puzzle counts as solved for good, even if it's started over.
+pub fn Progress.write(
+  edit self,
+  ticket: Ticket,
+  seen: Notebook,
+  book: Notebook,
+  is_solved: Bool,
+) -> Bool {
+  claim result == ((old self).notebook(ticket) == seen)
+  claim if result { @notebook(ticket) == book } else { identical(self, old self) }
   claim every other: Ticket {
     if other != ticket { @notebook(other) == (old self).notebook(other) }
   }
 
   claim every code: Text {
-    @solved.has(code) == ((old @solved).has(code) or (is_solved and code == ticket.code()))
+    @solved.has(code)
+      == ((old @solved).has(code) or (result and is_solved and code == ticket.code()))
   }
 
+  if @notebook(ticket) != seen { return false }
   @notebooks[ticket.code()] = book
   if is_solved { @solved.push_unique(ticket.code()) }
+  true
 }
 
 pub fn Progress.solved_count(self, level: Level) -> Int {

@@ -16,7 +16,7 @@ test "the next puzzle skips those that are solved, and wraps around" {
 test "a puzzle that's solved twice counts once" {
   var saved = Progress {}
   for is_solved in [true, false, true, false] {
-    saved.write(Ticket { level: :rain, number: 4 }, Notebook {}, is_solved)
+    expect saved.write(Ticket { level: :rain, number: 4 }, Notebook {}, Notebook {}, is_solved)
   }
 
   expect saved.solved == ["rain-4"]
