@@ -103,3 +103,12 @@ test "free play begins with every fuse holding, whichever entry was being read" 
   solve_first_fair(tab)
   expect caption(tab) == "Solved! 2 of 4 lit. Every fuse is holding."
 }
+
+test "the switches start afresh if it was another tab that started the fair over" {
+  tab = open_tab("/")
+  solve_first_fair(tab)
+  tab.click("Everything on")
+  open_tab("/").click("Start over")
+  solve_first_fair(tab)
+  expect caption(tab) == "Solved! 2 of 4 lit. Every fuse is holding."
+}
