@@ -121,6 +121,9 @@ pub live shown_entry = @chosen_entry else most_eventful(@puzzle.diary)
 // The stalls that are on in free play. It begins with as many as the fuses can bear.
 var switched_on: List<Int>? = none
 
+// No switches are left over from an earlier solve, however the fair came to be unsolved.
+tested claim @is_solved or @switched_on is none
+
 pub live moment = if @is_solved {
   free_play.try_out(@puzzle, @switched_on else free_play.brightest(@puzzle))
 } else {
