@@ -12,7 +12,7 @@ import ./rules/progress { Progress }
 import ./rules/setter
 import ./rules/verdict
 
-live saved = storage.slot("street-fair", Progress {}, on.outside_change: forget_stale_history())
+live saved = storage.slot("street-fair", Progress {}, on.outside_change: catch_up())
 pub live progress = @saved.value
 
 pub var ticket = first_ticket()
@@ -51,9 +51,10 @@ pub var history = undo.History<Notebook>.new()
 // The notebook as this tab last left it.
 var last_written: Notebook? = none
 
-// If another tab has written in this notebook, Undo would erase its work.
-fn forget_stale_history() {
+// If another tab has written in this notebook, Undo would erase its work, and free play may be over.
+fn catch_up() {
   if @last_written != some(@book) { @history.clear() }
+  if not @is_solved { @switched_on = none }
 }
 
 // Changes the notebook, as one step that can be undone.
