@@ -79,7 +79,8 @@ These are claims in site/src/rules, and hold for any tree of cords and any diary
   - The entry is smudged, and no fuse blows.
 - **The notes are just what the notebook leaves open:** each cord and load on a card that isn't
   crossed out, or passed over by a pick. A pick or a crossing changes no other question's answers,
-  and a crossing never takes a card's last cord or last load (notebook.stet).
+  and a crossing never takes a card's last cord or last load. A choice counts as settled just when
+  it's the only one open (notebook.stet).
 - **Writing one fair's notes changes no other's,** and replaces only the notes that it was based on.
   A solved fair still counts as solved afterward. A link's code reads back as the fair that it names
   (progress.stet, levels.stet).
@@ -110,8 +111,8 @@ Stet's experimental model of a page's state.
   full, with its ratings, stall names and diary, and 25 of each level are held to a checksum.
 - The words of each reason, that its total is the closest that the notes give, and that a lit
   stall's reason names no fuse that it couldn't be behind.
-- That the easiest hint comes first, that free play begins with as many stalls as it can, that a
-  card shows its last choice as settled, and which fair comes next.
+- That the easiest hint comes first, that free play begins afresh and with as many stalls as it can,
+  and which fair comes next.
 - All that the page draws, says and saves, and Undo. Page tests read back the diary, the cards, the
   meters, the leads and the switches, load notes that were saved earlier, and check that long
   reasons fit a phone.

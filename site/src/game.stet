@@ -51,7 +51,8 @@ pub var history = undo.History<Notebook>.new()
 // The notebook as this tab last left it.
 var last_written: Notebook? = none
 
-// If another tab has written in this notebook, Undo would erase its work, and free play may be over.
+// If another tab has written in this notebook, Undo would erase its work, and free play may be
+// over.
 fn catch_up() {
   if @last_written != some(@book) { @history.clear() }
   if not @is_solved { @switched_on = none }

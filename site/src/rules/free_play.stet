@@ -7,6 +7,7 @@ import ./puzzle { Puzzle }
 pub fn try_out(puzzle: Puzzle, running: [Int]) -> Entry {
   require every stall in running { 0 <= stall < puzzle.answer.size }
   claim result.running == running and result.fits(puzzle.fair.grid, puzzle.answer)
+  claim result.report != :smudged
 
   Entry { running, report: :legible(outcome_of(puzzle.fair.grid, puzzle.answer, running)) }
 }

@@ -38,12 +38,10 @@ pub fn Notebook.is_open(self, mark: Mark) -> Bool {
 
 // Whether this is the player's answer, because it's picked or is all that's left.
 pub fn Notebook.is_settled(self, fair: Fair, mark: Mark) -> Bool {
-  claim if result { fair.offers(mark.choice) and @is_open(mark) }
-  claim every other: Mark {
-    if result and are_rivals(other, mark) and fair.offers(other.choice) and @is_open(other) {
-      other == mark
-    }
-  }
+  claim result
+    == (fair.offers(mark.choice) and @is_open(mark) and every other: Mark {
+      if are_rivals(other, mark) and fair.offers(other.choice) and @is_open(other) { other == mark }
+    })
 
   rivals_of(fair, mark).filter(rival => @is_open(rival)) == [mark]
 }
