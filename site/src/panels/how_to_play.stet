@@ -14,9 +14,7 @@ pub view HowToPlay() {
       ", from 1 to {game.puzzle.fair.max_load}."
     </p>
     <ul>
-      <li>
-        "A fuse carries the running stalls on its own cord, and on every cord plugged into that."
-      </li>
+      <li>"A fuse carries the running stalls on its own cord, and on every cord beyond it."</li>
       <li>"It holds at its rating. Any more and it blows, and everything beyond it goes dark."</li>
       <li>
         "The farthest fuses go first. What they cut off doesn’t count against the nearer ones."
