@@ -12,14 +12,36 @@ It's written in Stet, whose pages are experimental. It has been tried only in Ch
     stet prove          # proves the claims
     stet release        # writes the site to site/dist
 
+## Questions for the owner
+
+The spec leaves these open. Each says what the page does today.
+
+- **Should a partly filled entry always get its cross?** On Village Green No. 1, put Arcade and Ramen
+  on Red. White can't then have blown at 6:00, yet that entry stays unmarked. With random half-filled
+  notes, about 8% of the entries that no wiring fits were unmarked. Trying every wiring of an entry's
+  stalls would find them all, but such a cross would have no one-sentence reason.
+- **Should the small levels repeat so soon?** Apart from the stalls' names and order, Village Green
+  has 16 different wirings, and No. 7 is the first repeat. Market Street has 286, and repeats at
+  No. 24. More variety would change what links and saved notes stand for. Next fair could skip
+  repeats without doing that.
+- **Should Start over ask first?** It doesn't. Undo brings the notes back, but not after a reload, a
+  change of fair or another tab's mark.
+- **Should notes outlast a crash?** A browser that's killed can lose the last minute's marks.
+  Storage's `:unsent` area would keep them, but it's under another key, so everyone's notes would
+  have to be moved.
+- **Should the picker list unfinished fairs?** A level opens at its first unsolved fair, and the bare
+  address at the one last opened in any tab. Notes on any other are reached only by its number.
+- **Should the cords' tree be told in words?** It's only drawn, so a screen reader can't tell which
+  cord is plugged into which.
+
 ## How to play
 
 - **Click a diary entry** to replay it. Each fuse's meter shows what your notes allow it to have
   carried. A smudged entry's meters show the loads before any fuse blew, and its caption says so.
 - **Pick a cord and a load** on each stall's card, or drag a stall to a fuse box with a mouse.
   Right-click, or use Cross out, to rule something out.
-- An entry gets a tick when your notes fit it, and a cross, with the reason, when they clash with it.
-  A reason's total takes the entry's blown fuses as given.
+- An entry gets a tick when your notes fit it, and a cross, with the reason, when they clash with one
+  of its lights or fuses. A reason's total takes the entry's blown fuses as given.
 - **A hint** first says where to look, and spells out the reason if you ask again. If it finds a
   mistake, Erase it takes back a wrong pick. If the truth is crossed out, it clears that stall's
   cords or its loads, so as not to give the answer away.
@@ -97,16 +119,17 @@ Stet's experimental model of a page's state.
   first and spare White. That's intended, and the cross is right either way.
 - Until an entry's stalls are all filled in, it can be unmarked even though no wiring fits it, since
   each light and each fuse is tried by itself.
-- The claims share the code's definitions of a fuse's load (`load_on`), of fitting an entry (`fits`)
-  and of an open choice (`is_open`). Tests compare the first with a separate model, and the others
-  with examples worked by hand.
+- The claims share the code's definitions of a fuse's load (`load_on`), of being behind a blown fuse
+  (`is_cut_off`), of what an entry says (`light_of`, `fate_of`), of fitting it (`fits`), and of a
+  question and its open choices (`are_rivals`, `is_open`). Tests compare the first with a separate
+  model, and the others with examples worked by hand.
 - They end at the values that the rules return. Passing the rules the right notes and entry, and
   drawing or wording the result, is only tested.
 
 ## What's only tested
 
 - That the setter always finds a puzzle, and favors close entries. The tests try a sample. All
-  49,995 puzzles were also set once, outside the tests.
+  49,995 puzzles have also been set, outside the tests.
 - That a number always stands for the same puzzle. The first fair of each level is written out in
   full, with its ratings, stall names and diary, and 25 of each level are held to a checksum.
 - The words of each reason, that its total is the closest that the notes give, and that a lit
@@ -115,7 +138,7 @@ Stet's experimental model of a page's state.
   and which fair comes next.
 - All that the page draws, says and saves, and Undo. Page tests read back the diary, the cards, the
   meters, the leads and the switches, load notes that were saved earlier, and check that long
-  reasons fit a phone.
+  reasons fit a phone and that a hint hides nothing for good.
 
 How the animations and the colors look was only checked by eye, in still pictures.
 
