@@ -12,28 +12,6 @@ It's written in Stet, whose pages are experimental. It has been tried only in Ch
     stet prove          # proves the claims
     stet release        # writes the site to site/dist
 
-## Questions for the owner
-
-The spec leaves these open. Each says what the page does today.
-
-- **Should a partly filled entry always get its cross?** On Village Green No. 1, put Arcade and Ramen
-  on Red. White can't then have blown at 6:00, yet that entry stays unmarked. With random half-filled
-  notes, about 8% of the entries that no wiring fits were unmarked. Trying every wiring of an entry's
-  stalls would find them all, but such a cross would have no one-sentence reason.
-- **Should the small levels repeat so soon?** Apart from the stalls' names and order, Village Green
-  has 16 different wirings, and No. 7 is the first repeat. Market Street has 286, and repeats at
-  No. 24. More variety would change what links and saved notes stand for. Next fair could skip
-  repeats without doing that.
-- **Should Start over ask first?** It doesn't. Undo brings the notes back, but not after a reload, a
-  change of fair or another tab's mark.
-- **Should notes outlast a crash?** A browser that's killed can lose the last minute's marks.
-  Storage's `:unsent` area would keep them, but it's under another key, so everyone's notes would
-  have to be moved.
-- **Should the picker list unfinished fairs?** A level opens at its first unsolved fair, and the bare
-  address at the one last opened in any tab. Notes on any other are reached only by its number.
-- **Should the cords' tree be told in words?** It's only drawn, so a screen reader can't tell which
-  cord is plugged into which.
-
 ## How to play
 
 - **Click a diary entry** to replay it. Each fuse's meter shows what your notes allow it to have
@@ -41,15 +19,22 @@ The spec leaves these open. Each says what the page does today.
 - **Pick a cord and a load** on each stall's card, or drag a stall to a fuse box with a mouse.
   Right-click, or use Cross out, to rule something out.
 - An entry gets a tick when your notes fit it, and a cross, with the reason, when they clash with one
-  of its lights or fuses. A reason's total takes the entry's blown fuses as given.
+  of its lights or fuses. A reason's total takes the entry's blown fuses as given. A cross always has
+  its reason, so a partly filled entry may stay unmarked even though nothing can fit it.
 - **A hint** first says where to look, and spells out the reason if you ask again. If it finds a
   mistake, Erase it takes back a wrong pick. If the truth is crossed out, it clears that stall's
   cords or its loads, so as not to give the answer away.
 - A reason about a stall's light compares its cord with the fuses that the entry says blew. If the
   stall went dark, it names them all, and the stall would be behind none. If it stayed lit, it names
   the one that the stall would be behind. A stall is behind each fuse between it and the socket.
-- There are five levels, each numbered from 1 to 9999. The smallest has few fairs that really differ.
-  The address names the fair, so it can be sent to a friend. Notes are kept in the browser.
+- **Start over** doesn't ask first. Undo brings the notes back, but not after a reload, a change of
+  fair or another tab's mark.
+- There are five levels, each numbered from 1 to 9999. The address names the fair, so it can be sent
+  to a friend. The small levels soon repeat, apart from the stalls' names and order: Village Green
+  has 16 wirings, and Market Street 286. Next fair doesn't skip repeats.
+- The picker doesn't list unfinished fairs. A level opens at its first unsolved fair, and the bare
+  address at the one last opened in any tab. Any other is reached by its number.
+- **Notes are kept in the browser.** One that's killed may lose the last minute's marks.
 - If a tab hasn't yet heard that another changed the same fair's notes, its next mark isn't made. It
   shows the newer notes, and says so.
 
