@@ -1,4 +1,4 @@
-import test_tabs { css, open_tab }
+import test_tabs { BrowserTab, css, open_tab }
 import ../playing { entries_marked, fill_in, icon_in, meters, remark, solve_first_fair }
 
 with test_tabs
@@ -113,4 +113,41 @@ test "there are fireworks only once it's solved, and rain only on a rainy level"
   expect tab.count(css(".firework")) > 0
   tab.visit("/?fair=rain-1")
   expect tab.count(css("rect.rain")) == 1
+}
+
+// What a screen reader is told of the cords.
+fn cords_in_words(tab: BrowserTab) -> List<Text> { tab.texts(css("[aria-label='The cords'] li")) }
+
+test "the cords are told in words, and the same while a hint is open" {
+  tab = open_tab("/?fair=harbor-1")
+  told: List<Text> = [
+    "White, 10 A, is plugged into the socket.",
+    "Red, 9 A, is plugged into White.",
+    "Blue, 6 A, is plugged into Red.",
+    "Green, 5 A, is plugged into Red.",
+  ]
+
+  expect cords_in_words(tab) == told
+  for label in ["Get a hint", "Tell me more"] {
+    tab.click(label)
+    expect cords_in_words(tab) == told
+  }
+}
+
+test "the cords' words follow the fair that's chosen, and stay in free play" {
+  tab = open_tab("/?fair=carnival-1")
+  expect cords_in_words(tab) == [
+    "White, 10 A, is plugged into the socket.",
+    "Red, 7 A, is plugged into White.",
+    "Blue, 8 A, is plugged into White.",
+    "Green, 6 A, is plugged into Red.",
+    "Purple, 6 A, is plugged into Blue.",
+  ]
+
+  tab.click("Grand Carnival No. 1")
+  tab.click(css(".level-green"))
+  told: List<Text> = ["White, 5 A, is plugged into the socket.", "Red, 4 A, is plugged into White."]
+  expect cords_in_words(tab) == told
+  solve_first_fair(tab)
+  expect tab.is_visible("Case closed") and cords_in_words(tab) == told
 }
