@@ -1,5 +1,7 @@
 import test_tabs { BrowserTab, css, open_tab }
 import ../playing { entries_marked, fill_in, icon_in, meters, remark, solve_first_fair }
+import ../rules/levels { Level, Ticket }
+import ../rules/setter { set_puzzle }
 
 with test_tabs
 
@@ -150,4 +152,59 @@ test "the cords' words follow the fair that's chosen, and stay in free play" {
   expect cords_in_words(tab) == told
   solve_first_fair(tab)
   expect tab.is_visible("Case closed") and cords_in_words(tab) == told
+}
+
+// The same, going by the picture alone. A cord leaves the socket or the side of another's box.
+fn cords_as_drawn(tab: BrowserTab) -> List<Text> {
+  (names, ratings) = (tab.texts(css(".fuse-box .name")), tab.texts(css(".fuse-box .rating")))
+  boxes = List.filled_by(names.size, at => place_of(tab, "g:has(> .fuse-box.cord-{at})"))
+  List.filled_by(names.size, at => {
+    start = first_point(tab.attribute(css("path.cord.cord-{at}"), "d") else "")
+    source = if start == place_of(tab, "g:has(> .socket)") {
+      "the socket"
+    } else {
+      parent = boxes.find_where(box => {
+        box.y == start.y and (box.x - start.x).abs().round() == layout.box_width / 2.0
+      })
+
+      names[parent else panic("{names[at]} hangs loose")]
+    }
+
+    "{names[at]}, {ratings[at]}, is plugged into {source}."
+  })
+}
+
+fn place_of(tab: BrowserTab, selector: Str) -> Point {
+  first_point(tab.attribute(css(selector), "transform") else "")
+}
+
+fn first_point(drawing: Str) -> Point {
+  spaced = drawing.replace("(", " ").replace(")", " ")
+  numbers = spaced.words().list().filter_map(word => word.to_float())
+  Point { x: numbers[0], y: numbers[1] }
+}
+
+// The first fair of a level that has this shape of tree.
+fn first_with_shape(level: Level, shape: [Int]) -> Ticket {
+  var ticket = Ticket { level, number: 1 }
+  while set_puzzle(ticket).fair.grid.cords.filter_map(cord => cord.parent) != shape {
+    ticket.number += 1
+  }
+
+  ticket
+}
+
+test "for every shape of tree, the words say what's drawn and no more, whatever the notes" {
+  set_time_limit(120s)
+  level = Level.all[each(0..Level.all.size)]
+  for shape in level.shapes() {
+    tab = open_tab("/?fair={first_with_shape(level, shape).code()}")
+    drawn = cords_as_drawn(tab)
+    expect drawn.size == shape.size + 1 and cords_in_words(tab) == drawn
+    tab.click(css(".stall-card:first-child .cord-1"))
+    tab.click("Get a hint")
+    expect tab.texts(css("[aria-label='The cords']")) == [drawn.join(" ")]
+    expect tab.count(css(":is([aria-hidden=true], [inert], [role=img]) [aria-label='The cords']"))
+      == 0
+  }
 }
