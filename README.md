@@ -16,6 +16,8 @@ It's written in Stet, whose pages are experimental. It has been tried only in Ch
 
 - **Click a diary entry** to replay it. Each fuse's meter shows what your notes allow it to have
   carried. A smudged entry's meters show the loads before any fuse blew, and its caption says so.
+- **A screen reader** gets the tree as a list, The cords, just before the picture. It has each cord's
+  name and rating, and what it's plugged into.
 - **Pick a cord and a load** on each stall's card, or drag a stall to a fuse box with a mouse.
   Right-click, or use Cross out, to rule something out.
 - An entry gets a tick when your notes fit it, and a cross, with the reason, when they clash with one
@@ -121,6 +123,8 @@ Stet's experimental model of a page's state.
   stall's reason names no fuse that it couldn't be behind.
 - That the easiest hint comes first, that free play begins afresh and with as many stalls as it can,
   and which fair comes next.
+- That the cords' words are the tree in the picture and no more, for every shape of tree. They
+  haven't been tried with a real screen reader.
 - All that the page draws, says and saves, and Undo. Page tests read back the diary, the cards, the
   meters, the leads and the switches, load notes that were saved earlier, and check that long
   reasons fit a phone and that a hint hides nothing for good.

@@ -29,6 +29,13 @@ pub fn amps(least: Int, most: Int) -> Text {
   if least == most { "{least} A" } else { "{least}–{most} A" }
 }
 
+// Where a cord is in the tree. It's given only the grid, so it can't give a stall away.
+pub fn hookup(grid: Grid, at: Int) -> Text {
+  cord = grid.cords[at]
+  source = cord.parent.map(cord_name) else "the socket"
+  "{cord_name(at)}, {cord.rating} A, is plugged into {source}."
+}
+
 fn fuses_blew(blown: [Int]) -> Text { "{list_of(blown.map(cord_name))} blew" }
 
 fn either_fuse(fuses: [Int]) -> Text { list_of(fuses.map(cord_name), last_word: "or") }

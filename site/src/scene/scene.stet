@@ -1,6 +1,7 @@
 // The picture of the fair at one moment.
 import ../game
 import ../rules/verdict { read_meter }
+import ../wording
 import ./backdrop { Backdrop }
 import ./booth { Booth }
 import ./dragging
@@ -21,6 +22,9 @@ task follow_window {
 }
 
 pub view Scene() {
+  <ul class="sr-only" aria-label="The cords">
+    for at in 0..@grid.cords.size { <li>{wording.hookup(@grid, at)}</li> }
+  </ul>
   <svg
     class="scene"
     viewBox="0 0 {@plan.width} {layout.height}"
