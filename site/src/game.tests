@@ -1,5 +1,5 @@
-import test_tabs { BrowserTab, css, open_tab }
-import ./playing { fill_in }
+import test_tabs { BrowserTab, css, open_tab, role }
+import ./playing { fill_in, settled }
 
 with test_tabs
 
@@ -65,4 +65,41 @@ test "a tab that couldn't save goes on taking marks, whatever another tab saves"
   open_tab("/?fair={each("green-1", "green-2")}").click(css(".stall-card:first-child .cord-0"))
   tab.click("Magic draws 2 A")
   expect marks(tab) == ["2", "Red"]
+}
+
+fn is_warned(tab: BrowserTab) -> Bool { tab.count(role(:alert), showing: "saved") > 0 }
+
+fn dismiss_all(tab: BrowserTab) {
+  while tab.is_visible("Dismiss") { tab.click("Dismiss") }
+}
+
+// Returns a tab that saved one mark and couldn't save a second. The browser has room again.
+fn tab_after_failed_save() -> BrowserTab {
+  tab = open_tab("/?fair=green-1")
+  tab.click("Ramen is on Red")
+  expect not is_warned(tab)
+  tab.set_storage_full(true)
+  tab.click("Magic draws 2 A")
+  expect is_warned(tab)
+  dismiss_all(tab)
+  tab.set_storage_full(false)
+  tab
+}
+
+test "a tab that can't save since another has done so goes on warning" {
+  tab = tab_after_failed_save()
+  other = open_tab("/?fair=green-2")
+  other.click("Burger is on White")
+  tab.click("Arcade draws 3 A")
+  expect marks(tab) == ["3", "2", "Red"] and is_warned(tab)
+  other.reload()
+  expect settled(other, "Burger") == ["White"] and not is_warned(other)
+}
+
+test "once there's room, the next mark saves them all, and the warning goes" {
+  tab = tab_after_failed_save()
+  tab.click("Arcade draws 3 A")
+  expect not is_warned(tab)
+  tab.reload()
+  expect marks(tab) == ["3", "2", "Red"]
 }
