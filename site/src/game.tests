@@ -1,5 +1,5 @@
 import test_tabs { BrowserTab, css, open_tab, role }
-import ./playing { fill_in, settled }
+import ./playing { fill_in, settled, solve_first_fair }
 
 with test_tabs
 
@@ -102,4 +102,111 @@ test "once there's room, the next mark saves them all, and the warning goes" {
   expect not is_warned(tab)
   tab.reload()
   expect marks(tab) == ["3", "2", "Red"]
+}
+
+type Load = Int where 1 <= it <= 4
+type Mishap = calm | full | room | other_fair | same_fair | garbled | reloaded
+type Deed = nothing | pick(Load) | cross | undo | start_over | visit_another_fair
+
+fn befall(tab: BrowserTab, mishap: Mishap) {
+  match mishap {
+    :calm => {}
+    :full | :room => tab.set_storage_full(mishap == :full)
+    :other_fair | :same_fair => {
+      other = open_tab("/?fair=green-{if mishap == :same_fair { 1 } else { 2 }}")
+      other.click("Burger is on White")
+      other.close()
+    }
+    :garbled => tab.store(:local, "street-fair", "\{broken")
+    :reloaded => tab.reload()
+  }
+}
+
+fn carry_out(tab: BrowserTab, deed: Deed) {
+  match deed {
+    :nothing => {}
+    :pick(load) => tab.click("Magic draws {load} A")
+    :cross => tab.right_click("Ramen is on Red")
+    :undo => tab.press("ctrl+z")
+    :start_over => if tab.is_enabled("Start over") { tab.click("Start over") }
+    :visit_another_fair => for (from, to) in [(1, 3), (3, 1)] {
+      tab.click("Village Green No. {from}")
+      tab.type("Or go to Village Green No.", "{to}")
+      tab.click("Go")
+    }
+  }
+}
+
+test "whatever happens, the page warns just when a reload would lose what it shows" (
+  turns: List<(Mishap, Deed)>,
+) {
+  set_time_limit(240s)
+  tab = open_tab("/?fair=green-1")
+  for (mishap, deed) in turns {
+    befall(tab, mishap)
+    carry_out(tab, deed)
+    dismiss_all(tab)
+  }
+
+  (shown, was_warned) = (marks(tab), is_warned(tab))
+  tab.reload()
+  if was_warned {
+    expect marks(tab) != shown
+  } else {
+    expect marks(tab) == shown or shown.is_empty()
+  }
+}
+
+test "marks whose saved text has been garbled count as unsaved, until the next mark" {
+  tab = open_tab("/")
+  tab.click("Ramen is on Red")
+  befall(tab, :garbled)
+  expect marks(tab) == ["Red"] and is_warned(tab)
+  tab.click("Magic draws 2 A")
+  expect not is_warned(tab)
+  tab.reload()
+  expect marks(tab) == ["2", "Red"]
+}
+
+test "a full browser brings no warning unless there are notes to lose" {
+  tab = open_tab("/")
+  tab.click("Ramen is on Red")
+  tab.set_storage_full(true)
+  tab.visit("/?fair=market-1")
+  expect not is_warned(tab)
+  tab.click(css(".stall-card:first-child .cord-0"))
+  expect is_warned(tab)
+  tab.click("Undo")
+  expect not is_warned(tab)
+}
+
+test "the warning stays on another fair, and in free play" {
+  tab = open_tab("/")
+  tab.set_storage_full(true)
+  solve_first_fair(tab)
+  dismiss_all(tab)
+  expect tab.is_visible("Case closed") and is_warned(tab)
+  tab.click("Next fair")
+  expect marks(tab).is_empty() and is_warned(tab)
+}
+
+test "at any size, the warning stays in view, clear of a hint, and at the top it covers nothing" {
+  set_time_limit(120s)
+  tab = open_tab("/?fair=carnival-1")
+  tab.set_storage_full(true)
+  tab.click("Burger is on White")
+  tab.click("Get a hint")
+  for (width, height) in [(320, 568), (740, 360), (820, 1100), (1280, 760)] {
+    tab.resize(width, height)
+    for distance in [5000.0, -5000.0] {
+      tab.scroll_by(css(".hint"), 0.0, distance)
+      panel = tab.bounding_box(role(:alert))
+      expect panel.y >= 0.0 and panel.y + panel.height <= F64(height)
+      expect not panel.overlaps(tab.bounding_box(css(".hint")))
+    }
+
+    warning = tab.bounding_box(role(:alert))
+    expect not tab.bounding_boxes(css("header, main")).any(part => part.overlaps(warning))
+    expect not tab.overflows_horizontally(css("html"))
+  }
 }
