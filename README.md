@@ -37,6 +37,10 @@ It's written in Stet, whose pages are experimental. It has been tried only in Ch
 - The picker doesn't list unfinished fairs. A level opens at its first unsolved fair, and the bare
   address at the one last opened in any tab. Any other is reached by its number.
 - **Notes are kept in the browser.** One that's killed may lose the last minute's marks.
+- **A mark that you can see is saved, or a warning says that it isn't.** The warning stays at the top
+  for as long as the tab has unsaved notes on any fair, and you can go on marking. Each mark or change
+  of fair tries to save them all again. If another tab has saved since the failure, this one won't
+  write over that. It then saves nothing more until it's reloaded, which loses its unsaved marks.
 - If a tab hasn't yet heard that another changed the same fair's notes, its next mark isn't made. It
   shows the newer notes, and says so.
 
@@ -93,6 +97,8 @@ These are claims in site/src/rules, and hold for any tree of cords and any diary
 - **Writing one fair's notes changes no other's,** and replaces only the notes that it was based on.
   A solved fair still counts as solved afterward. A link's code reads back as the fair that it names
   (progress.stet, levels.stet).
+- **Notes count as saved only if what's stored has them:** the same marks on each fair that has any,
+  and each solved fair. They do count if just the last fair opened differs (progress.stet).
 - Free play shows what the answer really does, and the stalls that it begins with blow no fuse
   (free_play.stet). Finding a hint or judging an entry always ends, and never panics.
 
@@ -125,6 +131,8 @@ Stet's experimental model of a page's state.
   and which fair comes next.
 - That the cords' words are the tree in the picture and no more, for every shape of tree. They
   haven't been tried with a real screen reader.
+- That the warning shows just when a reload would lose notes, in drawn sessions of marks, full
+  storage, other tabs and garbled text, and that it hides nothing for good.
 - All that the page draws, says and saves, and Undo. Page tests read back the diary, the cards, the
   meters, the leads and the switches, load notes that were saved earlier, and check that long
   reasons fit a phone and that a hint hides nothing for good.

@@ -11,6 +11,7 @@ import ./panels/diary_table { Diary }
 import ./panels/hint_panel { HintPanel }
 import ./panels/how_to_play { HowToPlay }
 import ./panels/masthead { Masthead }
+import ./panels/save_warning { SaveWarning }
 import ./panels/stall_cards { StallCards }
 import ./panels/switchboard { Switchboard }
 import ./panels/toolbar { Toolbar }
@@ -26,6 +27,7 @@ view Page() {
     }
   >
     <Masthead/>
+    if game.has_unsaved_notes { <SaveWarning/> }
     <main key={game.ticket}>
       <div class="stage">
         <Caption/>

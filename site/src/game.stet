@@ -1,4 +1,5 @@
 // The state of the game that's being played.
+import json
 import router
 import storage
 import extra/undo
@@ -12,8 +13,22 @@ import ./rules/progress { Progress }
 import ./rules/setter
 import ./rules/verdict
 
-live saved = storage.slot("street-fair", Progress {}, on.outside_change: catch_up())
+const storage_key = "street-fair"
+
+live saved =
+  storage.slot(storage_key, Progress {}, shows_notice: false, on.outside_change: catch_up())
+
 pub live progress = @saved.value
+
+// What the browser really holds. `saved` parts from it when a save fails, or the text is garbled.
+// It's left as text, so that it's only decoded then.
+live stored = storage.slot(storage_key, "", from_text: read_as_is, to_text: write_as_is)
+
+fn read_as_is(text: Str) -> Text? { text }
+fn write_as_is(text: Text) -> Text { text }
+
+pub live has_unsaved_notes = (@saved.has_failed or @saved.is_unreadable)
+  and not @progress.is_kept_in(json.try_decode<Progress>(@stored.value) else Progress {})
 
 pub var ticket = first_ticket()
 pub live puzzle = setter.set_puzzle(@ticket)

@@ -1,4 +1,4 @@
-import test_tabs { BrowserTab, css, open_tab, role }
+import test_tabs { BrowserTab, css, open_blank_tab, open_tab, role }
 import ./playing { fill_in, settled, solve_first_fair }
 
 with test_tabs
@@ -107,6 +107,7 @@ test "once there's room, the next mark saves them all, and the warning goes" {
 type Load = Int where 1 <= it <= 4
 type Mishap = calm | full | room | other_fair | same_fair | garbled | reloaded
 type Deed = nothing | pick(Load) | cross | undo | start_over | visit_another_fair
+type Session = List<(Mishap, Deed)> where it.size <= 8
 
 fn befall(tab: BrowserTab, mishap: Mishap) {
   match mishap {
@@ -122,6 +123,12 @@ fn befall(tab: BrowserTab, mishap: Mishap) {
   }
 }
 
+fn go_to(tab: BrowserTab, number: Int) {
+  tab.click(css(".current-fair"))
+  tab.type("Or go to Village Green No.", "{number}")
+  tab.click("Go")
+}
+
 fn carry_out(tab: BrowserTab, deed: Deed) {
   match deed {
     :nothing => {}
@@ -129,18 +136,18 @@ fn carry_out(tab: BrowserTab, deed: Deed) {
     :cross => tab.right_click("Ramen is on Red")
     :undo => tab.press("ctrl+z")
     :start_over => if tab.is_enabled("Start over") { tab.click("Start over") }
-    :visit_another_fair => for (from, to) in [(1, 3), (3, 1)] {
-      tab.click("Village Green No. {from}")
-      tab.type("Or go to Village Green No.", "{to}")
-      tab.click("Go")
-    }
+    :visit_another_fair => for number in [2, 1] { go_to(tab, number) }
   }
 }
 
-test "whatever happens, the page warns just when a reload would lose what it shows" (
-  turns: List<(Mishap, Deed)>,
-) {
-  set_time_limit(240s)
+fn marks_on_both_fairs(tab: BrowserTab) -> List<List<Text>> {
+  first = marks(tab)
+  go_to(tab, 2)
+  [first, marks(tab)]
+}
+
+// Plays these turns, and compares the tab with a fresh page that has only what was stored.
+fn expect_honest_warning(turns: [(Mishap, Deed)]) {
   tab = open_tab("/?fair=green-1")
   for (mishap, deed) in turns {
     befall(tab, mishap)
@@ -148,13 +155,25 @@ test "whatever happens, the page warns just when a reload would lose what it sho
     dismiss_all(tab)
   }
 
-  (shown, was_warned) = (marks(tab), is_warned(tab))
-  tab.reload()
+  fresh = open_blank_tab(browser: "other")
+  fresh.store(:local, "street-fair", tab.stored(:local, "street-fair"))
+  fresh.visit("/?fair=green-1")
+  was_warned = is_warned(tab)
+  (shown, kept) = (marks_on_both_fairs(tab), marks_on_both_fairs(fresh))
   if was_warned {
-    expect marks(tab) != shown
+    expect shown != kept
   } else {
-    expect marks(tab) == shown or shown.is_empty()
+    for fair in 0..2 { expect shown[fair] == kept[fair] or shown[fair].is_empty() }
   }
+}
+
+test "whatever happens, the page warns just when a reload would lose notes" (turns: Session) {
+  set_time_limit(120s)
+  expect_honest_warning(turns)
+}
+
+test "the warning is for any fair's notes, even those that another tab made" {
+  expect_honest_warning([(:other_fair, :nothing), (:garbled, :nothing)])
 }
 
 test "marks whose saved text has been garbled count as unsaved, until the next mark" {

@@ -41,6 +41,24 @@ pub fn Progress.write(
   true
 }
 
+// Whether `stored` has every notebook that's here, and every solved puzzle. It may have others too.
+pub fn Progress.is_kept_in(self, stored: Progress) -> Bool {
+  claim if result {
+    every ticket: Ticket {
+      @notebook(ticket).is_blank() or stored.notebook(ticket) == @notebook(ticket)
+    }
+  }
+
+  claim if result {
+    every code in @solved { stored.solved.has(code) }
+  }
+
+  claim if identical(self, Progress { ..stored, latest: @latest }) { result }
+
+  @notebooks.all((code, book) => (stored.notebooks.get(code) else Notebook {}) == book)
+    and @solved.all(code => stored.solved.has(code))
+}
+
 pub fn Progress.solved_count(self, level: Level) -> Int {
   @solved.count(code => Ticket.from_code(code)?.level == level)
 }

@@ -1,3 +1,5 @@
+import ./notebook { Mark }
+
 test "a ticket's code reads back" (ticket: Ticket) {
   expect Ticket.from_code(ticket.code()) == ticket
 }
@@ -20,4 +22,21 @@ test "a puzzle that's solved twice counts once" {
   }
 
   expect saved.solved == ["rain-4"]
+}
+
+test "notes are kept if the store has just those marks, whatever else it has" {
+  marked = Notebook { picked: [Mark { stall: 0, choice: :cord(1) }] }
+  var (mine, stored) = (Progress { latest: "green-1" }, Progress { solved: ["rain-2"] })
+  stored.notebooks["rain-2"] = marked
+  mine.notebooks["green-1"] = Notebook {}
+  expect mine.is_kept_in(stored)
+  mine.notebooks["green-1"] = marked
+  expect not mine.is_kept_in(stored)
+  stored.notebooks["green-1"] = marked
+  expect mine.is_kept_in(stored)
+  expect not Progress { ..mine, solved: ["green-1"] }.is_kept_in(stored)
+
+  // An erasure has to be saved too.
+  mine.notebooks["green-1"] = Notebook {}
+  expect not mine.is_kept_in(stored)
 }
