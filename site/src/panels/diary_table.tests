@@ -1,5 +1,5 @@
 import test_tabs { css, open_tab }
-import ../playing { fill_in, icon_in }
+import ../playing { fill_in, icon_in, is_whole }
 
 with test_tabs
 
@@ -38,4 +38,14 @@ test "the key explains an unreadable lamp only where there can be one" {
   expect open_tab("/?fair=green-1").texts(css(".key > span")) == ["stayed lit", "went dark"]
   expect open_tab("/?fair=rain-1").texts(css(".key > span"))
     == ["stayed lit", "went dark", "can’t be read"]
+}
+
+test "a cross on the largest fair is inside the paper on the smallest phone" {
+  set_time_limit(120s)
+  tab = open_tab("/?fair=carnival-1")
+  tab.resize(320, 700)
+  tab.click("Burger is on White")
+  expect tab.texts(css(".diary tr.shown .time")) == ["6:45"]
+  expect is_whole(tab, css("tr.shown .tick.clashes"), css(".diary"))
+  expect not tab.overflows_horizontally(css("html"))
 }
