@@ -49,3 +49,25 @@ test "a cross on the largest fair is inside the paper on the smallest phone" {
   expect is_whole(tab, css("tr.shown .tick.clashes"), css(".diary"))
   expect not tab.overflows_horizontally(css("html"))
 }
+
+// Grand Carnival No. 49 has the most stalls, smudges, and times as late as 10:45.
+test "at any width, on every level, all of each row is inside the paper" {
+  set_time_limit(240s)
+  tab = open_tab("/?fair={each("green-1", "market-1", "harbor-1", "rain-1", "carnival-49")}")
+
+  // Sorting puts an arrow in a header.
+  if each(false, true) { tab.click("Fuses") } else { tab.click("Time") }
+
+  // These include both sides of each change of layout.
+  for width in [320, 340, 360, 459, 460, 820, 1039, 1040, 1600] {
+    tab.resize(width, 700)
+    paper = tab.bounding_box(css(".diary"))
+    for part in tab.bounding_boxes(
+      css(".diary :is(tr, th button, .time, .lamp, .headline, .tick)")
+    ) {
+      expect paper.x <= part.x and part.x + part.width <= paper.x + paper.width
+    }
+
+    expect not tab.overflows_horizontally(css("html, .entries, .entries td, .headline"))
+  }
+}
