@@ -133,6 +133,8 @@ Stet's experimental model of a page's state.
   haven't been tried with a real screen reader.
 - That the warning shows just when a reload would lose notes, in drawn sessions of marks, full
   storage, other tabs and garbled text, and that it hides nothing for good.
+- That each diary row is inside its paper and the page doesn't scroll sideways, on every level, at
+  widths from 320 px up.
 - All that the page draws, says and saves, and Undo. Page tests read back the diary, the cards, the
   meters, the leads and the switches, load notes that were saved earlier, and check that long
   reasons fit a phone and that a hint hides nothing for good.

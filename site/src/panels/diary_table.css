@@ -40,7 +40,8 @@ th.stall :global(svg) { display: inline-block; vertical-align: middle }
 .dark-lamp { background: #211b48; color: #e4defa }
 .unknown { border: 1.5px dashed #4d5f94; background: #c9d3ea; color: #2d3c69 }
 
-.headline { display: block; font: italic 0.95rem / 1.05 var(--font-heading); white-space: normal }
+/* In a font that's too wide for the row, a word breaks before a tick is pushed off the paper. */
+.headline { display: block; font: italic 0.95rem / 1.05 var(--font-heading); white-space: normal; overflow-wrap: anywhere }
 .blew { color: var(--cord-ink, var(--ink)); font-weight: 700 }
 .smudged { color: #3d4d80; font-size: 0.85rem; text-shadow: 2px 3px 5px #4d5f94 }
 
@@ -70,4 +71,12 @@ th.stall :global(svg) { display: inline-block; vertical-align: middle }
   .lamp { width: 21px; height: 21px }
   .headline, .time { font-size: 0.85rem }
   .entries :global(:is(th, td):first-child) { padding-inline: 2px 4px }
+}
+
+@media (width < 360px) {
+  .diary { padding-inline: 3px }
+  .lamp { width: 18px; height: 18px }
+  .lamp :global(svg) { width: 13px; height: 13px }
+  .headline, .time { font-size: 0.8rem }
+  .entries :global(:is(th, td):last-child) { padding-inline: 4px 2px }
 }
