@@ -229,3 +229,28 @@ test "at any size, the warning stays in view, clear of a hint, and at the top it
     expect not tab.overflows_horizontally(css("html"))
   }
 }
+
+const fresh_start = "Your saved notes couldn’t be read, so the page has started afresh."
+
+fn tab_with_saved_text(text: Str, is_full: Bool = false) -> BrowserTab {
+  tab = open_blank_tab()
+  tab.store(:local, "street-fair", text)
+  tab.set_storage_full(is_full)
+  tab.visit("/")
+  tab
+}
+
+test "notes that can't be read are reported, on that visit only" {
+  tab = tab_with_saved_text("\{broken")
+  expect marks(tab).is_empty() and tab.is_visible(fresh_start)
+  tab.click("Ramen is on Red")
+  tab.reload()
+  expect settled(tab, "Ramen") == ["Red"] and not tab.is_visible(fresh_start)
+}
+
+test "a first visit has neither the message nor the warning" {
+  tab = open_blank_tab()
+  tab.set_storage_full(each(false, true))
+  tab.visit("/")
+  expect not tab.is_visible(fresh_start) and not is_warned(tab)
+}
