@@ -1,4 +1,4 @@
-import test_tabs { BrowserTab, css, open_blank_tab, open_tab, role }
+import test_tabs { BrowserTab, css, open_blank_tab, open_tab, role, wait }
 import ./playing { fill_in, settled, solve_first_fair }
 
 with test_tabs
@@ -253,4 +253,29 @@ test "a first visit has neither the message nor the warning" {
   tab.set_storage_full(each(false, true))
   tab.visit("/")
   expect not tab.is_visible(fresh_start) and not is_warned(tab)
+}
+
+test "any text that can't be read is reported once, even if there's no room to set it aside" {
+  text = each("", "null", "[]", `{"latest":"green-1","notebooks":{"gre`, `{"solved":[1]}`)
+  tab = tab_with_saved_text(text, is_full: each(false, true))
+  expect tab.is_visible(fresh_start)
+  expect not open_tab("/").is_visible(fresh_start)
+  tab.reload()
+  expect not tab.is_visible(fresh_start)
+}
+
+test "the report stays until it's dismissed, and new marks are saved once there's room" {
+  is_full = each(false, true)
+  tab = tab_with_saved_text("\{broken", is_full)
+  expect tab.stored(:local, "street-fair.unread") == if is_full { none } else { some("\{broken") }
+  tab.set_storage_full(false)
+  tab.click("Ramen is on Red")
+  go_to(tab, 2)
+  wait(10m)
+  expect tab.is_visible(fresh_start)
+  tab.click("Dismiss")
+  go_to(tab, 1)
+  expect not tab.is_visible(fresh_start) and not is_warned(tab)
+  tab.reload()
+  expect marks(tab) == ["Red"]
 }
