@@ -41,6 +41,8 @@ It's written in Stet, whose pages are experimental. It has been tried only in Ch
   for as long as the tab has unsaved notes on any fair, and you can go on marking. Each mark or change
   of fair tries to save them all again. If another tab has saved since the failure, this one won't
   write over that. It then saves nothing more until it's reloaded, which loses its unsaved marks.
+- If the saved notes can't be read, the page starts afresh, and says so on that visit until you
+  dismiss it. The old text is kept under the key "street-fair.unread", if there's room.
 - If a tab hasn't yet heard that another changed the same fair's notes, its next mark isn't made. It
   shows the newer notes, and says so.
 
@@ -132,7 +134,8 @@ Stet's experimental model of a page's state.
 - That the cords' words are the tree in the picture and no more, for every shape of tree. They
   haven't been tried with a real screen reader.
 - That the warning shows just when a reload would lose notes, in drawn sessions of marks, full
-  storage, other tabs and garbled text, and that it hides nothing for good.
+  storage, other tabs and garbled text, and that it hides nothing for good. That notes which can't be
+  read are reported once.
 - That each diary row is inside its paper and the page doesn't scroll sideways, on every level, at
   widths from 320 px up.
 - All that the page draws, says and saves, and Undo. Page tests read back the diary, the cards, the

@@ -58,7 +58,27 @@ task remember_ticket {
 
   code = @ticket.code()
   router.replace("?fair={code}")
+
+  // This is a visit's first save, and replaces any text that couldn't be read.
+  has_lost_notes = @saved.is_unreadable and @saved.found is none
   @saved.change(it => it.latest = code)
+  if has_lost_notes { start_afresh() }
+}
+
+fn start_afresh() {
+  toasts.show(
+    "Your saved notes couldn’t be read, so the page has started afresh.",
+    kind: :warning,
+    duration: 0s,
+  )
+
+  // A save first copies the old text aside. With no room for that, the text has to go, or it would
+  // block every save and be reported on every visit. Without `set`, the slot would take its removal
+  // for another tab's work, and refuse to save over that.
+  if @saved.has_failed {
+    _ = Storage.set(:local, storage_key, none)
+    @saved.set(@progress)
+  }
 }
 
 pub var history = undo.History<Notebook>.new()
