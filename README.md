@@ -39,8 +39,8 @@ It's written in Stet, whose pages are experimental. It has been tried only in Ch
 - **Notes are kept in the browser.** One that's killed may lose the last minute's marks.
 - **A mark that you can see is saved, or a warning says that it isn't.** The warning stays at the top
   for as long as the tab has unsaved notes on any fair, and you can go on marking. Each mark or change
-  of fair tries to save them all again. If another tab has saved since the failure, this one won't
-  write over that. It then saves nothing more until it's reloaded, which loses its unsaved marks.
+  of fair tries to save them all again. But if another tab has saved since the failure, or the site's
+  data was cleared, this tab saves nothing more until it's reloaded, which loses its unsaved marks.
 - If the saved notes can't be read, the page starts afresh, and says so on that visit until you
   dismiss it. The old text is kept under the key "street-fair.unread", if there's room.
 - If a tab hasn't yet heard that another changed the same fair's notes, its next mark isn't made. It
@@ -99,8 +99,9 @@ These are claims in site/src/rules, and hold for any tree of cords and any diary
 - **Writing one fair's notes changes no other's,** and replaces only the notes that it was based on.
   A solved fair still counts as solved afterward. A link's code reads back as the fair that it names
   (progress.stet, levels.stet).
-- **Notes count as saved only if what's stored has them:** the same marks on each fair that has any,
-  and each solved fair. They do count if just the last fair opened differs (progress.stet).
+- **A tab's notes match what's stored only if that has them all:** the same marks on each fair that
+  has any, and each solved fair. They do match if just the last fair opened differs (progress.stet).
+  That they're compared whenever they could differ is only tested.
 - Free play shows what the answer really does, and the stalls that it begins with blow no fuse
   (free_play.stet). Finding a hint or judging an entry always ends, and never panics.
 
@@ -160,3 +161,4 @@ for, and so spoil saved notes and links. links.tests is there to catch that.
 Of Stet's own parts, it uses the look, data_table, dialog, toasts, tooltips, shortcuts, icons and
 undo. It leaves out sortable, since dragging a lead joins two points in a picture and puts no list in
 order, and zoomable, since the picture is redrawn to fit the window and a drag there moves a lead.
+The warning about unsaved notes is the look's alert and not a toast, since a toast can be dismissed.
