@@ -15,14 +15,24 @@ It's written in Stet, whose pages are experimental. It has been tried only in Ch
 ## How to play
 
 - **Click a diary entry** to replay it. Each fuse's meter shows what your notes allow it to have
-  carried. A smudged entry's meters show the loads before any fuse blew, and its caption says so.
+  carried, counting each stall only on its places (see The sums). If a stall has no place, the meters
+  ignore the lights, and a smudged entry's show the loads before any fuse blew. The caption says which.
+- **The sheet of sums** lists the whole diary's live and broken sums, by time and then by cord. Choose
+  one to replay its entry. You can narrow the sheet to one stall until you change fair, or fold it
+  away, which lasts across fairs and reloads. Free play has no sheet.
+- **On a narrow screen** the sheet comes after the cards, so that they stay put as it changes. While
+  the cards are in view, so is the shown entry's reason, if it has a cross. Otherwise its sums are,
+  unless the sheet is folded away. Narrowing the sheet doesn't narrow those.
 - **A screen reader** gets the tree as a list, The cords, just before the picture. It has each cord's
   name and rating, and what it's plugged into.
 - **Pick a cord and a load** on each stall's card, or drag a stall to a fuse box with a mouse.
   Right-click, or use Cross out, to rule something out.
 - An entry gets a tick when your notes fit it, and a cross, with the reason, when they clash with one
-  of its lights or fuses. A reason's total takes the entry's blown fuses as given. A cross always has
-  its reason, so a partly filled entry may stay unmarked even though nothing can fit it.
+  of its lights or break one of its sums. Of several broken sums, the last listed is the reason. A
+  cross always has its reason, so a partly filled entry may stay unmarked even though nothing can fit it.
+- Every total in a reason names the stalls that it counts, and the amps of each. It takes the entry's
+  blown fuses as given. A cross's total takes the lights as given too, and says so. A hint's doesn't,
+  so it may count a stall that the sheet leaves out.
 - **A hint** first says where to look, and spells out the reason if you ask again. If it finds a
   mistake, Erase it takes back a wrong pick. If the truth is crossed out, it clears that stall's
   cords or its loads, so as not to give the answer away.
@@ -62,6 +72,22 @@ The brief left some things open, and they were decided this way.
   On the two rainy levels, some entries give only the bare fact.
 - Each entry starts with fresh fuses, and so does each flip of a switch in free play. So the order
   in which stalls are switched on doesn't matter.
+
+### The sums
+
+They come from the cords, the diary and your notes, and never from the answer.
+
+- A running stall's *places* are the cords open on its card that agree with its light in that entry:
+  behind a blown fuse if it went dark, and behind none if it stayed lit. It *draws through* a fuse that
+  it's behind, unless a farther blown fuse cut it off.
+- If a fuse held, the stalls that draw through it from all their places come to at most its rating. If
+  it blew, those that draw through it from any of their places come to at least its rating plus one.
+- A smudged entry has one sum. Take the fuses that your notes could overload, before any has blown.
+  The running stalls that could be behind any of them come to at least their lowest rating plus one.
+  The sheet names all of those fuses.
+- If there's no such fuse, or a stall has no place, the entry has a cross and no sums.
+- A sum is *spent* if every choice of open loads satisfies it, *broken* if none does, and otherwise
+  *live*. With no stalls, it comes to 0.
 
 ## What's proved
 
