@@ -33,6 +33,9 @@ pub fn meters(tab: BrowserTab) -> List<Text> { tab.texts(css(".fuse-box .reading
 
 pub fn remark(tab: BrowserTab) -> Text { tab.texts(css(".caption .remark")).join("") }
 
+// The part of the remark that explains a cross.
+pub fn reason(tab: BrowserTab) -> Text { tab.texts(css(".caption .clashes")).join("") }
+
 pub fn fill_in(tab: BrowserTab, stall: Str, cord: Str, load: Int) {
   tab.click("{stall} is on {cord}")
   tab.click("{stall} draws {load} A")

@@ -17,5 +17,5 @@ button { flex: none }
 
 /* The words wrap here, and the picture shouldn't jump when they change. */
 @media (width < 600px) {
-  .caption { min-height: 116px; gap: 0; padding-inline: 10px 2px }
+  .caption { min-height: 136px; gap: 0; padding-inline: 10px 2px }
 }

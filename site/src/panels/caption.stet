@@ -1,6 +1,7 @@
 // The line under the picture, which says what it shows.
 import icons { Icon }
 import ../game
+import ../rules/places { on_places }
 import ../wording
 
 pub view Caption() {
@@ -37,20 +38,22 @@ view EntryCaption() {
 }
 
 view Remark() {
-  live is_smudged = game.moment.report == :smudged
-
   <p class="remark muted">
     match game.verdicts[game.shown_entry] {
-      :undecided => if not @is_smudged {
-        "The meters show what your notes allow each fuse to have carried."
-      }
-      :fits => <span class="fits">"Your notes fit this entry."</span>
+      :undecided => {}
+      :fits => <span class="fits">"Your notes fit this entry. "</span>
       :clashes(clash) => {
         <span class="clashes">
-          "By your notes, {wording.consequence(clash, game.puzzle.fair.grid, game.trades)}"
+          "By your notes, {wording.consequence(clash, game.puzzle.fair.grid, game.trades)} "
         </span>
       }
     }
-    if @is_smudged { " The meters show the loads before any fuse blew." }
+    if game.moment.report == :smudged {
+      "The meters show the loads before any fuse blew."
+    } else if on_places(game.puzzle.fair.grid, game.notes, game.moment) is none {
+      "The meters show what your notes allow, ignoring the lights."
+    } else {
+      "The meters show what your notes and the lights allow."
+    }
   </p>
 }

@@ -1,5 +1,5 @@
 import test_tabs { BrowserTab, css, open_tab }
-import ../playing { entries_marked, fill_in, is_whole, meters, remark }
+import ../playing { entries_marked, fill_in, is_whole, meters, reason, remark }
 
 with test_tabs
 
@@ -11,7 +11,7 @@ test "a stall that went dark isn't behind the fuse that blew, even if the notes 
   fill_in(tab, "Ramen", "Red", 3)
   expect entries_marked(tab, "clashes") == ["6:25"]
   expect entries_marked(tab, "fits") == ["6:00", "6:45", "7:00"]
-  expect remark(tab)
+  expect reason(tab)
     == "By your notes, Burger wouldn’t be behind Red, the only fuse that blew, but it went dark."
 }
 
@@ -21,7 +21,7 @@ test "a stall that stayed lit is behind the fuse that blew, even if the notes bl
   fill_in(tab, "Burger", "White", 1)
   fill_in(tab, "Magic", "White", 1)
   fill_in(tab, "Ramen", "Red", 1)
-  expect remark(tab) == "By your notes, Arcade would be behind Red, which blew, but it stayed lit."
+  expect reason(tab) == "By your notes, Arcade would be behind Red, which blew, but it stayed lit."
 }
 
 test "a stall isn't behind a fuse that's farther out than its own" {
@@ -29,7 +29,7 @@ test "a stall isn't behind a fuse that's farther out than its own" {
   fill_in(tab, "Lemonade", "Red", 6)
   fill_in(tab, "Waltzer", "Green", 4)
   tab.click("7:25")
-  expect remark(tab)
+  expect reason(tab)
     == "By your notes, Lemonade wouldn’t be behind Green, the only fuse that blew, but it went dark."
 }
 
@@ -37,12 +37,22 @@ test "a reason names both fuses that blew" {
   tab = open_tab("/?fair=rain-5")
   tab.click("Arcade is on White")
   tab.click("6:00")
-  expect remark(tab)
+  expect reason(tab)
     == "By your notes, Arcade wouldn’t be behind Blue or Red, the only fuses that blew, but it went dark."
 }
 
-test "an entry that's undecided says what its meters show" {
-  expect remark(open_tab("/")) == "The meters show what your notes allow each fuse to have carried."
+const by_the_lights = "The meters show what your notes and the lights allow."
+const without_the_lights = "The meters show what your notes allow, ignoring the lights."
+
+test "the meters go by the lights unless a stall has no place, and the caption says which" {
+  tab = open_tab("/")
+  expect remark(tab) == by_the_lights and meters(tab) == ["carrying 2–8 A", "carrying 2–8 A"]
+  tab.click("Ramen is on White")
+  expect remark(tab)
+    == "By your notes, Ramen wouldn’t be behind Red, the only fuse that blew, but it went dark. {without_the_lights}"
+  expect meters(tab) == ["carrying 1–16 A", "carrying 0–12 A"]
+  tab.click("7:00")
+  expect remark(tab) == by_the_lights and meters(tab) == ["carrying 2–8 A", "carrying 0–8 A"]
 }
 
 const meter_warning = "The meters show the loads before any fuse blew."
@@ -104,7 +114,10 @@ test "the longest remarks can be read whole on a phone, and don't move the pictu
   tab.resize(360, 740)
   height = tab.bounding_box(css(".caption")).height
   fill_in(tab, "Arcade", "White", 1)
-  for (time, ending) in [("6:00", "fuses that blew, but it went dark."), ("7:25", meter_warning)] {
+  for (time, ending) in [
+    ("6:00", "fuses that blew, but it went dark. {without_the_lights}"),
+    ("7:25", "{meter_warning}"),
+  ] {
     tab.click(time)
     expect remark(tab).starts_with("By your notes") and remark(tab).ends_with(ending)
     expect is_whole(tab, css(".remark"), css(".caption"))

@@ -2,6 +2,7 @@
 import ./clash { Clash, Options, allows, are_filled_in, find_clash, has_answers, least_on, most_on }
 import ./diary { Entry }
 import ./grid { Grid, Plug }
+import ./places { have_places, on_places, suits_lights }
 import ./puzzle { Puzzle }
 import ./solver { only_plug, only_wiring }
 
@@ -53,36 +54,49 @@ pub fn is_solved(puzzle: Puzzle, notes: [Options]) -> Bool {
   only_wiring(notes) == some(puzzle.answer)
 }
 
-// The least and the most that a fuse carried, going by the notes.
+// The notes that a total is taken from. Each stall counts only on its places, unless one has none.
+fn by_the_lights(grid: Grid, notes: [Options], entry: Entry) -> List<Options> {
+  require entry.is_about(notes.size)
+
+  on_places(grid, notes, entry) else notes
+}
+
+// The least and the most that a fuse carried, going by the notes and the lights.
 pub data Reading { least: Int, most: Int }
 
 // A smudged entry doesn't say what blew, so its readings are from before anything did.
 pub fn read_meter(grid: Grid, notes: [Options], entry: Entry, fuse: Int) -> Reading {
   require entry.is_about(notes.size)
   claim every wiring: List<Plug> {
-    if allows(notes, wiring) {
+    if is_metered(grid, notes, entry, wiring) {
       result.least <= grid.load_on(fuse, wiring, entry.running, entry.known_blown()) <= result.most
     }
   } by {
-    clash.totals_are_bounds(grid, fuse, notes, wiring, entry.running, entry.known_blown())
+    clash.totals_are_bounds(grid, fuse, by_the_lights(grid, notes, entry), wiring, entry.running, entry.known_blown())
   }
 
-  // The range is no wider than it has to be, since the notes allow a wiring at each end of it.
+  // The range is no wider than it has to be, since one of those wirings is at each end of it.
   claim if has_answers(notes) {
     is_possible(result.least, grid, notes, entry, fuse)
       and is_possible(result.most, grid, notes, entry, fuse)
   } by {
-    clash.totals_are_reached(grid, fuse, notes, entry.running, entry.known_blown())
+    clash.totals_are_reached(grid, fuse, by_the_lights(grid, notes, entry), entry.running, entry.known_blown())
   }
 
+  counted = by_the_lights(grid, notes, entry)
   Reading {
-    least: least_on(grid, fuse, notes, entry.running, entry.known_blown()),
-    most: most_on(grid, fuse, notes, entry.running, entry.known_blown()),
+    least: least_on(grid, fuse, counted, entry.running, entry.known_blown()),
+    most: most_on(grid, fuse, counted, entry.running, entry.known_blown()),
   }
+}
+
+spec fn is_metered(grid: Grid, notes: [Options], entry: Entry, wiring: [Plug]) -> Bool {
+  allows(notes, wiring) and (suits_lights(grid, entry, wiring) or not have_places(grid, notes, entry))
 }
 
 spec fn is_possible(load: Int, grid: Grid, notes: [Options], entry: Entry, fuse: Int) -> Bool {
   any wiring: List<Plug> {
-    allows(notes, wiring) and grid.load_on(fuse, wiring, entry.running, entry.known_blown()) == load
+    is_metered(grid, notes, entry, wiring)
+      and grid.load_on(fuse, wiring, entry.running, entry.known_blown()) == load
   }
 }

@@ -1,5 +1,5 @@
 import test_tabs { BrowserTab, css, open_tab }
-import ../playing { entries_marked, fill_in, icon_in, meters, remark, solve_first_fair }
+import ../playing { entries_marked, fill_in, icon_in, meters, reason, remark, solve_first_fair }
 import ../rules/levels { Level, Ticket }
 import ../rules/setter { set_puzzle }
 
@@ -8,8 +8,8 @@ with test_tabs
 test "the meters add up what the notes allow, leaving out what a farther fuse cut off" {
   tab = open_tab("/")
 
-  // At 6:25 all four stalls ran, and Red blew.
-  expect meters(tab) == ["carrying 0–16 A", "carrying 0–16 A"]
+  // At 6:25 all four stalls ran. Red blew, and two of them went dark.
+  expect meters(tab) == ["carrying 2–8 A", "carrying 2–8 A"]
   fill_in(tab, "Burger", "Red", 4)
   tab.click("Ramen is on Red")
   fill_in(tab, "Arcade", "White", 3)
@@ -22,6 +22,14 @@ test "the meters add up what the notes allow, leaving out what a farther fuse cu
   tab.click("7:00")
   expect meters(tab) == ["carrying 5–8 A", "carrying 4 A"]
   expect tab.texts(css(".load-tag")) == ["3 A", "4 A", "1–4 A", "1–4 A"]
+}
+
+test "a meter counts a dark stall only behind the fuse that blew" {
+  tab = open_tab("/?fair=carnival-1")
+
+  // Three stalls went dark with Blue, which feeds Purple.
+  tab.click("6:25")
+  expect meters(tab) == ["0 A", "0 A", "3–18 A", "0 A", "0–18 A"].map(amps => "carrying {amps}")
 }
 
 test "a lead runs from a stall to the box that's picked for it" {
@@ -43,11 +51,12 @@ test "each entry is ticked or crossed as the notes fill in, and a cross is expla
   expect entries_marked(tab, "fits").is_empty() and entries_marked(tab, "clashes").is_empty()
   fill_in(tab, "Ramen", "Red", 4)
   expect entries_marked(tab, "clashes") == ["6:45"]
-  expect remark(tab)
+  expect reason(tab)
     == "By your notes, White would have carried at least 6 A, but its 5 A fuse held."
   tab.click("Ramen draws 3 A")
   expect entries_marked(tab, "fits") == ["6:45"] and entries_marked(tab, "clashes").is_empty()
-  expect remark(tab) == "Your notes fit this entry."
+  expect remark(tab)
+    == "Your notes fit this entry. The meters show what your notes and the lights allow."
 }
 
 test "a lead is dotted to each cord that's left, and solid once there's only one" {
