@@ -83,14 +83,24 @@ pub proof fn a_true_reason_refutes(clash: Clash, grid: Grid, entry: Entry, wirin
   claim not entry.fits(grid, wiring)
 }
 
+// Whether a stall draws through `fuse` from all of its cords.
+pub fn Options.must_reach(self, grid: Grid, fuse: Int, blown: [Int]) -> Bool {
+  @cords.all(cord => grid.reaches(cord, fuse, blown))
+}
+
+// Whether it does from any of them.
+pub fn Options.may_reach(self, grid: Grid, fuse: Int, blown: [Int]) -> Bool {
+  @cords.any(cord => grid.reaches(cord, fuse, blown))
+}
+
 // What a stall is sure to add to the load on `fuse`.
 pub fn Options.least_share(self, grid: Grid, fuse: Int, blown: [Int]) -> Amps {
-  if @cords.all(cord => grid.reaches(cord, fuse, blown)) { @loads.min() else 0 } else { 0 }
+  if @must_reach(grid, fuse, blown) { @loads.min() else 0 } else { 0 }
 }
 
 // The most that it could add.
 pub fn Options.most_share(self, grid: Grid, fuse: Int, blown: [Int]) -> Amps {
-  if @cords.any(cord => grid.reaches(cord, fuse, blown)) { @loads.max() else 0 } else { 0 }
+  if @may_reach(grid, fuse, blown) { @loads.max() else 0 } else { 0 }
 }
 
 pub fn least_on(grid: Grid, fuse: Int, notes: [Options], running: [Int], blown: [Int]) -> Int {

@@ -1,5 +1,6 @@
 // What the tests of the rules share.
-import ./diary { Entry, Outcome }
+import ./clash { Options }
+import ./diary { Entry, Outcome, outcome_of }
 import ./grid { Amps, Cord, Grid, Plug }
 import ./numbers { below }
 import ./puzzle { Fair, Puzzle }
@@ -57,4 +58,35 @@ pub fn any_wiring(grid: Grid, plugs: [(Small, Small)]) -> List<Plug> {
 // The stalls whose bits are set.
 pub fn any_running(bits: u8, stall_count: Int) -> List<Int> {
   below(min(stall_count, 8)).filter(stall => ((bits >> stall) & 1) == 1)
+}
+
+// `cords` and `loads` have a bit for each choice that's open besides the guess.
+pub data DrawnCard { truth: (Small, Small), guess: (Small, Small), cords: u8, loads: u8 }
+
+pub data Drawn {
+  main_rating: Small,
+  branches: [(Small, Small); 4],
+  cards: [DrawnCard; 4],
+  resting: u8,
+  is_smudged: Bool,
+  keeps_true_cords: Bool,
+}
+
+// Returns any tree, any notes, and an entry that some wiring of that tree would give. Notes that
+// keep the true cords open leave every stall a place, which few others do.
+pub fn drawn_case(drawn: Drawn) -> (Grid, List<Options>, Entry) {
+  grid = any_grid(drawn.main_rating, drawn.branches)
+  truth = any_wiring(grid, drawn.cards.map(card => card.truth))
+  guess = any_wiring(grid, drawn.cards.map(card => card.guess))
+  notes = List.filled_by(truth.size, stall => {
+    cord = if drawn.keeps_true_cords { truth[stall].cord } else { guess[stall].cord }
+    cords = any_running(drawn.cards[stall].cords | (u8(1) << cord), grid.cords.size)
+    loads = any_running(drawn.cards[stall].loads | (u8(1) << (guess[stall].load - 1)), 5)
+    Options { cords, loads: loads.map(at => Amps(at + 1)) }
+  })
+
+  running = any_running(~drawn.resting, truth.size)
+  outcome = outcome_of(grid, truth, running)
+  is_smudged = drawn.is_smudged and not outcome.dark.is_empty()
+  (grid, notes, Entry { running, report: if is_smudged { :smudged } else { :legible(outcome) } })
 }
