@@ -67,6 +67,12 @@ pub fn story(entry: Entry, trades: [Trade]) -> Text {
   "{opening} {fuses_blew(outcome.blown)}, and {dark} went dark."
 }
 
+// Why an entry has a cross.
+pub fn objection(clash: Clash, grid: Grid, trades: [Trade]) -> Text {
+  premise = if clash.is_total() { "By your notes, and going by the lights" } else { "By your notes" }
+  "{premise}, {consequence(clash, grid, trades)}"
+}
+
 // What would follow from some notes, and how the diary says otherwise. It ends a sentence that
 // begins with "By your notes," or "If Magic drew 3 A, then". It says where a stall would be, and
 // not what its light would do, since the notes may blow other fuses than the entry's.

@@ -44,7 +44,7 @@ view Remark() {
       :fits => <span class="fits">"Your notes fit this entry. "</span>
       :clashes(clash) => {
         <span class="clashes">
-          "By your notes, {wording.consequence(clash, game.puzzle.fair.grid, game.trades)} "
+          "{wording.objection(clash, game.puzzle.fair.grid, game.trades)} "
         </span>
       }
     }

@@ -41,6 +41,24 @@ test "a reason names both fuses that blew" {
     == "By your notes, Arcade wouldn’t be behind Blue or Red, the only fuses that blew, but it went dark."
 }
 
+test "a broken sum gives its entry a cross, before any cord is picked" {
+  tab = open_tab("/")
+  tab.click("Burger draws 2 A")
+  tab.click("Ramen draws 2 A")
+  expect entries_marked(tab, "clashes") == ["6:25"]
+  expect reason(tab)
+    == "By your notes, and going by the lights, Red would have carried at most 4 A, too little to blow its 4 A fuse."
+  expect meters(tab) == ["carrying 2–8 A", "carrying 4 A"] and remark(tab).ends_with(by_the_lights)
+}
+
+test "of two broken sums, the last listed is the reason" {
+  tab = open_tab("/")
+  for stall in ["Arcade", "Magic"] { tab.click("{stall} draws 3 A") }
+  expect reason(tab).contains("White would have carried at least 6 A")
+  for stall in ["Burger", "Ramen"] { tab.click("{stall} draws 1 A") }
+  expect reason(tab).contains("Red would have carried at most 2 A")
+}
+
 const by_the_lights = "The meters show what your notes and the lights allow."
 const without_the_lights = "The meters show what your notes allow, ignoring the lights."
 

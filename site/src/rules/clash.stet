@@ -45,6 +45,8 @@ pub type Clash =
   | too_little(fuse: Int, most: Int)
   | nothing_blows
 
+pub fn Clash.is_total(self) -> Bool { self is :too_much(_, _) | :too_little(_, _) }
+
 // Whether a clash has the lights and the fuses as the entry does, and a total that's on the wrong
 // side of its fuse's rating.
 pub spec fn Clash.quotes(self, grid: Grid, entry: Entry) -> Bool {

@@ -33,16 +33,19 @@ pub fn judge(puzzle: Puzzle, notes: [Options], at: Int) -> Verdict {
     (result == :fits) == are_filled_in(notes, puzzle.diary[at].running)
   }
 
-  // What a cross says is true however the rest of the notes are filled in.
+  // What a cross says is true however the rest of the notes are filled in. A total takes the lights
+  // as given.
   claim if result is :clashes(found) { found.quotes(puzzle.fair.grid, puzzle.diary[at]) }
   claim every wiring: List<Plug> {
     if allows(notes, wiring) and result is :clashes(found) {
       found.describes(puzzle.fair.grid, puzzle.diary[at], wiring)
+        or (found.is_total() and not suits_lights(puzzle.fair.grid, puzzle.diary[at], wiring))
     }
   }
 
   entry = puzzle.diary[at]
-  if find_clash(puzzle.fair.grid, notes, entry) is some(clash) { return :clashes(clash) }
+  counted = by_the_lights(puzzle.fair.grid, notes, entry)
+  if find_clash(puzzle.fair.grid, counted, entry) is some(clash) { return :clashes(clash) }
   if entry.running.all(stall => only_plug(notes[stall]) is not none) { :fits } else { :undecided }
 }
 
@@ -72,7 +75,14 @@ pub fn read_meter(grid: Grid, notes: [Options], entry: Entry, fuse: Int) -> Read
       result.least <= grid.load_on(fuse, wiring, entry.running, entry.known_blown()) <= result.most
     }
   } by {
-    clash.totals_are_bounds(grid, fuse, by_the_lights(grid, notes, entry), wiring, entry.running, entry.known_blown())
+    clash.totals_are_bounds(
+      grid,
+      fuse,
+      by_the_lights(grid, notes, entry),
+      wiring,
+      entry.running,
+      entry.known_blown(),
+    )
   }
 
   // The range is no wider than it has to be, since one of those wirings is at each end of it.
@@ -80,7 +90,13 @@ pub fn read_meter(grid: Grid, notes: [Options], entry: Entry, fuse: Int) -> Read
     is_possible(result.least, grid, notes, entry, fuse)
       and is_possible(result.most, grid, notes, entry, fuse)
   } by {
-    clash.totals_are_reached(grid, fuse, by_the_lights(grid, notes, entry), entry.running, entry.known_blown())
+    clash.totals_are_reached(
+      grid,
+      fuse,
+      by_the_lights(grid, notes, entry),
+      entry.running,
+      entry.known_blown(),
+    )
   }
 
   counted = by_the_lights(grid, notes, entry)
@@ -91,7 +107,8 @@ pub fn read_meter(grid: Grid, notes: [Options], entry: Entry, fuse: Int) -> Read
 }
 
 spec fn is_metered(grid: Grid, notes: [Options], entry: Entry, wiring: [Plug]) -> Bool {
-  allows(notes, wiring) and (suits_lights(grid, entry, wiring) or not have_places(grid, notes, entry))
+  allows(notes, wiring)
+    and (suits_lights(grid, entry, wiring) or not have_places(grid, notes, entry))
 }
 
 spec fn is_possible(load: Int, grid: Grid, notes: [Options], entry: Entry, fuse: Int) -> Bool {
