@@ -5,6 +5,7 @@ import ./rules/diary { Entry }
 import ./rules/grid { Grid }
 import ./rules/hints { Hint }
 import ./rules/solver { Choice }
+import ./rules/terms { Term }
 
 // Joins names as in "A, B and C".
 pub fn list_of(names: [Text], last_word: Str = "and") -> Text {
@@ -68,15 +69,20 @@ pub fn story(entry: Entry, trades: [Trade]) -> Text {
 }
 
 // Why an entry has a cross.
-pub fn objection(clash: Clash, grid: Grid, trades: [Trade]) -> Text {
-  premise = if clash.is_total() { "By your notes, and going by the lights" } else { "By your notes" }
-  "{premise}, {consequence(clash, grid, trades)}"
+pub fn objection(clash: Clash, terms: [Term], grid: Grid, trades: [Trade]) -> Text {
+  premise = if clash.is_total() {
+    "By your notes, and going by the lights"
+  } else {
+    "By your notes"
+  }
+
+  "{premise}, {consequence(clash, terms, grid, trades)}"
 }
 
 // What would follow from some notes, and how the diary says otherwise. It ends a sentence that
 // begins with "By your notes," or "If Magic drew 3 A, then". It says where a stall would be, and
 // not what its light would do, since the notes may blow other fuses than the entry's.
-pub fn consequence(clash: Clash, grid: Grid, trades: [Trade]) -> Text {
+pub fn consequence(clash: Clash, terms: [Term], grid: Grid, trades: [Trade]) -> Text {
   match clash {
     :stayed_lit(stall, behind) => {
       "{trades[stall].title} would be behind {either_fuse(behind)}, which blew, but it stayed lit."
@@ -86,13 +92,27 @@ pub fn consequence(clash: Clash, grid: Grid, trades: [Trade]) -> Text {
       "{trades[stall].title} wouldn’t be behind {either_fuse(blown)}, the only {noun} that blew, but it went dark."
     }
     :too_much(fuse, least) => {
-      "{cord_name(fuse)} would have carried at least {least} A, but its {grid.cords[fuse].rating} A fuse held."
+      parts = terms.map(term => part_of(term, term.least, "at least", trades))
+      "{cord_name(fuse)} would have carried at least {least} A ({list_of(parts)}), but its {grid.cords[fuse].rating} A fuse held."
     }
     :too_little(fuse, most) => {
-      "{cord_name(fuse)} would have carried at most {most} A, too little to blow its {grid.cords[fuse].rating} A fuse."
+      parts = terms.map(term => part_of(term, term.most, "at most", trades))
+      total = if parts.is_empty() {
+        "0 A (no stall)"
+      } else {
+        "at most {most} A ({list_of(parts)})"
+      }
+
+      "{cord_name(fuse)} would have carried {total}, too little to blow its {grid.cords[fuse].rating} A fuse."
     }
     :nothing_blows => "every fuse would have held, but something went dark."
   }
+}
+
+// One stall's part of a total, as in "Ramen’s 4 at most". An exact one needs no `bound`.
+fn part_of(term: Term, load: Int, bound: Str, trades: [Trade]) -> Text {
+  part = "{trades[term.stall].title}’s {load}"
+  if term.least == term.most { part } else { "{part} {bound}" }
 }
 
 // What's happening in free play.
@@ -123,7 +143,7 @@ pub fn explanation(hint: Hint, grid: Grid, trades: [Trade]) -> Text {
     :mistake(truth) => "You’ve ruled out {trades[truth.stall].title}’s true {topic(truth.choice)}."
     :step(step) => {
       supposed = supposition(trades[step.stall], step.ruled_out)
-      "If {supposed}, then at {time_of(step.entry)} {consequence(step.clash, grid, trades)}"
+      "If {supposed}, then at {time_of(step.entry)} {consequence(step.clash, step.terms, grid, trades)}"
     }
   }
 }

@@ -42,9 +42,9 @@ view Remark() {
     match game.verdicts[game.shown_entry] {
       :undecided => {}
       :fits => <span class="fits">"Your notes fit this entry. "</span>
-      :clashes(clash) => {
+      :clashes(clash, terms) => {
         <span class="clashes">
-          "{wording.objection(clash, game.puzzle.fair.grid, game.trades)} "
+          "{wording.objection(clash, terms, game.puzzle.fair.grid, game.trades)} "
         </span>
       }
     }

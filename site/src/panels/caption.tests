@@ -47,7 +47,7 @@ test "a broken sum gives its entry a cross, before any cord is picked" {
   tab.click("Ramen draws 2 A")
   expect entries_marked(tab, "clashes") == ["6:25"]
   expect reason(tab)
-    == "By your notes, and going by the lights, Red would have carried at most 4 A, too little to blow its 4 A fuse."
+    == "By your notes, and going by the lights, Red would have carried at most 4 A (Burger’s 2 and Ramen’s 2), too little to blow its 4 A fuse."
   expect meters(tab) == ["carrying 2–8 A", "carrying 4 A"] and remark(tab).ends_with(by_the_lights)
 }
 
@@ -142,5 +142,21 @@ test "the longest remarks can be read whole on a phone, and don't move the pictu
     expect is_whole(tab, css(".caption"), css(".stage"))
     expect not tab.overflows_horizontally(css("html"))
     expect tab.bounding_box(css(".caption")).height == height
+  }
+}
+
+test "a total of four stalls can be read whole, and doesn't move the cards" {
+  set_time_limit(120s)
+  tab = open_tab("/?fair=carnival-1")
+  tab.click("7:45")
+  for stall in ["Gelato", "Karaoke", "Lemonade"] { tab.click("{stall} draws 3 A") }
+  for (width, height) in [(360, 740), (820, 1100), (1280, 760)] {
+    tab.resize(width, height)
+    calm = tab.bounding_box(css(".caption")).height
+    tab.right_click("Magic draws 1 A")
+    expect reason(tab).contains("(Gelato’s 3, Karaoke’s 3, Lemonade’s 3 and Magic’s 2 at least)")
+    expect is_whole(tab, css(".remark"), css(".caption"))
+    expect tab.bounding_box(css(".caption")).height == calm
+    tab.click("Undo")
   }
 }

@@ -111,7 +111,7 @@ view Tick(verdict: Verdict) {
     :fits => <span class="tick fits" role="img" aria-label="Fits your notes">
       <Icon name={icons.check}/>
     </span>
-    :clashes(_) => <span class="tick clashes" role="img" aria-label="Clashes with your notes">
+    :clashes(_, _) => <span class="tick clashes" role="img" aria-label="Clashes with your notes">
       <Icon name={icons.x}/>
     </span>
   }

@@ -92,7 +92,19 @@ test "a hint about loads does the sum from the player's own notes" {
   expect hint_text(tab) == "Look at 6:45. It tells you something about Magic’s load."
   tab.click("Get a hint")
   expect hint_text(tab)
-    == "If Magic drew 3 or 4 A, then at 6:45 White would have carried at least 6 A, but its 5 A fuse held."
+    == "If Magic drew 3 or 4 A, then at 6:45 White would have carried at least 6 A (Magic’s 3 at least and Ramen’s 3), but its 5 A fuse held."
+}
+
+test "the fifth hint's total names its stalls, and the amps of each" {
+  tab = open_tab("/")
+  for _ in 0..4 {
+    for label in ["Get a hint", "Tell me more", "Write that down"] { tab.click(label) }
+  }
+
+  tab.click("Get a hint")
+  tab.click("Tell me more")
+  expect hint_text(tab)
+    == "If Arcade drew 1 A, then at 6:00 White would have carried at most 5 A (Arcade’s 1 and Ramen’s 4 at most), too little to blow its 5 A fuse."
 }
 
 test "a mistake is pointed out, and only the wrong part is erased" {

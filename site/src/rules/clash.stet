@@ -79,6 +79,15 @@ pub spec fn Clash.describes(self, grid: Grid, entry: Entry, wiring: [Plug]) -> B
   }
 }
 
+// Whether a clash's total, if it has one, is the closest that these notes give.
+pub spec fn is_closest(clash: Clash, grid: Grid, notes: [Options], entry: Entry) -> Bool {
+  entry.is_about(notes.size) and match clash {
+    :too_much(fuse, least) => least == least_on(grid, fuse, notes, entry.running, entry.known_blown())
+    :too_little(fuse, most) => most == most_on(grid, fuse, notes, entry.running, entry.known_blown())
+    else => true
+  }
+}
+
 // A reason is never beside the point. If it's true of a wiring, that wiring doesn't fit the entry.
 pub proof fn a_true_reason_refutes(clash: Clash, grid: Grid, entry: Entry, wiring: [Plug]) {
   require clash.quotes(grid, entry) and clash.describes(grid, entry, wiring)
@@ -273,6 +282,7 @@ pub fn find_clash(grid: Grid, notes: [Options], entry: Entry) -> Clash? {
   }
 
   claim if result is some(found) { found.quotes(grid, entry) }
+  claim if result is some(found) { is_closest(found, grid, notes, entry) }
   claim every wiring: List<Plug> {
     if allows(notes, wiring) and result is some(found) { found.describes(grid, entry, wiring) }
   }

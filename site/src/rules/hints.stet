@@ -4,10 +4,17 @@ import ./grid { Plug }
 import ./notebook { Mark, Notebook, are_rivals }
 import ./puzzle { Puzzle }
 import ./solver { Choice, clash_if, is_dead_end, is_true_of, survives, tells_nothing }
+import ./terms { Term, add_up_to, describe, terms_of }
 import ./verdict { is_solved }
 
 // Some of a stall's options, all of which clash with one entry in the same way.
-pub data Step { entry: Int, stall: Int, ruled_out: List<Choice>, clash: Clash }
+pub data Step {
+  entry: Int,
+  stall: Int,
+  ruled_out: List<Choice>,
+  clash: Clash,
+  terms: List<Term> = [],
+}
 
 // A mistake holds the truth that the notes have ruled out.
 pub type Hint = mistake(Mark) | step(Step)
@@ -28,6 +35,7 @@ pub fn find_hint(puzzle: Puzzle, notes: [Options]) -> Hint? {
   claim if result is some(:step(step)) { is_news(puzzle, notes, step) }
   claim if result is some(:step(step)) { is_sound(puzzle, step) }
   claim if result is some(:step(step)) { has_true_reason(puzzle, notes, step) }
+  claim if result is some(:step(step)) { has_true_terms(puzzle, notes, step) }
 
   for stall, plug in puzzle.answer {
     if not notes[stall].cords.has(plug.cord) {
@@ -44,6 +52,7 @@ pub fn find_hint(puzzle: Puzzle, notes: [Options]) -> Hint? {
     invariant every step in steps {
       is_sound(puzzle, step)
         and has_true_reason(puzzle, notes, step)
+        and has_true_terms(puzzle, notes, step)
         and is_news(puzzle, notes, step)
     }
 
@@ -138,6 +147,20 @@ spec fn has_true_reason(puzzle: Puzzle, notes: [Options], step: Step) -> Bool {
     }
 }
 
+// Whether its terms make up its total, and are true whichever of its choices is supposed.
+spec fn has_true_terms(puzzle: Puzzle, notes: [Options], step: Step) -> Bool {
+  entry = puzzle.diary.get(step.entry) else return false
+  add_up_to(step.terms, step.clash)
+    and 0 <= step.stall < notes.size
+    and every choice in step.ruled_out {
+      every wiring: List<Plug> {
+        if allows(notes, wiring) and is_true_of(choice, wiring[step.stall]) {
+          describe(step.terms, step.clash, puzzle.fair.grid, entry, wiring)
+        }
+      }
+    }
+}
+
 // Steps that need no sums come first, then short sums, and then those that rule out more.
 fn effort(puzzle: Puzzle, step: Step) -> (Int, Int) {
   terms = if step.clash is :stayed_lit(_, _) | :went_dark(_, _) {
@@ -157,6 +180,7 @@ fn steps_from(puzzle: Puzzle, notes: [Options], at: Int) -> List<Step> {
     is_sound(puzzle, step) and has_true_reason(puzzle, notes, step) and is_news(puzzle, notes, step)
   }
 
+  claim every step in result { has_true_terms(puzzle, notes, step) }
   claim if result.is_empty() {
     every stall in puzzle.diary[at].running {
       tells_nothing(puzzle.fair.grid, notes, puzzle.diary[at], stall)
@@ -196,6 +220,7 @@ fn step_among(
 
   claim if result is some(step) { is_sound(puzzle, step) }
   claim if result is some(step) { has_true_reason(puzzle, notes, step) }
+  claim if result is some(step) { has_true_terms(puzzle, notes, step) }
 
   var ruled_out = List<Choice>(), reason: Clash? = none
   for choice in choices {
@@ -211,7 +236,20 @@ fn step_among(
     ruled_out.push(choice)
   }
 
-  Step { entry, stall, ruled_out, clash: try reason }
+  clash = try reason
+  var supposed = notes.list()
+  supposed[stall] = narrowed(notes[stall], ruled_out)
+  terms = terms_of(clash, puzzle.fair.grid, supposed, puzzle.diary[entry])
+  Step { entry, stall, ruled_out, clash, terms }
+}
+
+// A stall's options if it's to be one of these choices, which are all cords or all loads.
+fn narrowed(options: Options, choices: [Choice]) -> Options {
+  if choices.first() is some(:cord(_)) {
+    Options { ..options, cords: options.cords.filter(cord => choices.has(:cord(cord))) }
+  } else {
+    Options { ..options, loads: options.loads.filter(load => choices.has(:load(load))) }
+  }
 }
 
 // Returns a clash that's true in both cases, if they're of the same kind.

@@ -19,11 +19,17 @@ test "loads that clash in the same way go together, with a total that's true of 
     stall: 2,
     ruled_out: [:load(2), :load(3), :load(4)],
     clash: :too_much(1, 5),
+    terms: [Term { stall: 0, least: 3, most: 4 }, Term { stall: 2, least: 2, most: 4 }],
   }
 
   var blank = small_puzzle().fair.blank_notes()
-  expect step_among(small_puzzle(), blank, 0, 3, [:load(1), :load(2), :load(3), :load(4)])
-    == Step { entry: 0, stall: 3, ruled_out: [:load(1), :load(2)], clash: :too_little(0, 6) }
+  expect step_among(small_puzzle(), blank, 0, 3, [:load(1), :load(2), :load(3), :load(4)]) == Step {
+    entry: 0,
+    stall: 3,
+    ruled_out: [:load(1), :load(2)],
+    clash: :too_little(0, 6),
+    terms: [Term { stall: 0, least: 1, most: 4 }, Term { stall: 3, least: 1, most: 2 }],
+  }
 }
 
 test "cords behind different blown fuses go together, with a reason that names each fuse once" {

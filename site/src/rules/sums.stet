@@ -1,12 +1,10 @@
 // The diary written out as sums. Nothing here is given the puzzle, so nothing can use its answer.
 import ./clash { Options, allows, has_answers, most_on }
 import ./diary { Entry }
-import ./grid { Amps, Grid, Plug }
+import ./grid { Grid, Plug }
 import ./numbers { below }
 import ./places { have_places, on_places }
-
-// A stall in a sum, with the least and the most that it could add.
-pub data Term { stall: Int, least: Amps, most: Amps }
+import ./terms { Term }
 
 pub type Limit = at_most(Int) | at_least(Int)
 

@@ -1,3 +1,4 @@
+import ./grid { Amps }
 import ./helpers { Drawn, drawn_case, forked_grid, legible, small_diary, small_fair }
 import ./model
 

@@ -5,9 +5,10 @@ import ./grid { Grid, Plug }
 import ./places { have_places, on_places, suits_lights }
 import ./puzzle { Puzzle }
 import ./solver { only_plug, only_wiring }
+import ./terms { Term, add_up_to, describe, terms_of }
 
 // An entry is undecided until it clashes, or all of its stalls are filled in.
-pub type Verdict = undecided | fits | clashes(Clash)
+pub type Verdict = undecided | fits | clashes(Clash, List<Term>)
 
 pub fn judge(puzzle: Puzzle, notes: [Options], at: Int) -> Verdict {
   require notes.size == puzzle.fair.stall_count and 0 <= at < puzzle.diary.size
@@ -15,7 +16,7 @@ pub fn judge(puzzle: Puzzle, notes: [Options], at: Int) -> Verdict {
   claim terminates
 
   // A player who has made no mistake is never told that they have.
-  claim if allows(notes, puzzle.answer) { result is not :clashes(_) }
+  claim if allows(notes, puzzle.answer) { result is not :clashes(_, _) }
 
   // A tick is true of every wiring that the notes allow, and a cross says that none of them fits.
   claim every wiring: List<Plug> {
@@ -29,23 +30,30 @@ pub fn judge(puzzle: Puzzle, notes: [Options], at: Int) -> Verdict {
   }
 
   // An entry whose stalls are filled in gets one or the other, and no other entry gets a tick.
-  claim if result is not :clashes(_) {
+  claim if result is not :clashes(_, _) {
     (result == :fits) == are_filled_in(notes, puzzle.diary[at].running)
   }
 
   // What a cross says is true however the rest of the notes are filled in. A total takes the lights
   // as given.
-  claim if result is :clashes(found) { found.quotes(puzzle.fair.grid, puzzle.diary[at]) }
+  claim if result is :clashes(found, terms) {
+    found.quotes(puzzle.fair.grid, puzzle.diary[at]) and add_up_to(terms, found)
+  }
+
   claim every wiring: List<Plug> {
-    if allows(notes, wiring) and result is :clashes(found) {
-      found.describes(puzzle.fair.grid, puzzle.diary[at], wiring)
+    if allows(notes, wiring) and result is :clashes(found, terms) {
+      (found.describes(puzzle.fair.grid, puzzle.diary[at], wiring)
+          and describe(terms, found, puzzle.fair.grid, puzzle.diary[at], wiring))
         or (found.is_total() and not suits_lights(puzzle.fair.grid, puzzle.diary[at], wiring))
     }
   }
 
   entry = puzzle.diary[at]
   counted = by_the_lights(puzzle.fair.grid, notes, entry)
-  if find_clash(puzzle.fair.grid, counted, entry) is some(clash) { return :clashes(clash) }
+  if find_clash(puzzle.fair.grid, counted, entry) is some(clash) {
+    return :clashes(clash, terms_of(clash, puzzle.fair.grid, counted, entry))
+  }
+
   if entry.running.all(stall => only_plug(notes[stall]) is not none) { :fits } else { :undecided }
 }
 

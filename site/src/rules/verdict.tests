@@ -28,7 +28,8 @@ test "an entry fits once its own stalls are filled in, whatever the rest are" {
 test "a wrong load clashes with the entries that it would change" {
   var notes = small_puzzle().answer.map(filled_in)
   notes[1].loads = [3]
-  expect verdicts(notes) == [:fits, :fits, :fits, :clashes(:too_little(1, 4))]
+  terms: List<Term> = [Term { stall: 1, least: 3, most: 3 }, Term { stall: 2, least: 1, most: 1 }]
+  expect verdicts(notes) == [:fits, :fits, :fits, :clashes(:too_little(1, 4), terms)]
   expect not is_solved(small_puzzle(), notes)
 }
 
@@ -56,20 +57,20 @@ test "an entry has a cross just when it has no sums or a broken one, and the las
       verdict = judge(puzzle, notes, at)
       if sums.last_where(sum => sum.is_broken) is some(sum) {
         totals = model.totals(notes, sum.stalls).sorted()
-        expect verdict == :clashes(
-          if sum.is_floor {
-            :too_little(sum.fuses[0], totals[totals.size - 1])
-          } else {
-            :too_much(sum.fuses[0], totals[0])
-          }
-        )
+        :clashes(clash, terms) = verdict else panic("a broken sum has no cross")
+        expect terms.map(term => term.stall) == sum.stalls
+        if sum.is_floor {
+          expect clash == :too_little(sum.fuses[0], totals[totals.size - 1])
+        } else {
+          expect clash == :too_much(sum.fuses[0], totals[0])
+        }
+
         broken_count += 1
       } else if sums.is_empty() {
-        expect verdict is :clashes(clash) and not clash.is_total()
-        expect verdict
-          == :clashes(find_clash(puzzle.fair.grid, notes, entry) else panic("no clash"))
+        clash = find_clash(puzzle.fair.grid, notes, entry) else panic("there's no other clash")
+        expect verdict == :clashes(clash, []) and not clash.is_total()
       } else {
-        expect verdict is not :clashes(_)
+        expect verdict is not :clashes(_, _)
       }
     }
   }

@@ -52,7 +52,7 @@ test "each entry is ticked or crossed as the notes fill in, and a cross is expla
   fill_in(tab, "Ramen", "Red", 4)
   expect entries_marked(tab, "clashes") == ["6:45"]
   expect reason(tab)
-    == "By your notes, and going by the lights, White would have carried at least 6 A, but its 5 A fuse held."
+    == "By your notes, and going by the lights, White would have carried at least 6 A (Magic’s 2 and Ramen’s 4), but its 5 A fuse held."
   tab.click("Ramen draws 3 A")
   expect entries_marked(tab, "fits") == ["6:45"] and entries_marked(tab, "clashes").is_empty()
   expect remark(tab)
