@@ -84,7 +84,7 @@ They come from the cords, the diary and your notes, and never from the answer.
   it blew, those that draw through it from any of their places come to at least its rating plus one.
 - A smudged entry has one sum. Take the fuses that your notes could overload, before any has blown.
   The running stalls that could be behind any of them come to at least their lowest rating plus one.
-  The sheet names all of those fuses.
+  The sheet names those fuses, or says "Any fuse" if that's all of them.
 - If there's no such fuse, or a stall has no place, the entry has a cross and no sums.
 - A sum is *spent* if every choice of open loads satisfies it, *broken* if none does, and otherwise
   *live*. With no stalls, it comes to 0.

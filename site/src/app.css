@@ -13,11 +13,12 @@ main {
 .desk { grid-area: desk }
 .side { display: grid; grid-area: side; grid-template-columns: minmax(0, 1fr); gap: 12px }
 
-/* In one column, the diary goes between the picture and the cards, since it's read with both. */
+/* In one column, the diary goes between the picture and the cards, since it's read with both.
+   The sums go after the cards, which would otherwise move as sums come and go. */
 @media (width < 1040px) {
   .page { padding-inline: 8px }
   main { display: flex; flex-direction: column; gap: 12px; align-items: stretch }
   .stage, .cards { border: 1px solid var(--line); border-radius: 14px }
   .side { display: contents }
-  .side :global(.notice) { order: 1 }
+  .side :global(:is(.sum-sheet, .notice)) { order: 1 }
 }

@@ -13,6 +13,7 @@ import ./panels/how_to_play { HowToPlay }
 import ./panels/masthead { Masthead }
 import ./panels/save_warning { SaveWarning }
 import ./panels/stall_cards { StallCards }
+import ./panels/sum_sheet { SumSheet }
 import ./panels/switchboard { Switchboard }
 import ./panels/toolbar { Toolbar }
 import ./scene/scene { Scene }
@@ -35,6 +36,7 @@ view Page() {
       </div>
       <div class="side">
         <Diary/>
+        <SumSheet/>
         <Notice/>
       </div>
       <div class="desk">

@@ -11,6 +11,7 @@ import ./rules/levels { Ticket }
 import ./rules/notebook { Mark, Notebook }
 import ./rules/progress { Progress }
 import ./rules/setter
+import ./rules/sums
 import ./rules/verdict
 
 const storage_key = "street-fair"
@@ -37,6 +38,7 @@ pub live trades = cast.trades_at(@ticket)
 pub live book = @progress.notebook(@ticket)
 pub live notes = @book.notes(@puzzle.fair)
 pub live verdicts = List.filled_by(@puzzle.diary.size, at => verdict.judge(@puzzle, @notes, at))
+pub live sheet = sums.sheet_of(@puzzle.fair.grid, @notes, @puzzle.diary)
 pub live is_solved = verdict.is_solved(@puzzle, @notes)
 
 // A link names its puzzle. Without one, the player goes on from where they were.

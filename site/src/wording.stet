@@ -4,8 +4,11 @@ import ./rules/clash { Clash }
 import ./rules/diary { Entry }
 import ./rules/grid { Grid }
 import ./rules/hints { Hint }
+import ./rules/numbers { below }
 import ./rules/solver { Choice }
+import ./rules/sums { Line, Sum }
 import ./rules/terms { Term }
+import ./rules/verdict { Verdict }
 
 // Joins names as in "A, B and C".
 pub fn list_of(names: [Text], last_word: Str = "and") -> Text {
@@ -113,6 +116,36 @@ pub fn consequence(clash: Clash, terms: [Term], grid: Grid, trades: [Trade]) -> 
 fn part_of(term: Term, load: Int, bound: Str, trades: [Trade]) -> Text {
   part = "{trades[term.stall].title}’s {load}"
   if term.least == term.most { part } else { "{part} {bound}" }
+}
+
+// The fuse that a sum is about, or those that it could be about.
+pub fn fuses_of(sum: Sum, grid: Grid) -> Text {
+  if sum.fuses.size == grid.cords.size { "Any fuse" } else { either_fuse(sum.fuses) }
+}
+
+// A line of the sheet without its symbols, which a screen reader may skip.
+pub fn sum_aloud(line: Line, grid: Grid, trades: [Trade]) -> Text {
+  terms = line.sum.terms.map(term => {
+    "{trades[term.stall].title} ({amps(term.least, term.most).replace("–", " to ")})"
+  })
+
+  total = if terms.is_empty() { "no stall, so 0" } else { terms.join(" plus ") }
+  limit = match line.sum.limit {
+    :at_most(most) => "at most {most} A"
+    :at_least(least) => "at least {least} A"
+  }
+
+  flag = if line.sum.is_broken() { " Broken." } else { "" }
+  "{time_of(line.entry)}, {fuses_of(line.sum, grid)}: {total} is {limit}.{flag}"
+}
+
+// Why the sheet is empty. With no broken sum, a cross means that its entry has no sums at all.
+pub fn why_no_sums(verdicts: [Verdict]) -> Text {
+  times = below(verdicts.size).filter(at => verdicts[at] is :clashes(_, _)).map(time_of)
+  spent = "hold whichever open loads you pick."
+  if times.is_empty() { return "No sums are left, since they all {spent}" }
+  crosses = if times.size == 1 { "its cross is" } else { "their crosses are" }
+  "No sums are left. There are none for {list_of(times)} until {crosses} mended, and any others {spent}"
 }
 
 // What's happening in free play.
