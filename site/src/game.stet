@@ -51,6 +51,7 @@ pub fn open(next: Ticket) {
   if next == @ticket { return }
   @ticket = next
   @chosen_entry = none
+  @narrowed_to = none
   @switched_on = none
   @history.clear()
 }
@@ -152,6 +153,17 @@ pub fn cross(mark: Mark) {
     toasts.show("That’s the last one left, and one of them has to be right.")
   }
 }
+
+// The stall whose sums alone are on the sheet.
+pub var narrowed_to: Int? = none
+
+pub fn narrow_sheet(stall: Int?) { @narrowed_to = stall }
+
+// This has a key of its own, so that folding the sheet never touches the notes.
+live folded = storage.slot("street-fair-folded", false, shows_notice: false)
+pub live is_sheet_folded = @folded.value
+
+pub fn toggle_sheet() { @folded.set(not @is_sheet_folded) }
 
 // The diary entry that the picture shows. Until one is chosen, it's the most eventful.
 var chosen_entry: Int? = none

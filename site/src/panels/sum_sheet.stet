@@ -10,14 +10,51 @@ pub view SumSheet() {
 
   // It takes the focus from a sum that leaves.
   <section class="sum-sheet" aria-labelledby="sums-title" tabindex="-1">
-    <h2 id="sums-title">"The sums"</h2>
-    <ol aria-label="Sums">
-      for line in game.sheet key (line.entry, line.sum.fuses[0]) { <Row line={line}/> }
-    </ol>
-    <p class="muted" role="status">
-      if game.sheet.is_empty() { {wording.why_no_sums(game.verdicts)} }
-    </p>
+    <header>
+      <h2 id="sums-title">
+        <button
+          class="plain fold"
+          aria-expanded={not game.is_sheet_folded}
+          on.click={game.toggle_sheet()}
+        >
+          <Icon name={if game.is_sheet_folded { icons.chevron_right } else { icons.chevron_down }}/>
+          "The sums"
+        </button>
+      </h2>
+      if not game.is_sheet_folded { <StallPicker/> }
+    </header>
+    if not game.is_sheet_folded { <Rows/> }
   </section>
+}
+
+view StallPicker() {
+  <select
+    aria-label="Show the sums of"
+    value={game.narrowed_to.map(stall => "{stall}") else ""}
+    on.change={game.narrow_sheet(value.to_int())}
+  >
+    <option value="">"All stalls"</option>
+    for stall, trade in game.trades key stall { <option value="{stall}">{trade.title}</option> }
+  </select>
+}
+
+view Rows() {
+  live lines = if game.narrowed_to is some(stall) {
+    game.sheet.filter(line => line.sum.counts(stall))
+  } else {
+    game.sheet
+  }
+
+  <ol aria-label="Sums">
+    for line in @lines key (line.entry, line.sum.fuses[0]) { <Row line={line}/> }
+  </ol>
+  <p class="muted" role="status">
+    if game.sheet.is_empty() {
+      {wording.why_no_sums(game.verdicts)}
+    } else if @lines.is_empty() and game.narrowed_to is some(stall) {
+      "{game.trades[stall].title} isn’t in any of the sums that are left. Choose All stalls to see them."
+    }
+  </p>
 }
 
 view Row(line: Line) {

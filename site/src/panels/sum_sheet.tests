@@ -1,5 +1,5 @@
 import test_tabs { BrowserTab, css, open_tab }
-import ../playing { caption, entries_marked, meters, reason }
+import ../playing { caption, entries_marked, meters, reason, solve_first_fair }
 
 with test_tabs
 
@@ -129,4 +129,72 @@ test "an empty sheet says why, and free play has none" {
   }
 
   expect tab.is_visible("Case closed") and tab.count(css(".sum-sheet")) == 0
+}
+
+const picker = "Show the sums of"
+
+test "the sheet is narrowed to one stall until the fair changes" {
+  tab = open_tab("/")
+  tab.type(picker, "Burger")
+  expect sheet(tab) == [first_sums[2], first_sums[4]]
+  tab.click(css(".sum", text: first_sums[4]))
+  for _ in 0..2 { tab.click("The sums") }
+  solve_first_fair(tab)
+  tab.click("Start over")
+  expect sheet(tab) == [first_sums[2], first_sums[4]] and tab.value(picker) == "1"
+  tab.type(picker, "All stalls")
+  expect sheet(tab) == first_sums
+
+  tab.visit("/?fair=carnival-1")
+  tab.type(picker, "Sushi")
+  tab.click("Grand Carnival No. 1")
+  tab.click(css(".level-green"))
+  expect tab.address() == "/?fair=green-2" and tab.value(picker) == ""
+  expect sheet(tab) == sheet(open_tab("/?fair=green-2"))
+}
+
+test "a sheet that's empty for one stall says so" {
+  tab = open_tab("/")
+  tab.type(picker, "Burger")
+  tab.click("Burger draws 4 A")
+  expect sheet(tab).size == 1 and excuse(tab) == ""
+  tab.click("Magic draws 2 A")
+  expect sheet(tab).is_empty()
+  expect excuse(tab)
+    == "Burger isn’t in any of the sums that are left. Choose All stalls to see them."
+}
+
+fn is_folded(tab: BrowserTab) -> Bool {
+  is_closed = tab.attribute("The sums", "aria-expanded") == "false"
+  expect is_closed == sheet(tab).is_empty() and is_closed != tab.is_visible(picker)
+  is_closed
+}
+
+test "the sheet stays folded across fairs and reloads, and the notes and Undo are untouched" {
+  tab = open_tab("/")
+  tab.click("Magic draws 2 A")
+  saved = tab.stored(:local, "street-fair")
+  expect not is_folded(tab)
+  tab.press_in("The sums", "enter")
+  expect is_folded(tab) and tab.is_focused("The sums")
+  expect tab.stored(:local, "street-fair") == saved and tab.is_enabled("Undo")
+  tab.click("Village Green No. 1")
+  tab.click(css(".level-market"))
+  expect is_folded(tab)
+  tab.reload()
+  expect is_folded(tab)
+  tab.click("The sums")
+  tab.reload()
+  expect not is_folded(tab)
+}
+
+test "the sheet folds and unfolds even if that can't be read or saved, with no alarm" {
+  tab = open_tab("/")
+  tab.store(:local, "street-fair-folded", each("false", "\{broken"))
+  tab.set_storage_full(true)
+  tab.reload()
+  for is_wanted in [true, false] {
+    tab.click("The sums")
+    expect is_folded(tab) == is_wanted and not tab.screen().contains("save")
+  }
 }
