@@ -48,6 +48,11 @@
 
 .notice p { margin: 0 }
 
+/* What's scrolled to, or gets the focus, stops short of the reminder at the foot of the window. */
+@media (width < 1040px) {
+  :root:has(.desk .reminder) { scroll-padding-bottom: 10rem }
+}
+
 @media (prefers-reduced-motion: reduce) {
   *, ::before, ::after { animation: none !important; transition: none !important }
 }

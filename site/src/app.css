@@ -13,6 +13,10 @@ main {
 .desk { grid-area: desk }
 .side { display: grid; grid-area: side; grid-template-columns: minmax(0, 1fr); gap: 12px }
 
+/* It stays in view, and has a place of its own at the end, so that all can be scrolled clear of it. */
+.dock { position: sticky; bottom: 10px; z-index: 5; display: grid; gap: 6px }
+.dock :global(.reminder) { position: static; margin: 0 }
+
 /* In one column, the diary goes between the picture and the cards, since it's read with both.
    The sums go after the cards, which would otherwise move as sums come and go. */
 @media (width < 1040px) {
@@ -20,5 +24,5 @@ main {
   main { display: flex; flex-direction: column; gap: 12px; align-items: stretch }
   .stage, .cards { border: 1px solid var(--line); border-radius: 14px }
   .side { display: contents }
-  .side :global(:is(.sum-sheet, .notice)) { order: 1 }
+  .side > :global(:not(.diary)) { order: 1 }
 }

@@ -11,6 +11,7 @@ import ./panels/diary_table { Diary }
 import ./panels/hint_panel { HintPanel }
 import ./panels/how_to_play { HowToPlay }
 import ./panels/masthead { Masthead }
+import ./panels/reminder { Reminder }
 import ./panels/save_warning { SaveWarning }
 import ./panels/stall_cards { StallCards }
 import ./panels/sum_sheet { SumSheet }
@@ -44,6 +45,7 @@ view Page() {
           if game.is_solved { <Switchboard/> } else { <StallCards/> }
         </div>
         <Toolbar/>
+        if hinting.hint is none { <Reminder/> }
       </div>
     </main>
     <toasts.ToastList/>
@@ -55,7 +57,11 @@ view Notice() {
   if game.is_solved {
     <Closing/>
   } else if hinting.hint is some(hint) {
-    <HintPanel hint={hint}/>
+    // A hint would cover the reminder, so they go together.
+    <div class="dock">
+      <Reminder/>
+      <HintPanel hint={hint}/>
+    </div>
   } else {
     <HowToPlay/>
   }

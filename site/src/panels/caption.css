@@ -23,3 +23,7 @@ button { flex: none }
 @media (width < 600px) {
   .caption { min-height: 152px; gap: 0; padding-inline: 10px 2px }
 }
+
+@media (width < 360px) {
+  .caption { min-height: 184px }
+}

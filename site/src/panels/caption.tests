@@ -150,7 +150,7 @@ test "a total of four stalls can be read whole, and doesn't move the cards" {
   tab = open_tab("/?fair=carnival-1")
   tab.click("7:45")
   for stall in ["Gelato", "Karaoke", "Lemonade"] { tab.click("{stall} draws 3 A") }
-  for (width, height) in [(360, 740), (820, 1100), (1280, 760)] {
+  for (width, height) in [(320, 700), (360, 740), (820, 1100), (1040, 700), (1280, 760)] {
     tab.resize(width, height)
     calm = tab.bounding_box(css(".caption")).height
     tab.right_click("Magic draws 1 A")
