@@ -47,20 +47,20 @@ th.stall :global(svg) { display: inline-block; vertical-align: middle }
 
 .outcome { display: flex; gap: 4px; align-items: center; justify-content: space-between }
 
+/* An unmarked entry's is blank, and only keeps the place. */
 .tick {
   display: grid;
   flex: none;
   place-items: center;
   width: 19px;
   height: 19px;
-  border: 1.5px solid #bba878;
   border-radius: 4px;
   color: white;
 }
 
 .tick :global(svg) { width: 14px; height: 14px; stroke-width: 3.5 }
-.fits { border-color: transparent; background: #1d7a3c }
-.clashes { border-color: transparent; background: #c4281c }
+.fits { background: #1d7a3c }
+.clashes { background: #c4281c }
 
 .key { display: flex; gap: 14px; margin: 10px 4px 0; color: #66562f; font-size: 0.8rem }
 .key .lamp { width: 12px; height: 12px; margin: -2px 5px 0 0 }

@@ -60,10 +60,19 @@ h3 :global(svg) { flex: none }
 .stall-card.hinted { outline: 2px solid var(--bulb); outline-offset: -2px; border-radius: 10px }
 .option.hinted { outline: 2px dashed var(--alarm); background: #ff857733 }
 
-@media (1040px <= width < 1280px) {
+/* In a single row, a crowded card's contents shrink to keep clear of its edges. */
+@media (width >= 820px) {
+  .crowded .stall-card { container-type: inline-size; padding-inline: 4px }
+}
+
+@container (width < 102px) {
   .crowded .option { width: 26px; height: 26px }
   .crowded .chips { max-width: 86px; gap: 2px }
-  .crowded h3 { font-size: 0.8rem }
+  .crowded h3 { gap: 3px; font-size: 0.8rem }
+}
+
+@container (width < 88px) {
+  .crowded h3 { font-size: 0.75rem }
   .crowded h3 :global(svg) { display: none }
 }
 

@@ -54,3 +54,18 @@ test "a crowded card has each cord's initial, and just the loads that the rules 
     == ["W", "R", "B", "G", "P", "1", "2", "3", "4", "5", "6"]
   expect tab.has_text(css(".notice"), "how many amps it draws, from 1 to 6.")
 }
+
+test "a crowded card's name and chips keep clear of its edges" {
+  set_time_limit(120s)
+  tab = open_tab("/?fair=carnival-1")
+  lemonade = ".stall-card[aria-label=Lemonade]"
+  for (width, room) in [
+    (320, 6.0), (820, 6.0), (1040, 3.0), (1200, 3.0), (1280, 6.0), (1400, 6.0),
+  ] {
+    tab.resize(width, 760)
+    card = tab.bounding_box(css(lemonade))
+    for part in tab.bounding_boxes(css("{lemonade} :is(h3 > *, .option)")) {
+      expect part.x - card.x >= room and card.x + card.width - part.x - part.width >= room
+    }
+  }
+}
