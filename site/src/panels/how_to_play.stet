@@ -22,6 +22,9 @@ pub view HowToPlay() {
       <li>
         "Each entry starts with fresh fuses. One answer fits them all, and you needn’t guess."
       </li>
+      <li>
+        "The sums say what each entry means in amps, going by your notes and the lights. A sum leaves the sheet once it holds for every load that’s still open."
+      </li>
     </ul>
     <details>
       <summary>"Shortcuts"</summary>

@@ -2,7 +2,7 @@
 
 header { display: flex; gap: 8px; align-items: center; min-height: 36px; margin-inline: 4px }
 h2 { flex: 1; margin: 0; color: var(--bulb); font: italic 700 1.2rem var(--font-heading) }
-.fold { display: flex; gap: 4px; align-items: center; width: 100%; min-height: 36px; font: inherit; cursor: pointer }
+.fold { display: flex; gap: 4px; align-items: center; justify-content: start; width: 100%; min-height: 36px; font: inherit; cursor: pointer }
 select { flex: none; width: auto }
 
 ol { margin: 6px 0 0; padding: 0; list-style: none }

@@ -17,11 +17,10 @@ pub view SumText(sum: Sum) {
         <small>"({wording.amps(term.least, term.most)})"</small>
       </span>
     }
-    " "
     <b class="limit">
       match sum.limit {
-        :at_most(most) => "≤ {most}"
-        :at_least(least) => "≥ {least}"
+        :at_most(most) => " ≤ {most}"
+        :at_least(least) => " ≥ {least}"
       }
     </b>
   </span>

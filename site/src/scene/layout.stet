@@ -29,7 +29,8 @@ pub data Layout {
 // enlarged far, and never so narrow that the boxes collide. The room is estimated from app.css.
 pub fn width_to_fit(window: (Int, Int), stall_count: Int) -> F64 {
   room_width = if window.0 < 1040 { window.0 - 16 } else { min(window.0, 1500) - 480 }
-  room_height = window.1 - if stall_count > 5 { 360 } else { 292 }
+  tall_caption = if 1040 <= window.0 < 1280 { 32 } else { 0 }
+  room_height = window.1 - tall_caption - if stall_count > 5 { 360 } else { 292 }
   scale = (F64(room_height) / height).clamp(0.74, 1.15)
   max(F64(room_width) / scale, 560.0).round()
 }
