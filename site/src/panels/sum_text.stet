@@ -7,7 +7,9 @@ pub view SumText(sum: Sum) {
   live fuses = wording.fuses_of(sum, game.puzzle.fair.grid)
 
   <span class="formula">
-    <b class={if sum.fuses is [fuse] { "fuse cord-{fuse}" } else { "fuse" }}>"{@fuses}:"</b>
+    <b class={if sum.fuses is [fuse] { "fuse cord-{fuse}" } else { "fuse" }}>
+      "{@fuses}:"
+    </b>
     if sum.terms.is_empty() { " no stall, so 0" }
     for at, term in sum.terms key term.stall {
       " "

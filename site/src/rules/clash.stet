@@ -82,8 +82,10 @@ pub spec fn Clash.describes(self, grid: Grid, entry: Entry, wiring: [Plug]) -> B
 // Whether a clash's total, if it has one, is the closest that these notes give.
 pub spec fn is_closest(clash: Clash, grid: Grid, notes: [Options], entry: Entry) -> Bool {
   entry.is_about(notes.size) and match clash {
-    :too_much(fuse, least) => least == least_on(grid, fuse, notes, entry.running, entry.known_blown())
-    :too_little(fuse, most) => most == most_on(grid, fuse, notes, entry.running, entry.known_blown())
+    :too_much(fuse, least) =>
+      least == least_on(grid, fuse, notes, entry.running, entry.known_blown())
+    :too_little(fuse, most) =>
+      most == most_on(grid, fuse, notes, entry.running, entry.known_blown())
     else => true
   }
 }
@@ -248,7 +250,7 @@ pub proof fn wider_is_plausible(grid: Grid, notes: [Options], wider: [Options], 
   }
 }
 
-proof fn totals_widen(
+pub proof fn totals_widen(
   grid: Grid,
   fuse: Int,
   notes: [Options],

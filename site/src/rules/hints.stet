@@ -1,9 +1,9 @@
 // Finds the next thing that a stuck player could work out.
-import ./clash { Clash, Options, allows, are_within, has_no_repeats }
+import ./clash { Clash, Options, allows, are_within, has_answers, has_no_repeats, is_closest }
 import ./grid { Plug }
 import ./notebook { Mark, Notebook, are_rivals }
 import ./puzzle { Puzzle }
-import ./solver { Choice, clash_if, is_dead_end, is_true_of, survives, tells_nothing }
+import ./solver { Choice, clash_if, is_dead_end, is_true_of, supposing, survives, tells_nothing }
 import ./terms { Term, add_up_to, describe, terms_of }
 import ./verdict { is_solved }
 
@@ -206,7 +206,7 @@ fn step_among(
   choices: [Choice],
 ) -> Step? {
   require 0 <= entry < puzzle.diary.size and 0 <= stall < notes.size
-  proved require allows(notes, puzzle.answer)
+  proved require allows(notes, puzzle.answer) and are_alike(notes[stall], choices)
   claim (result is none) == every choice in choices {
     survives(puzzle.fair.grid, notes, puzzle.diary[entry], stall, choice)
   }
@@ -226,6 +226,7 @@ fn step_among(
   for choice in choices {
     invariant if reason is some(so_far) {
       has_true_reason(puzzle, notes, Step { entry, stall, ruled_out, clash: so_far })
+        and is_closest_for_one(puzzle, notes, Step { entry, stall, ruled_out, clash: so_far })
     } else {
       ruled_out.is_empty()
     }
@@ -236,19 +237,83 @@ fn step_among(
     ruled_out.push(choice)
   }
 
-  clash = try reason
-  var supposed = notes.list()
-  supposed[stall] = narrowed(notes[stall], ruled_out)
-  terms = terms_of(clash, puzzle.fair.grid, supposed, puzzle.diary[entry])
-  Step { entry, stall, ruled_out, clash, terms }
+  itemized(puzzle, notes, Step { entry, stall, ruled_out, clash: try reason })
 }
 
-// A stall's options if it's to be one of these choices, which are all cords or all loads.
-fn narrowed(options: Options, choices: [Choice]) -> Options {
-  if choices.first() is some(:cord(_)) {
-    Options { ..options, cords: options.cords.filter(cord => choices.has(:cord(cord))) }
+// Whether these choices are all open cords, or all open loads.
+spec fn are_alike(options: Options, choices: [Choice]) -> Bool {
+  every choice in choices {
+    is_left(options, choice) and (choice is :cord(_)) == (choices[0] is :cord(_))
+  }
+}
+
+// Whether a step's total is just what one of its choices gives.
+spec fn is_closest_for_one(puzzle: Puzzle, notes: [Options], step: Step) -> Bool {
+  any choice in step.ruled_out {
+    is_closest(
+      step.clash,
+      puzzle.fair.grid,
+      supposing(notes, step.stall, choice),
+      puzzle.diary[step.entry],
+    )
+  }
+}
+
+// Adds the terms of a step's total.
+fn itemized(puzzle: Puzzle, notes: [Options], step: Step) -> Step {
+  proved require allows(notes, puzzle.answer) and has_true_reason(puzzle, notes, step)
+  proved require are_alike(notes[step.stall], step.ruled_out)
+    and is_closest_for_one(puzzle, notes, step)
+  claim result == Step { ..step, terms: result.terms }
+  claim has_true_terms(puzzle, notes, result)
+
+  (grid, entry) = (puzzle.fair.grid, puzzle.diary[step.entry])
+  supposed = supposing_any(notes, step.stall, step.ruled_out)
+  proof closest_for_all(puzzle, notes, supposed, step)
+  Step { ..step, terms: terms_of(step.clash, grid, supposed, entry) }
+}
+
+// The notes as they'd be if one of these choices were true of the stall.
+fn supposing_any(notes: [Options], stall: Int, choices: [Choice]) -> List<Options> {
+  proved require 0 <= stall < notes.size and choices.size > 0 and are_alike(notes[stall], choices)
+  claim every choice in choices { are_within(supposing(notes, stall, choice), result) }
+  claim every wiring: List<Plug> {
+    allows(result, wiring)
+      == (allows(notes, wiring) and choices.any(choice => is_true_of(choice, wiring[stall])))
+  }
+
+  var supposed = notes.list()
+  if choices[0] is :cord(_) {
+    supposed[stall].cords.retain(cord => choices.has(:cord(cord)))
   } else {
-    Options { ..options, loads: options.loads.filter(load => choices.has(:load(load))) }
+    supposed[stall].loads.retain(load => choices.has(:load(load)))
+  }
+
+  supposed
+}
+
+// A total that's true of all the choices, and is just what one of them gives, is the closest for
+// them all.
+proof fn closest_for_all(puzzle: Puzzle, notes: [Options], supposed: [Options], step: Step) {
+  require allows(notes, puzzle.answer) and has_true_reason(puzzle, notes, step)
+  require are_alike(notes[step.stall], step.ruled_out) and is_closest_for_one(puzzle, notes, step)
+  require supposed == supposing_any(notes, step.stall, step.ruled_out)
+  claim is_closest(step.clash, puzzle.fair.grid, supposed, puzzle.diary[step.entry])
+
+  (grid, entry) = (puzzle.fair.grid, puzzle.diary[step.entry])
+  (running, blown) = (entry.running, entry.known_blown())
+  choice = step.ruled_out.first_where(
+    choice => is_closest(step.clash, grid, supposing(notes, step.stall, choice), entry)
+  ) else return
+  one = supposing(notes, step.stall, choice)
+  prove has_answers(one) and has_answers(supposed)
+  prove every wiring: List<Plug> {
+    if allows(supposed, wiring) { step.clash.describes(grid, entry, wiring) }
+  }
+
+  if step.clash is :too_much(fuse, _) | :too_little(fuse, _) {
+    clash.totals_widen(grid, fuse, one, supposed, running, blown)
+    clash.totals_are_reached(grid, fuse, supposed, running, blown)
   }
 }
 

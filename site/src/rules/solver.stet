@@ -1,7 +1,9 @@
 // Solves a puzzle as a player would. It takes one entry at a time, supposes each option in turn,
 // and crosses out those that clash. It never guesses.
 import json { Json }
-import ./clash { Clash, Options, allows, are_within, find_clash, has_answers, is_plausible }
+import ./clash {
+  Clash, Options, allows, are_within, find_clash, has_answers, is_closest, is_plausible,
+}
 import ./diary { Entry }
 import ./grid { Amps, Grid, Plug }
 
@@ -10,7 +12,7 @@ pub type Choice = cord(Int) | load(Amps)
 pub Choice is Json
 
 // The notes as they'd be if `choice` were picked for the stall.
-spec fn supposing(notes: [Options], stall: Int, choice: Choice) -> [Options] {
+pub spec fn supposing(notes: [Options], stall: Int, choice: Choice) -> [Options] {
   notes.with_item_at(stall, match choice {
     :cord(cord) => Options { ..notes[stall], cords: [cord] }
     :load(load) => Options { ..notes[stall], loads: [load] }
@@ -72,6 +74,10 @@ pub fn clash_if(grid: Grid, notes: [Options], entry: Entry, stall: Int, choice: 
   }
 
   claim if result is some(found) { found.quotes(grid, entry) }
+  claim if result is some(found) {
+    is_closest(found, grid, supposing(notes, stall, choice), entry)
+  }
+
   claim every wiring: List<Plug> {
     if allows(notes, wiring) and is_true_of(choice, wiring[stall]) and result is some(found) {
       found.describes(grid, entry, wiring)

@@ -15,7 +15,13 @@ pub spec fn add_up_to(terms: [Term], clash: Clash) -> Bool {
 }
 
 // Whether each of these stalls was running, and adds what its term says to the clash's fuse.
-pub spec fn describe(terms: [Term], clash: Clash, grid: Grid, entry: Entry, wiring: [Plug]) -> Bool {
+pub spec fn describe(
+  terms: [Term],
+  clash: Clash,
+  grid: Grid,
+  entry: Entry,
+  wiring: [Plug],
+) -> Bool {
   (:too_much(fuse, _) | :too_little(fuse, _)) = clash else return true
   every term in terms {
     entry.running.has(term.stall)

@@ -1,10 +1,13 @@
 // How the player's notes stand against the diary.
-import ./clash { Clash, Options, allows, are_filled_in, find_clash, has_answers, least_on, most_on }
+import ./clash {
+  Clash, Options, allows, are_filled_in, find_clash, has_answers, is_plausible, least_on, most_on,
+}
 import ./diary { Entry }
 import ./grid { Grid, Plug }
 import ./places { have_places, on_places, suits_lights }
 import ./puzzle { Puzzle }
 import ./solver { only_plug, only_wiring }
+import ./sums { sums_of }
 import ./terms { Term, add_up_to, describe, terms_of }
 
 // An entry is undecided until it clashes, or all of its stalls are filled in.
@@ -34,6 +37,12 @@ pub fn judge(puzzle: Puzzle, notes: [Options], at: Int) -> Verdict {
     (result == :fits) == are_filled_in(notes, puzzle.diary[at].running)
   }
 
+  claim (result is :clashes(_, _)) != is_plausible(
+    puzzle.fair.grid,
+    by_the_lights(puzzle.fair.grid, notes, puzzle.diary[at]),
+    puzzle.diary[at],
+  )
+
   // What a cross says is true however the rest of the notes are filled in. A total takes the lights
   // as given.
   claim if result is :clashes(found, terms) {
@@ -54,7 +63,19 @@ pub fn judge(puzzle: Puzzle, notes: [Options], at: Int) -> Verdict {
     return :clashes(clash, terms_of(clash, puzzle.fair.grid, counted, entry))
   }
 
+  proof plausible_by_the_lights(puzzle.fair.grid, notes, entry)
   if entry.running.all(stall => only_plug(notes[stall]) is not none) { :fits } else { :undecided }
+}
+
+// The sheet and the diary agree: an entry has a cross just when it has a broken sum, or none at
+// all.
+pub proof fn crosses_follow_the_sums(puzzle: Puzzle, notes: [Options], at: Int) {
+  require notes.size == puzzle.fair.stall_count and 0 <= at < puzzle.diary.size
+  require has_answers(notes) and puzzle.fair.grid.cords.size > 0
+
+  spec found = sums_of(puzzle.fair.grid, notes, puzzle.diary[at])
+  claim (judge(puzzle, notes, at) is :clashes(_, _))
+    == (found.is_empty() or found.any(sum => sum.is_broken()))
 }
 
 pub fn is_solved(puzzle: Puzzle, notes: [Options]) -> Bool {
@@ -70,6 +91,17 @@ fn by_the_lights(grid: Grid, notes: [Options], entry: Entry) -> List<Options> {
   require entry.is_about(notes.size)
 
   on_places(grid, notes, entry) else notes
+}
+
+// Going by the lights hides no clash.
+proof fn plausible_by_the_lights(grid: Grid, notes: [Options], entry: Entry) {
+  require entry.is_about(notes.size)
+    and is_plausible(grid, by_the_lights(grid, notes, entry), entry)
+  claim if has_answers(notes) { is_plausible(grid, notes, entry) }
+
+  if has_answers(notes) {
+    clash.wider_is_plausible(grid, by_the_lights(grid, notes, entry), notes, entry)
+  }
 }
 
 // The least and the most that a fuse carried, going by the notes and the lights.
