@@ -117,6 +117,8 @@ fn sum_for(grid: Grid, placed: [Options], entry: Entry, fuse: Int) -> Sum {
     if allows(placed, wiring) and grid.settle(wiring, entry.running) == entry.known_blown() {
       result.is_true_of(wiring)
     }
+  } by {
+    load_is_between(grid, placed, wiring, entry.running, entry.known_blown(), fuse)
   }
 
   (blown, rating) = (entry.known_blown(), Int(grid.cords[fuse].rating))
@@ -127,6 +129,35 @@ fn sum_for(grid: Grid, placed: [Options], entry: Entry, fuse: Int) -> Sum {
     stalls = entry.running.filter(stall => placed[stall].must_reach(grid, fuse, blown))
     Sum { fuses: [fuse], terms: terms_for(placed, stalls), limit: :at_most(rating) }
   }
+}
+
+// A fuse carries all the stalls that must reach it, and none but those that may.
+proof fn load_is_between(
+  grid: Grid,
+  notes: [Options],
+  wiring: [Plug],
+  running: [Int],
+  blown: [Int],
+  fuse: Int,
+) {
+  require allows(notes, wiring) and every stall in running { 0 <= stall < notes.size }
+
+  spec sure = terms_for(notes, running.filter(stall => notes[stall].must_reach(grid, fuse, blown)))
+  spec possible =
+    terms_for(notes, running.filter(stall => notes[stall].may_reach(grid, fuse, blown)))
+  claim sure.sum(term => wiring[term.stall].load) <= grid.load_on(fuse, wiring, running, blown)
+  claim possible.sum(term => wiring[term.stall].load) >= grid.load_on(fuse, wiring, running, blown)
+
+  sum_le(
+    running,
+    stall => if notes[stall].must_reach(grid, fuse, blown) { wiring[stall].load } else { 0 },
+    stall => grid.share(wiring[stall], fuse, blown),
+  )
+  sum_le(
+    running,
+    stall => grid.share(wiring[stall], fuse, blown),
+    stall => if notes[stall].may_reach(grid, fuse, blown) { wiring[stall].load } else { 0 },
+  )
 }
 
 // Some fuse was the first to blow, with nothing cut off beyond it.
@@ -236,16 +267,39 @@ pub data Line { entry: Int, sum: Sum }
 // Returns the diary's live and broken sums, by time and then by fuse.
 pub fn sheet_of(grid: Grid, notes: [Options], diary: [Entry]) -> List<Line> {
   require every entry in diary { entry.is_about(notes.size) }
-  claim every line: Line {
-    result.has(line)
-      == (0 <= line.entry < diary.size
-        and sums_of(grid, notes, diary[line.entry]).has(line.sum)
-        and not line.sum.is_spent())
+  claim every line: Line { result.has(line) == belongs(line, grid, notes, diary) }
+
+  var lines = List<Line>()
+  for at, entry in diary {
+    invariant every line: Line { lines.has(line) == belongs(line, grid, notes, diary[..at]) }
+
+    lines.append(lines_of(sums_of(grid, notes, entry), at))
   }
 
-  below(diary.size).flat_map(at => {
-    sums_of(grid, notes, diary[at])
-      .filter(sum => not sum.is_spent())
-      .map(sum => Line { entry: at, sum })
-  })
+  lines
+}
+
+spec fn belongs(line: Line, grid: Grid, notes: [Options], diary: [Entry]) -> Bool {
+  diary.get(line.entry) is some(entry)
+    and entry.is_about(notes.size)
+    and sums_of(grid, notes, entry).has(line.sum)
+    and not line.sum.is_spent()
+}
+
+fn lines_of(sums: [Sum], entry: Int) -> List<Line> {
+  claim every line: Line {
+    result.has(line) == (line.entry == entry and sums.has(line.sum) and not line.sum.is_spent())
+  }
+
+  var lines = List<Line>()
+  for at, sum in sums {
+    invariant every line: Line {
+      lines.has(line)
+        == (line.entry == entry and sums[..at].has(line.sum) and not line.sum.is_spent())
+    }
+
+    if not sum.is_spent() { lines.push(Line { entry, sum }) }
+  }
+
+  lines
 }
