@@ -122,6 +122,7 @@ pub fn surviving(grid: Grid, notes: [Options], entry: Entry, stall: Int) -> Opti
       survives_in_wider(grid, stuck, notes, entry, stall, :cord(cord))
     }
 
+    // The same goes for the loads.
     prove every load in stuck[stall].loads { survives(grid, notes, entry, stall, :load(load)) } by {
       survives_in_wider(grid, stuck, notes, entry, stall, :load(load))
     }

@@ -244,12 +244,6 @@ proof fn overloaded_from_the_start(
   claim grid.load_on(fuse, wiring, running, []) > grid.cords[fuse].rating
   claim most_on(grid, fuse, notes, running, []) > grid.cords[fuse].rating
 
-  blown = grid.settle(wiring, running)
-  sum_le(
-    running,
-    stall => grid.share(wiring[stall], fuse, blown),
-    stall => grid.share(wiring[stall], fuse, []),
-  )
   clash.totals_are_bounds(grid, fuse, notes, wiring, running, [])
 }
 
@@ -270,11 +264,7 @@ pub fn sheet_of(grid: Grid, notes: [Options], diary: [Entry]) -> List<Line> {
   claim every line: Line { result.has(line) == belongs(line, grid, notes, diary) }
 
   var lines = List<Line>()
-  for at, entry in diary {
-    invariant every line: Line { lines.has(line) == belongs(line, grid, notes, diary[..at]) }
-
-    lines.append(lines_of(sums_of(grid, notes, entry), at))
-  }
+  for at, entry in diary { lines.append(lines_of(sums_of(grid, notes, entry), at)) }
 
   lines
 }
@@ -292,12 +282,7 @@ fn lines_of(sums: [Sum], entry: Int) -> List<Line> {
   }
 
   var lines = List<Line>()
-  for at, sum in sums {
-    invariant every line: Line {
-      lines.has(line)
-        == (line.entry == entry and sums[..at].has(line.sum) and not line.sum.is_spent())
-    }
-
+  for sum in sums {
     if not sum.is_spent() { lines.push(Line { entry, sum }) }
   }
 
