@@ -108,16 +108,26 @@ These are claims in site/src/rules, and hold for any tree of cords and any diary
 - **A full set of notes is accepted just when it explains the whole diary** (verdict.stet).
 - **A tick means that every wiring which the notes allow fits the entry, and a cross that none
   does.** An entry whose stalls are all filled in gets one or the other (verdict.stet).
+- **Every sum is true** of every wiring that the notes allow and that fits its entry, and shows its
+  stalls' least and most open amps. An entry has the sums that The sums says: one for each fuse, with
+  its limit, or one if it's smudged, or none. The code that makes them isn't given the answer
+  (sums.stet). Which stalls a sum counts, and a smudged sum's exact limit, are only tested.
+- **A sum is spent just when every choice of open loads satisfies it, and broken just when none
+  does.** The sheet has each of the diary's sums that isn't spent, and no other (sums.stet).
+- **An entry has a cross just when it has a broken sum, or no sums at all** (verdict.stet).
 - **A meter's range is exact.** Given the fuses that the entry says blew, it includes the load of
-  every wiring that the notes allow, and some such wiring is at each end (verdict.stet).
+  every wiring that the notes allow and that has each stall on one of its places, and some such wiring
+  is at each end. If a stall has no place, that goes for all that the notes allow (verdict.stet).
 - **The facts in every reason are true** of every wiring that the notes, with whatever a hint
-  supposes, allow, and they contradict the entry (clash.stet, verdict.stet, hints.stet). It's one of
-  these:
+  supposes, allow, and they contradict the entry (clash.stet, verdict.stet, hints.stet). A cross's
+  total is true of those that have each stall on one of its places. A reason is one of these:
   - A stall went dark, and is behind none of the fuses that blew.
   - A stall stayed lit, and is behind one of the fuses given, all of which blew.
   - A fuse held, and carries at least the total given, which is over its rating.
   - A fuse blew, and carries at most the total given, which is within its rating.
   - The entry is smudged, and no fuse blows.
+- **The amps that a reason gives its stalls add up to its total.** Each of those stalls was running,
+  and its amps are true in the same way as the total (terms.stet, verdict.stet, hints.stet).
 - **The notes are just what the notebook leaves open:** each cord and load on a card that isn't
   crossed out, or passed over by a pick. A pick or a crossing changes no other question's answers,
   and a crossing never takes a card's last cord or last load. A choice counts as settled just when
@@ -138,13 +148,14 @@ Stet's experimental model of a page's state.
 
 - **A total takes the entry's blown fuses as given.** It doesn't ask which fuses the notes would
   really blow. So "White would have carried at least 6 A" can appear where the notes would blow Red
-  first and spare White. That's intended, and the cross is right either way.
+  first and spare White. That's intended, and the cross is right either way. The same goes for the
+  lights, which a cross's total also takes as given.
 - Until an entry's stalls are all filled in, it can be unmarked even though no wiring fits it, since
   each light and each fuse is tried by itself.
 - The claims share the code's definitions of a fuse's load (`load_on`), of being behind a blown fuse
-  (`is_cut_off`), of what an entry says (`light_of`, `fate_of`), of fitting it (`fits`), and of a
-  question and its open choices (`are_rivals`, `is_open`). Tests compare the first with a separate
-  model, and the others with examples worked by hand.
+  (`is_cut_off`), of a place (`suits_light`), of what an entry says (`light_of`, `fate_of`), of fitting
+  it (`fits`), and of a question and its open choices (`are_rivals`, `is_open`). Tests compare loads and
+  places with separate models, and the others with examples worked by hand.
 - They end at the values that the rules return. Passing the rules the right notes and entry, and
   drawing or wording the result, is only tested.
 
@@ -156,6 +167,12 @@ Stet's experimental model of a page's state.
   full, with its ratings, stall names and diary, and 25 of each level are held to a checksum.
 - The words of each reason, that its total is the closest that the notes give, and that a lit
   stall's reason names no fuse that it couldn't be behind.
+- Which stalls and fuses each sum has, and that the last broken sum is a cross's reason. Those are
+  compared with a slow model (rules/model.tests), and so are the meters.
+- The sheet's order and words, narrowing and folding it, and using it by keyboard. Its labels haven't
+  been tried with a real screen reader.
+- That on a narrow screen the shown entry's reason or sums stay in view with the cards, clear of a
+  hint and the warning, and hide no control for good. That crowded cards have room at their edges.
 - That the easiest hint comes first, that free play begins afresh and with as many stalls as it can,
   and which fair comes next.
 - That the cords' words are the tree in the picture and no more, for every shape of tree. They
@@ -169,16 +186,16 @@ Stet's experimental model of a page's state.
   meters, the leads and the switches, load notes that were saved earlier, and check that long
   reasons fit a phone and that a hint hides nothing for good.
 
-How the animations and the colors look was only checked by eye, in still pictures.
+How the animations, the colors and an unmarked entry look was only checked by eye, in still pictures.
 
 ## The code
 
 | In site/src | |
 |-|-|
-| rules/ | Fuses, the diary, the solver, the setter and hints. It has no state and no views. |
+| rules/ | Fuses, the diary, its sums, the solver, the setter and hints. It has no state and no views. |
 | game.stet, hinting.stet, commands.stet | The state, and the keys that change it. |
 | scene/ | The SVG picture. |
-| panels/ | The diary, the cards and the other controls. |
+| panels/ | The diary, the sheet, the cards and the other controls. |
 | cast.stet, wording.stet | Names and sentences. |
 
 A change to the setter, the solver, the levels or the cast can change which puzzle a number stands
@@ -188,3 +205,5 @@ Of Stet's own parts, it uses the look, data_table, dialog, toasts, tooltips, sho
 undo. It leaves out sortable, since dragging a lead joins two points in a picture and puts no list in
 order, and zoomable, since the picture is redrawn to fit the window and a drag there moves a lead.
 The warning about unsaved notes is the look's alert and not a toast, since a toast can be dismissed.
+The sheet is a list and not a data_table, since its order is fixed and each sum is one button whose
+words wrap, with no columns to sort or pages to turn.
