@@ -27,6 +27,8 @@ It's written in Stet, whose pages are experimental. It has been tried only in Ch
   name and rating, and what it's plugged into.
 - **Pick a cord and a load** on each stall's card, or drag a stall to a fuse box with a mouse.
   Right-click, or use Cross out, to rule something out.
+- **Follow the lights,** or L, crosses out the cords that disagree with the shown entry's lights, as
+  one step, and says how many. It's disabled when there are none to cross out (see Following the lights).
 - An entry gets a tick when your notes fit it, and a cross, with the reason, when they clash with one
   of its lights or break one of its sums. Of several broken sums, the last listed is the reason. A
   cross always has its reason, so a partly filled entry may stay unmarked even though nothing can fit it.
@@ -88,6 +90,17 @@ They come from the cords, the diary and your notes, and never from the answer.
 - If there's no such fuse, or a stall has no place, the entry has a cross and no sums.
 - A sum is *spent* if every choice of open loads satisfies it, *broken* if none does, and otherwise
   *live*. With no stalls, it comes to 0.
+
+### Following the lights
+
+It goes by the cords, the shown entry and your notes, and never by the answer. Free play doesn't have it.
+
+- Each running stall loses the cords that disagree with its light, even those that a pick has passed
+  over. Loads, stalls that were off and smudged entries are left alone, and the tool in hand doesn't matter.
+- These are ordinary crossings. So one takes back a pick of the same cord, and none takes a card's last
+  cord. If you've crossed out every cord that agrees with a stall's light, its card is left as it is,
+  since keeping any one of the others would settle it on a wrong cord. The entry has a cross then.
+- A press that solves the fair starts free play, which has no Undo, as after any other last mark.
 
 ## What's proved
 
