@@ -4,7 +4,7 @@ import ./game
 import ./hinting
 import ./scene/dragging
 
-pub type Action = earlier | later | swap_tool | hint | undo | redo | drop_lead
+pub type Action = earlier | later | swap_tool | hint | follow_lights | undo | redo | drop_lead
 
 const browsing: List<Command<Action>> = [
   Command { id: :earlier, label: "Earlier entry", keys: "," },
@@ -14,6 +14,7 @@ const browsing: List<Command<Action>> = [
 const solving: List<Command<Action>> = [
   Command { id: :swap_tool, label: "Swap Pick and Cross out", keys: "x" },
   Command { id: :hint, label: "Get a hint", keys: "h" },
+  Command { id: :follow_lights, label: "Follow the lights", keys: "l" },
   Command { id: :undo, label: "Undo", keys: "mod+z" },
   Command { id: :redo, label: "Redo", keys: "mod+shift+z" },
   Command { id: :drop_lead, label: "Let go of a dragged lead", keys: "escape" },
@@ -27,6 +28,7 @@ pub fn perform(chosen: Action) {
     :later => game.turn_page(1)
     :swap_tool => game.use_tool(if game.tool == :pick { :cross } else { :pick })
     :hint => hinting.ask()
+    :follow_lights => game.follow_lights()
     :undo => game.step_back()
     :redo => game.step_forward()
     :drop_lead => dragging.cancel()

@@ -8,11 +8,13 @@ import ./cast
 import ./rules/diary { Entry }
 import ./rules/free_play
 import ./rules/levels { Ticket }
+import ./rules/lights
 import ./rules/notebook { Mark, Notebook }
 import ./rules/progress { Progress }
 import ./rules/setter
 import ./rules/sums
 import ./rules/verdict
+import ./wording
 
 const storage_key = "street-fair"
 
@@ -96,9 +98,9 @@ fn catch_up() {
   if not @is_solved { @switched_on = none }
 }
 
-// Changes the notebook, as one step that can be undone.
-pub fn write(changed: Notebook) {
-  if changed == @book { return }
+// Changes the notebook, as one step that can be undone. Returns whether it did.
+pub fn write(changed: Notebook) -> ignorable Bool {
+  if changed == @book { return false }
   @history.record(@book)
   save(changed)
 }
@@ -118,14 +120,15 @@ pub fn start_over() {
   write(Notebook {})
 }
 
-fn save(changed: Notebook) {
+// Returns false if the change was refused, because another tab had got there first.
+fn save(changed: Notebook) -> ignorable Bool {
   @last_written = changed
   (current, seen) = (@ticket, copy @book)
   solves = verdict.is_solved(@puzzle, changed.notes(@puzzle.fair))
-  if not @saved.change(it => it.write(current, seen, changed, solves)) {
-    @history.clear()
-    toasts.show("Another tab had changed these notes. Have a look, and try again.")
-  }
+  if @saved.change(it => it.write(current, seen, changed, solves)) { return true }
+  @history.clear()
+  toasts.show("Another tab had changed these notes. Have a look, and try again.")
+  false
 }
 
 // What a plain click in the notebook does.
@@ -151,6 +154,16 @@ pub fn cross(mark: Mark) {
     write(changed)
   } else {
     toasts.show("That’s the last one left, and one of them has to be right.")
+  }
+}
+
+// The cords that Follow the lights would cross out.
+pub live against_lights = lights.crossings(@puzzle.fair, @book, @puzzle.diary[@shown_entry])
+
+pub fn follow_lights() {
+  count = @against_lights.size
+  if write(lights.followed(@puzzle.fair, @book, @puzzle.diary[@shown_entry])) {
+    toasts.show(wording.crossed_by_lights(@shown_entry, count))
   }
 }
 

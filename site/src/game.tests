@@ -3,13 +3,14 @@ import ./playing { fill_in, settled, solve_first_fair }
 
 with test_tabs
 
-type Writing = pick | cross | hint | undo | redo | start_over
+type Writing = pick | cross | hint | lights | undo | redo | start_over
 
 fn write_by(tab: BrowserTab, writing: Writing) {
   match writing {
     :pick => tab.click("Ramen is on Red")
     :cross => tab.right_click("Ramen draws 1 A")
     :hint => for label in ["Get a hint", "Tell me more", "Write that down"] { tab.click(label) }
+    :lights => tab.click("Follow the lights")
     :undo => tab.press("ctrl+z")
     :redo => tab.press("ctrl+shift+z")
     :start_over => tab.click("Start over")
@@ -40,6 +41,7 @@ test "no way of writing erases notes that the tab hasn't seen, and nor does Undo
   write_by(tab, Writing.all[each(0..Writing.all.size)])
   expect marks(tab) == ["White", "White"]
   expect tab.is_visible("Another tab had changed these notes. Have a look, and try again.")
+  expect not tab.has_text(css("body"), "Crossed out 4 cords")
   tab.press("ctrl+z")
   tab.reload()
   expect marks(tab) == marks(other)

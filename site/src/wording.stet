@@ -148,6 +148,11 @@ pub fn why_no_sums(verdicts: [Verdict]) -> Text {
   "No sums are left. There are none for {list_of(times)} until {crosses} mended, and any others {spent}"
 }
 
+// What a press of Follow the lights did.
+pub fn crossed_by_lights(entry: Int, count: Int) -> Text {
+  "Crossed out {count.with_noun("cord", "cords")} for {time_of(entry)}."
+}
+
 // What's happening in free play.
 pub fn bulletin(moment: Entry, trades: [Trade]) -> Text {
   if moment.running.is_empty() { return "Everything is switched off." }

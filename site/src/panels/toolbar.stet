@@ -5,7 +5,8 @@ import ../hinting
 import ../rules/numbers { below }
 
 pub view Toolbar() {
-  <div class="toolbar">
+  // It takes the focus from Follow the lights, if a press solves the fair.
+  <div class="toolbar" tabindex="-1">
     if game.is_solved { <FreePlayTools/> } else { <SolvingTools/> }
     <button class="ghost end" disabled={game.book.is_blank()} on.click={game.start_over()}>
       "Start over"
@@ -26,6 +27,11 @@ view SolvingTools() {
     <ToolButton tool={:cross} icon={icons.slash} label="Cross out"/>
   </div>
   <button on.click={hinting.ask()}><Icon name={icons.lightbulb}/>"Get a hint"</button>
+
+  // A press disables it, and with a plain `disabled` it would drop the focus.
+  <button aria-disabled={game.against_lights.is_empty()} on.click={game.follow_lights()}>
+    <Icon name={icons.spotlight}/>"Follow the lights"
+  </button>
   <button
     class="icon ghost"
     aria-label="Undo"
