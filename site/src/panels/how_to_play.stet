@@ -25,6 +25,9 @@ pub view HowToPlay() {
       <li>
         "The sums say what each entry means in amps, going by your notes and the lights. A sum leaves the sheet once it holds for every load that’s still open."
       </li>
+      <li>
+        "Follow the lights crosses out the cords that disagree with the shown entry’s lights. It leaves the amps to you."
+      </li>
     </ul>
     <details>
       <summary>"Shortcuts"</summary>

@@ -13,3 +13,11 @@ test "a fuse carries a stall that's two cords away, and the rules say so" {
   expect tab.texts(css(".notice li:first-child"))
     == ["A fuse carries the running stalls on its own cord, and on every cord beyond it."]
 }
+
+test "Follow the lights has a line, and its key is listed even when it has nothing to do" {
+  tab = open_tab("/")
+  tab.click(each("6:25", "6:45"))
+  expect tab.count(css(".notice li"), showing: "Follow the lights crosses out the cords") == 1
+  tab.click("Shortcuts")
+  expect tab.texts(css(".notice dl")).join("").contains("Follow the lights L")
+}
