@@ -152,7 +152,7 @@ spec fn Notebook.has_uncrossed_rival(self, fair: Fair, mark: Mark) -> Bool {
   }
 }
 
-spec fn Notebook.can_answer(self, fair: Fair, question: Mark) -> Bool {
+pub spec fn Notebook.can_answer(self, fair: Fair, question: Mark) -> Bool {
   any answer: Mark {
     are_rivals(answer, question) and fair.offers(answer.choice) and @is_open(answer)
   }
