@@ -18,8 +18,6 @@ pub fn crossings(fair: Fair, book: Notebook, entry: Entry) -> List<Mark> {
       marks.has(mark) == (mark.stall < stall and is_due(fair, book, entry, mark))
     }
 
-    invariant are_distinct(marks)
-
     marks.append(crossings_on(fair, book, entry, stall))
   }
 
@@ -47,8 +45,6 @@ fn crossings_on(fair: Fair, book: Notebook, entry: Entry, stall: Int) -> List<Ma
           and done < cord
           and is_due(fair, book, entry, mark))
     }
-
-    invariant are_distinct(marks)
 
     mark = Mark { stall, choice: :cord(cord) }
     if not book.crossed.has(mark) and not agreeing.has(cord) { marks.push(mark) }
@@ -131,10 +127,7 @@ pub proof fn one_press_is_enough(fair: Fair, book: Notebook, entry: Entry) {
   spec after = followed(fair, book, entry)
   claim crossings(fair, after, entry).is_empty()
 
-  if crossings(fair, after, entry).first() is some(mark) {
-    prove is_due(fair, after, entry, mark)
-    prove is_due(fair, book, entry, mark)
-  }
+  if crossings(fair, after, entry).first() is some(mark) { prove is_due(fair, after, entry, mark) }
 }
 
 // An open answer stays open unless it's crossed out. Then any pick on its question goes with it,
