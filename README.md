@@ -101,6 +101,8 @@ It goes by the cords, the shown entry and your notes, and never by the answer. F
   cord. If you've crossed out every cord that agrees with a stall's light, its card is left as it is,
   since keeping any one of the others would settle it on a wrong cord. The entry has a cross then.
 - A press that solves the fair starts free play, which has no Undo, as after any other last mark.
+- Its message goes after five seconds, or when it's dismissed. On a narrow screen it may cover the
+  shown entry's reason or sums until then.
 
 ## What's proved
 
@@ -145,6 +147,11 @@ These are claims in site/src/rules, and hold for any tree of cords and any diary
   crossed out, or passed over by a pick. A pick or a crossing changes no other question's answers,
   and a crossing never takes a card's last cord or last load. A choice counts as settled just when
   it's the only one open (notebook.stet).
+- **Following the lights never crosses out a stall's true cord,** whatever mistakes the notebook has,
+  and never takes a card's last cord. It crosses out just the cords that Following the lights says, each
+  once, and changes no other mark but a pick of one of those. A second press would have nothing to do.
+  The code that does it isn't given the answer (lights.stet). That a press is one step for Undo is
+  only tested.
 - **Writing one fair's notes changes no other's,** and replaces only the notes that it was based on.
   A solved fair still counts as solved afterward. A link's code reads back as the fair that it names
   (progress.stet, levels.stet).
@@ -184,6 +191,9 @@ Stet's experimental model of a page's state.
   compared with a slow model (rules/model.tests), and so are the meters.
 - The sheet's order and words, narrowing and folding it, and using it by keyboard. Its labels haven't
   been tried with a real screen reader.
+- Follow the lights as a button and a key: its message, when it's disabled, and that it keeps the focus,
+  or leaves it on the toolbar if it solves the fair. The message hasn't been tried with a real screen
+  reader. Its crossings are also compared with making them one at a time, by the slow model's places.
 - That on a narrow screen the shown entry's reason or sums stay in view with the cards, clear of a
   hint and the warning, and hide no control for good. That crowded cards have room at their edges.
 - That the easiest hint comes first, that free play begins afresh and with as many stalls as it can,
