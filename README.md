@@ -106,7 +106,8 @@ It goes by the cords, the shown entry and your notes, and never by the answer. F
 
 ## What's proved
 
-These are claims in site/src/rules, and hold for any tree of cords and any diary.
+These are claims in site/src/rules, and hold for any tree of cords and any diary. A *wiring* is a
+cord and a load for every stall. It *fits* an entry if it would have done just what the entry says.
 
 - **A fuse blows just when its load exceeds its rating,** leaving out what farther fuses have cut
   off, and that can come out only one way. A stall goes dark just when it's running behind a blown
@@ -114,28 +115,29 @@ These are claims in site/src/rules, and hold for any tree of cords and any diary
 - **Every puzzle has exactly one answer.** Its diary is true of that wiring, and of no other whose
   loads are in range (puzzle.stet). The setter isn't trusted for this. A proved solver checks each
   diary as it's made.
-- **Nobody has to guess.** Whatever is in the notebook, there's a hint until the puzzle is solved.
-  If the truth has been ruled out, the hint names a piece of it, and following the hint puts that
-  back. Otherwise it crosses out something that's still open and isn't true, by one entry alone
-  (puzzle.stet, hints.stet). The cards have only so many choices, so that has to end at the answer.
-- **A hint erases nothing but what's written about its mistake:** one stall's cords, or its loads.
-  It leaves the crossings there too, unless the truth is among them (hints.stet).
+- **Nobody has to guess.** Whatever your notes are, there's a hint until the puzzle is solved. If you've
+  ruled out a true cord or load, following the hint opens one again. Otherwise the hint uses one entry
+  to cross out something that's still open and isn't true (puzzle.stet, hints.stet). The cards have only
+  so many choices, so hints have to end at the answer.
+- **A hint erases marks only where you've made a mistake:** among one stall's cords, or its loads.
+  It erases the crossings there only if the truth is crossed out (hints.stet).
 - **A full set of notes is accepted just when it explains the whole diary** (verdict.stet).
 - **A tick means that every wiring which the notes allow fits the entry, and a cross that none
   does.** An entry whose stalls are all filled in gets one or the other (verdict.stet).
 - **Every sum is true** of every wiring that the notes allow and that fits its entry, and shows its
-  stalls' least and most open amps. An entry has the sums that The sums says: one for each fuse, with
-  its limit, or one if it's smudged, or none. The code that makes them isn't given the answer
-  (sums.stet). Which stalls a sum counts, and a smudged sum's exact limit, are only tested.
+  stalls' least and most open amps. An entry has a sum for each fuse, with the right limit, or just one
+  if it's smudged. It has none only in the two cases under "The sums" (sums.stet). Which stalls a sum
+  counts, and a smudged sum's exact limit, are only tested.
 - **A sum is spent just when every choice of open loads satisfies it, and broken just when none
   does.** The sheet has each of the diary's sums that isn't spent, and no other (sums.stet).
-- **An entry has a cross just when it has a broken sum, or no sums at all** (verdict.stet).
-- **A meter's range is exact.** Given the fuses that the entry says blew, it includes the load of
-  every wiring that the notes allow and that has each stall on one of its places, and some such wiring
-  is at each end. If a stall has no place, that goes for all that the notes allow (verdict.stet).
-- **The facts in every reason are true** of every wiring that the notes, with whatever a hint
-  supposes, allow, and they contradict the entry (clash.stet, verdict.stet, hints.stet). A cross's
-  total is true of those that have each stall on one of its places. A reason is one of these:
+- **An entry has a cross just when it has a broken sum, or no sums at all** (verdict.stet). Spent sums
+  count as sums here, though they've left the sheet.
+- **A meter runs from the least to the most that your notes and the lights allow,** and is no wider.
+  If a stall has no place, it goes by the notes alone (verdict.stet). It ignores the fuse's rating, so
+  a 10 A fuse that held can read 2–12 A.
+- **The facts in every reason are true** however the rest of the notes are filled in, and they
+  contradict the entry (clash.stet, verdict.stet, hints.stet). A hint's reason assumes its "If", and a
+  cross's total assumes that each stall is on one of its places. A reason is one of these:
   - A stall went dark, and is behind none of the fuses that blew.
   - A stall stayed lit, and is behind one of the fuses given, all of which blew.
   - A fuse held, and carries at least the total given, which is over its rating.
@@ -143,41 +145,42 @@ These are claims in site/src/rules, and hold for any tree of cords and any diary
   - The entry is smudged, and no fuse blows.
 - **The amps that a reason gives its stalls add up to its total.** Each of those stalls was running,
   and its amps are true in the same way as the total (terms.stet, verdict.stet, hints.stet).
-- **The notes are just what the notebook leaves open:** each cord and load on a card that isn't
-  crossed out, or passed over by a pick. A pick or a crossing changes no other question's answers,
-  and a crossing never takes a card's last cord or last load. A choice counts as settled just when
-  it's the only one open (notebook.stet).
-- **Following the lights never crosses out a stall's true cord,** whatever mistakes the notebook has,
-  and never takes a card's last cord. It crosses out just the cords that Following the lights says, each
-  once, and changes no other mark but a pick of one of those. A second press would have nothing to do.
-  The code that does it isn't given the answer (lights.stet). That a press is one step for Undo is
-  only tested.
-- **Writing one fair's notes changes no other's,** and replaces only the notes that it was based on.
-  A solved fair still counts as solved afterward. A link's code reads back as the fair that it names
-  (progress.stet, levels.stet).
-- **A tab's notes match what's stored only if that has them all:** the same marks on each fair that
-  has any, and each solved fair. They do match if just the last fair opened differs (progress.stet).
-  That they're compared whenever they could differ is only tested.
-- Free play shows what the answer really does, and the stalls that it begins with blow no fuse
-  (free_play.stet). Finding a hint or judging an entry always ends, and never panics.
+- **A cord or load is open just when it isn't crossed out, or passed over by a pick.** It's settled just
+  when it's the only one open. Marking a cord changes no load and no other card, and likewise for a
+  load. A crossing never takes a card's last cord or last load (notebook.stet).
+- **Following the lights never crosses out a stall's true cord,** whatever mistakes your notes have,
+  and never takes a card's last cord. It crosses out just the cords described under "Following the
+  lights", each once, and takes back any pick of those. No other mark changes, and a second press would
+  have nothing to do (lights.stet).
+- **Changing one fair's notes changes no other's.** The change is refused if those notes are no longer
+  the ones that you saw. A solved fair still counts as solved afterward (progress.stet).
+- **The check behind the save warning misses no unsaved mark.** It passes only if what's stored has the
+  same marks on every fair that you've marked, and every fair that you've solved. Opening another fair
+  isn't enough to fail it (progress.stet). The proof leaves out a fair whose cards you've emptied, as by
+  Start over. That the check is run whenever it's needed is only tested.
+- A fair's code in a link reads back as the same level and number (levels.stet).
+- Free play works out what the answer really does, and the stalls that it begins with blow no fuse
+  (free_play.stet).
+- Finding a hint or judging an entry always ends, and never panics (hints.stet, verdict.stet).
 
 One claim is about the page: only the main button starts a drag (scene/dragging.stet). It rests on
 Stet's experimental model of a page's state.
 
 ### Where the proofs stop
 
-- **A total takes the entry's blown fuses as given.** It doesn't ask which fuses the notes would
+- **Totals and meters take the entry's blown fuses as given.** They don't ask which fuses the notes would
   really blow. So "White would have carried at least 6 A" can appear where the notes would blow Red
-  first and spare White. That's intended, and the cross is right either way. The same goes for the
-  lights, which a cross's total also takes as given.
+  first and spare White. That's intended, and the cross is right either way. Meters and a cross's
+  total take the lights as given too.
 - Until an entry's stalls are all filled in, it can be unmarked even though no wiring fits it, since
   each light and each fuse is tried by itself.
 - The claims share the code's definitions of a fuse's load (`load_on`), of being behind a blown fuse
   (`is_cut_off`), of a place (`suits_light`), of what an entry says (`light_of`, `fate_of`), of fitting
-  it (`fits`), and of a question and its open choices (`are_rivals`, `is_open`). Tests compare loads and
-  places with separate models, and the others with examples worked by hand.
-- They end at the values that the rules return. Passing the rules the right notes and entry, and
-  drawing or wording the result, is only tested.
+  it (`fits`), and of which choices a pick passes over and which are open (`are_rivals`, `is_open`).
+  Tests compare loads and places with separate models, and the others with examples worked by hand.
+- The proofs end at the values that the rules return. Passing the rules the right notes and entry, and
+  drawing or wording the result, is only tested. So are Undo, saving in the browser, and keeping tabs
+  in step.
 
 ## What's only tested
 
