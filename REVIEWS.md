@@ -49,3 +49,64 @@ README.md names each of these, so none is counted as a bug. Each was seen.
 - **Should Follow the lights say when it skips a card?** On Grand Carnival No. 1 at 6:45, cross out Purple
   for Burger, and press L. Burger's card is left alone, though the ticket says "each running stall". The
   message says only "6 cords", but the entry's cross does name Burger.
+
+## 2027-01-09, at b881ec2
+
+A second look at the same code, where the review above didn't go. Two bugs, both in how the page is
+drawn. No wrong answer was found, and no new way to lose notes.
+
+### What was tried
+
+The page was the released site, in Chromium. Touch and high contrast were emulated. No real phone,
+screen reader or other browser was used.
+
+- All 49,995 fairs were set by a native build of the rules, and a separate model agreed with every
+  entry of every diary. The page drew the same lamps on 400 Grand Carnivals. README.md's counts of 16
+  and 286 wirings are right.
+- Grand Carnival No. 1510 is the only fair with the full 16 entries. All 16 show, and hints solve it.
+- A mark was made in one tab while another was opening or reloading a fair, 72 times, some with that tab
+  slowed fourfold. None was lost. Nor was any lost by a tab that was frozen while another marked its fair.
+- Start over with saves failing, which the proof of the warning leaves out. The warning shows.
+- What's under the pointer after a press, at six sizes, and tapping twice with the page scrolled.
+- High contrast, reduced motion, a 24 px default font, Caps Lock, and marking with the diary sorted.
+
+### Bugs
+
+**1. On a narrow screen, the cards jump under the finger, so the next tap makes a wrong mark.**
+
+- Input: Village Green No. 1, with empty cards, at 390 by 800, by touch. Scroll until the cards are at the
+  top of the window, with the diary out of sight. Tap 1 on Arcade's card. A second later, tap the same
+  spot to take it back.
+- Right answer: the cards don't move, and end up empty, as they do with the diary in sight. README.md says
+  that on a narrow screen the cards "stay put" as the sheet changes.
+- What it did: the first tap moved the cards down 20 px, and the second picked White. Arcade was left on
+  White at 1 A, and both picks were saved. Undo does take them back.
+- From the same start, tap Get a hint twice, a second apart, which should spell the hint out. The first tap
+  moved the cards down 67 px. The second picked 2 A for Ramen, and the hint closed.
+- It's also seen with the diary in sight, at 768 by 1024, scrolled to the page's end. Tapping 4 on Burger's
+  card moved the cards 50 px, and a second tap put Burger on Red. Other chips there moved them 80 px.
+
+**2. In high contrast, the shown entry's sums can't be read, and lit and dark lamps look the same.**
+
+- Input: Grand Carnival No. 1, showing 6:45, at 1400 by 900, with `forced-colors: active`, as under
+  Windows' contrast themes. Both the dark and the light theme do it.
+- Right answer: the sheet reads "Purple: Burger (1–6 A) + Karaoke (1–6 A) ≥ 7". The diary shows that Burger
+  and Karaoke went dark, and that Coffee and Popcorn stayed lit. Those are the puzzle's clues.
+- What it did: that sum's names and its "≥ 7" were black on near black, or white on near white. The other
+  entries' sums were clear, so choosing a sum is what hides it. In the diary, all four stalls had the same
+  bare icon, and the key had nothing beside "stayed lit" or "went dark".
+- The caption and the picture still tell the lights, an entry at a time.
+
+### For the owner to decide
+
+Each was seen. None is counted as a bug, since nothing promises otherwise.
+
+- **Should Start over ask first?** The review above asks this too, and here's a way to press it by accident.
+  On Grand Carnival No. 1 at 390 by 800, finish with 4 A for Sushi. Start over moves to where that chip was,
+  so another tap there empties the cards and ends free play. Undo brings them back until a reload.
+- **Should Next fair go back to the top?** At 390 by 800, the new Grand Carnival opens at its cards, with
+  its name and its picture out of sight.
+- **Should the keys work on a Cyrillic layout?** With the key events that one sends, L and Ctrl+Z did
+  nothing. The buttons are still there.
+- **Should other buttons keep the keyboard's place?** As in the first review's bug, nothing has the focus
+  after Next fair, Start over, or the last Undo. Tab still goes to Redo after that Undo.
