@@ -1,5 +1,5 @@
 import test_tabs { BrowserTab, css, open_blank_tab, open_tab, role, wait }
-import ./playing { fill_in, settled, solve_first_fair }
+import ./playing { fill_in, marks, settled, solve_first_fair }
 
 with test_tabs
 
@@ -15,10 +15,6 @@ fn write_by(tab: BrowserTab, writing: Writing) {
     :redo => tab.press("ctrl+shift+z")
     :start_over => tab.click("Start over")
   }
-}
-
-fn marks(tab: BrowserTab) -> List<Text> {
-  tab.texts(css(".option[aria-pressed=true], .option.crossed"))
 }
 
 // Returns a tab on the first fair, with a step to undo and one to redo, and a second tab. That has

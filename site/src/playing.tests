@@ -2,7 +2,7 @@
 //
 // Most of them play the first Village Green, whose White cord has a 5 A fuse and whose Red has 4 A.
 // Arcade draws 3 A and Magic 2 A, both on White. Burger draws 4 A and Ramen 3 A, both on Red.
-import test_tabs { BrowserTab, css }
+import test_tabs { BrowserTab, css, open_tab }
 
 // The stalls in the picture, from left to right, as in ["lit", "off", "dark", "off"].
 pub fn lights(tab: BrowserTab) -> List<Text> {
@@ -26,6 +26,10 @@ pub fn settled(tab: BrowserTab, stall: Str) -> List<Text> {
 
 pub fn crossed(tab: BrowserTab, stall: Str) -> List<Text> {
   tab.texts(css(".stall-card[aria-label={stall}] .crossed"))
+}
+
+pub fn marks(tab: BrowserTab) -> List<Text> {
+  tab.texts(css(".option[aria-pressed=true], .option.crossed"))
 }
 
 // What each fuse's meter says, from the socket outward.
@@ -75,3 +79,16 @@ pub fn is_whole(tab: BrowserTab, target: Str, frame: Str) -> Bool {
     and outer.y <= inner.y
     and inner.y + inner.height <= outer.y + outer.height
 }
+
+pub fn open_sized(code: Str, width: Int, height: Int) -> BrowserTab {
+  tab = open_tab("/?fair={code}")
+  tab.resize(width, height)
+  tab
+}
+
+// Scrolls until the target's top is this far down the window, or as near as it can get.
+pub fn scroll_to(tab: BrowserTab, target: Str, top: F64) {
+  tab.scroll_by(css("html"), 0.0, tab.bounding_box(target).y - top)
+}
+
+pub fn scroll_to_end(tab: BrowserTab) { tab.scroll_by(css("html"), 0.0, 9000.0) }

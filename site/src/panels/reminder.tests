@@ -1,20 +1,11 @@
-import test_tabs { BoundingBox, BrowserTab, css, open_tab, role }
-import ../playing { entries_marked, is_whole, reason, solve_first_fair }
+import test_tabs { BoundingBox, BrowserTab, css, role }
+import ../playing { entries_marked, is_whole, open_sized, reason, scroll_to, solve_first_fair }
 
 with test_tabs
 
 fn reminded(tab: BrowserTab) -> List<Text> { tab.texts(css(".reminder p")) }
 
-fn on_phone(code: Str) -> BrowserTab {
-  tab = open_tab("/?fair={code}")
-  tab.resize(320, 700)
-  tab
-}
-
-// Scrolls until the target's top is this far down the window, or as near as it can get.
-fn scroll_to(tab: BrowserTab, target: Str, top: F64) {
-  tab.scroll_by(css(".reminder"), 0.0, tab.bounding_box(target).y - top)
-}
+fn on_phone(code: Str) -> BrowserTab { open_sized(code, 320, 700) }
 
 // Whether all of these are whole within the window, and none covers another.
 fn are_in_view(tab: BrowserTab, height: Int, targets: [Text]) -> Bool {
