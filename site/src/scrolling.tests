@@ -52,3 +52,56 @@ test "at the page's end in a wide window, a pick, Undo, a hint and Dismiss move 
     expect desk(tab) == before
   }
 }
+
+type Spot = top | cards_at_foot | cards_at_top | end
+
+fn scroll(tab: BrowserTab, spot: Spot, height: Int) {
+  match spot {
+    :top => scroll_to(tab, css("html"), 0.0)
+    :cards_at_foot => scroll_to(tab, css(".cards"), F64(height) - 100.0)
+    :cards_at_top => scroll_to(tab, css(".cards"), 0.0)
+    :end => scroll_to_end(tab)
+  }
+}
+
+// Every kind of deed, by keys, which work wherever the page is scrolled to. Each has a control to
+// focus first, or none.
+fn tour() -> List<(Text?, Text)> {
+  [
+    ("Burger draws 6 A", "enter"),  // A sum of 6:45's is spent.
+    (none, "ctrl+z"),
+    (css(".sum[aria-label^='6:45, Purple']"), "ctrl+shift+z"),  // It leaves with the focus.
+    ("Gelato draws 3 A", "enter"),
+    ("Karaoke draws 3 A", "enter"),
+    ("Lemonade draws 3 A", "enter"),
+    ("Magic draws 1 A", "shift+enter"),  // The caption gets a long reason.
+    (none, "h"),
+    (none, "enter"),  // Tell me more.
+    (none, "enter"),  // Erase it.
+    (none, "h"),
+    (css(".hint .ghost"), "enter"),  // Dismiss.
+    ("6:25", "enter"),
+    (none, "l"),
+  ]
+}
+
+// There's a window for each of the layout's widths, and the last is as tall as the page.
+test "no mark, Undo, Redo or hint moves the cards, in any window, wherever it's scrolled to" {
+  set_time_limit(240s)
+  (width, height) = each((320, 568), (600, 400), (900, 1100), (1040, 400), (1400, 1400))
+  spot = Spot.all[each(0..Spot.all.size)]
+  tab = open_sized("carnival-1", width, height)
+  tab.set_reduced_motion(true)
+  tab.click("7:45")
+  for (control, key) in tour() {
+    if control is some(target) { tab.focus(target) }
+    scroll(tab, spot, height)
+    before = desk(tab)
+    tab.press(key)
+    expect desk(tab) == before
+    if key == "h" {
+      hint = tab.bounding_box(css(".hint"))
+      expect hint.y >= 0.0 and hint.y + hint.height <= F64(height)
+    }
+  }
+}
