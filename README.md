@@ -20,9 +20,12 @@ It's written in Stet, whose pages are experimental. It has been tried only in Ch
 - **The sheet of sums** lists the whole diary's live and broken sums, by time and then by cord. Choose
   one to replay its entry. You can narrow the sheet to one stall until you change fair, or fold it
   away, which lasts across fairs and reloads. Free play has no sheet.
-- **On a narrow screen** the sheet comes after the cards, so that they stay put as it changes. While
-  the cards are in view, so is the shown entry's reason, if it has a cross. Otherwise its sums are,
-  unless the sheet is folded away. Narrowing the sheet doesn't narrow those.
+- **The cards and the toolbar stay put** through any mark, Undo, Redo or hint, wherever the page is
+  scrolled to. So the page may keep some blank space at its end, and a reason that outgrows the caption
+  makes the picture a little shorter. Solving the fair may move them, and so may the save warning.
+- **On a narrow screen** the sheet comes after the cards. While the cards are in view, so is the shown
+  entry's reason, if it has a cross. Otherwise its sums are, unless the sheet is folded away. Narrowing
+  the sheet doesn't narrow those.
 - **A screen reader** gets the tree as a list, The cords, just before the picture. It has each cord's
   name and rating, and what it's plugged into.
 - **Pick a cord and a load** on each stall's card, or drag a stall to a fuse box with a mouse.
@@ -197,6 +200,8 @@ Stet's experimental model of a page's state.
 - Follow the lights as a button and a key: its message, when it's disabled, and that it keeps the focus,
   or leaves it on the toolbar if it solves the fair. The message hasn't been tried with a real screen
   reader. Its crossings are also compared with making them one at a time, by the slow model's places.
+- That the cards and the toolbar stay put, through each kind of mark and each stage of a hint, in five
+  windows and at four scroll positions.
 - That on a narrow screen the shown entry's reason or sums stay in view with the cards, clear of a
   hint and the warning, and hide no control for good. That crowded cards have room at their edges.
 - That the easiest hint comes first, that free play begins afresh and with as many stalls as it can,
@@ -220,6 +225,7 @@ How the animations, the colors and an unmarked entry look was only checked by ey
 |-|-|
 | rules/ | Fuses, the diary, its sums, the solver, the setter and hints. It has no state and no views. |
 | game.stet, hinting.stet, commands.stet | The state, and the keys that change it. |
+| scrolling.stet | Keeps the page from scrolling by itself. |
 | scene/ | The SVG picture. |
 | panels/ | The diary, the sheet, the cards and the other controls. |
 | cast.stet, wording.stet | Names and sentences. |

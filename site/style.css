@@ -48,6 +48,9 @@
 
 .notice p { margin: 0 }
 
+/* A scroll bar that came and went would move the cards. */
+:root { overflow-y: scroll }
+
 /* What's scrolled to, or gets the focus, stops short of the reminder at the foot of the window. */
 @media (width < 1040px) {
   :root:has(.desk .reminder) { scroll-padding-bottom: 10rem }

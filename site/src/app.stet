@@ -18,12 +18,14 @@ import ./panels/sum_sheet { SumSheet }
 import ./panels/switchboard { Switchboard }
 import ./panels/toolbar { Toolbar }
 import ./scene/scene { Scene }
+import ./scrolling
 
 view Page() {
   var listener = shortcuts.Listener()
 
   <div
     class="page"
+    style.min-height="calc({scrolling.held}px + 100dvh)"
     on.keydown={
       if @listener.press(event, commands.available) is some(chosen) { commands.perform(chosen) }
     }
@@ -31,7 +33,7 @@ view Page() {
     <Masthead/>
     if game.has_unsaved_notes { <SaveWarning/> }
     <main key={game.ticket}>
-      <div class="stage">
+      <div class="stage" style.aspect-ratio="{scene.aspect_ratio}">
         <Caption/>
         <Scene/>
       </div>

@@ -1,9 +1,12 @@
-/* There's room for a long reason, so that the picture and the cards don't jump when one comes. */
+/* It has room for most reasons, which the stage sets aside. It scrolls only if the text is so large
+   that it would take over half of the picture too. */
 .caption {
   display: flex;
-  align-items: center;
+  align-items: safe center;
   gap: 4px;
-  min-height: 64px;
+  min-height: var(--caption-room);
+  margin-top: calc(-1 * var(--caption-room));
+  overflow-y: auto;
   padding: 4px 8px 4px 14px;
   background: var(--card);
 }
@@ -16,14 +19,6 @@ p { margin: 0; line-height: 1.3 }
 strong { margin-right: 4px; color: var(--bulb); font: italic 700 1.15em var(--font-heading) }
 button { flex: none }
 
-@media (1040px <= width < 1280px) {
-  .caption { min-height: 96px }
-}
-
 @media (width < 600px) {
-  .caption { min-height: 152px; gap: 0; padding-inline: 10px 2px }
-}
-
-@media (width < 360px) {
-  .caption { min-height: 184px }
+  .caption { gap: 0; padding-inline: 10px 2px }
 }

@@ -1,4 +1,5 @@
 // The hint that the player asked for.
+import browser
 import icons { Icon }
 import ../game
 import ../hinting
@@ -18,7 +19,7 @@ pub view HintPanel(hint: Hint) {
     <div class="row">
       <button
         class="primary"
-        autofocus
+        on.mount={element.focus(prevent_scroll: true)}
         on.click={if hinting.is_explained { hinting.follow() } else { hinting.ask() }}
       >
         if not hinting.is_explained {

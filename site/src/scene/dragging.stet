@@ -34,8 +34,7 @@ pub fn finish(plan: Layout, event: PointerEvent) {
 }
 
 fn point_of(plan: Layout, event: PointerEvent) -> Point {
-  scale = plan.width / event.width
-  Point { x: event.x * scale, y: event.y * scale }
+  Point { x: event.x * plan.width / event.width, y: event.y * layout.height / event.height }
 }
 
 // The stall in hand may have gone, or there may be nothing left to pick.

@@ -1,5 +1,5 @@
 import test_tabs { BrowserTab, css, open_blank_tab, open_tab }
-import ../playing { fill_in, lights, settled }
+import ../playing { fill_in, is_whole, lights, open_sized, scroll_to, settled }
 
 with test_tabs
 
@@ -96,4 +96,22 @@ test "a held lead is let go if the fair is solved meanwhile, or another is opene
   }
 
   expect tab.count(css(".held-lead")) == 0
+}
+
+test "a reason that outgrows its room is whole, and a lead still lands in the shorter picture" {
+  set_time_limit(120s)
+  tab = open_sized("carnival-1", 600, 900)
+  (picture, stage) = (tab.bounding_box(css(".scene")), tab.bounding_box(css(".stage")))
+  for stall in ["Burger", "Karaoke"] { tab.click("{stall} draws 3 A") }
+  expect is_whole(tab, css(".remark"), css(".caption"))
+  expect tab.bounding_box(css(".scene")).height < picture.height - 15.0
+  expect tab.bounding_box(css(".stage")).height == stage.height
+
+  // The box's top edge is where a slip in the scale would miss it.
+  scroll_to(tab, css("html"), 0.0)
+  tab.hover(css(".stall-0 .handle"))
+  tab.pointer_down()
+  tab.point_at(css(".fuse-box.cord-3 .case"), 30.0, 2.0)
+  tab.pointer_up()
+  expect settled(tab, "Burger") == ["G", "3"]
 }

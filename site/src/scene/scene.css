@@ -1,4 +1,4 @@
-.scene { display: block; width: 100%; user-select: none }
+.scene { flex: 1 0 50%; width: 100%; min-height: 0; user-select: none }
 
 .pole { fill: #2e2554 }
 .socket { fill: #8f89b8 }

@@ -12,6 +12,7 @@ import ./leads { HeldLead, Leads, LoadTag }
 
 var window_size = Window.size()
 live plan = lay_out(game.puzzle.fair, layout.width_to_fit(@window_size, game.trades.size))
+pub live aspect_ratio = @plan.width / layout.height
 live grid = game.puzzle.fair.grid
 
 task follow_window {
@@ -28,6 +29,7 @@ pub view Scene() {
   <svg
     class="scene"
     viewBox="0 0 {@plan.width} {layout.height}"
+    preserveAspectRatio="none"
     role="group"
     aria-label="The fair"
     on.pointermove={dragging.follow(@plan, event)}
