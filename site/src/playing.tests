@@ -65,6 +65,17 @@ pub fn solve_third_market(tab: BrowserTab) {
   fill_in(tab, "Waltzer", "White", 5)
 }
 
+pub fn solve_first_carnival(tab: BrowserTab) {
+  fill_in(tab, "Burger", "Purple", 6)
+  fill_in(tab, "Coffee", "Blue", 4)
+  fill_in(tab, "Gelato", "Blue", 1)
+  fill_in(tab, "Karaoke", "Purple", 5)
+  fill_in(tab, "Lemonade", "Green", 3)
+  fill_in(tab, "Magic", "White", 1)
+  fill_in(tab, "Popcorn", "Red", 6)
+  fill_in(tab, "Sushi", "Green", 4)
+}
+
 // The drawing of the icon inside an element, to compare with another.
 pub fn icon_in(tab: BrowserTab, selector: Str) -> Text {
   tab.attribute(css("{selector} svg path"), "d") else panic("{selector} has no icon")
