@@ -1,4 +1,5 @@
 // A logic puzzle, in which the player works out how a street fair is wired.
+import widgets/dialog
 import widgets/shortcuts
 import widgets/toasts
 import widgets/tooltips
@@ -19,6 +20,9 @@ import ./panels/switchboard { Switchboard }
 import ./panels/toolbar { Toolbar }
 import ./scene/scene { Scene }
 import ./scrolling
+
+// No button, key or task starts a fair over unless the player has agreed to it.
+claim before game.start_over() { dialog.confirm returned true }
 
 view Page() {
   var listener = shortcuts.Listener()

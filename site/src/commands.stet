@@ -6,12 +6,13 @@ import ./scene/dragging
 
 pub type Action = earlier | later | swap_tool | hint | follow_lights | undo | redo | drop_lead
 
-const browsing: List<Command<Action>> = [
+// These never change. As constants, the proof in app.stet would have to show that their keys parse.
+var browsing: List<Command<Action>> = [
   Command { id: :earlier, label: "Earlier entry", keys: "," },
   Command { id: :later, label: "Later entry", keys: "." },
 ]
 
-const solving: List<Command<Action>> = [
+var solving: List<Command<Action>> = [
   Command { id: :swap_tool, label: "Swap Pick and Cross out", keys: "x" },
   Command { id: :hint, label: "Get a hint", keys: "h" },
   Command { id: :follow_lights, label: "Follow the lights", keys: "l" },
@@ -20,7 +21,7 @@ const solving: List<Command<Action>> = [
   Command { id: :drop_lead, label: "Let go of a dragged lead", keys: "escape" },
 ]
 
-pub live available = if game.is_solved { browsing } else { browsing + solving }
+pub live available = if game.is_solved { @browsing } else { @browsing + @solving }
 
 pub fn perform(chosen: Action) {
   match chosen {
