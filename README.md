@@ -44,8 +44,9 @@ It's written in Stet, whose pages are experimental. It has been tried only in Ch
 - A reason about a stall's light compares its cord with the fuses that the entry says blew. If the
   stall went dark, it names them all, and the stall would be behind none. If it stayed lit, it names
   the one that the stall would be behind. A stall is behind each fuse between it and the socket.
-- **Start over** doesn't ask first. Undo brings the notes back, but not after a reload, a change of
-  fair or another tab's mark.
+- **Start over** asks first, and the game's keys do nothing while it's asking. If another tab has
+  changed the notes meanwhile, agreeing is refused, with a message. Undo brings the notes back, but not
+  after a reload, a change of fair or another tab's mark.
 - There are five levels, each numbered from 1 to 9999. The address names the fair, so it can be sent
   to a friend. The small levels soon repeat, apart from the stalls' names and order: Village Green
   has 16 wirings, and Market Street 286. Next fair doesn't skip repeats.
@@ -166,8 +167,11 @@ cord and a load for every stall. It *fits* an entry if it would have done just w
   (free_play.stet).
 - Finding a hint or judging an entry always ends, and never panics (hints.stet, verdict.stet).
 
-One claim is about the page: only the main button starts a drag (scene/dragging.stet). It rests on
-Stet's experimental model of a page's state.
+Two claims are about the page, and rest on Stet's experimental model of a page's state.
+
+- **Start over isn't carried out until you've said yes to a question** (app.stet). What the question
+  says, that the keys do nothing meanwhile, and that another tab's marks stop it, are only tested.
+- Only the main button starts a drag (scene/dragging.stet).
 
 ### Where the proofs stop
 
@@ -224,7 +228,7 @@ How the animations, the colors and an unmarked entry look was only checked by ey
 | In site/src | |
 |-|-|
 | rules/ | Fuses, the diary, its sums, the solver, the setter and hints. It has no state and no views. |
-| game.stet, hinting.stet, commands.stet | The state, and the keys that change it. |
+| game.stet, hinting.stet, starting_over.stet, commands.stet | The state, and the keys that change it. |
 | scrolling.stet | Keeps the page from scrolling by itself. |
 | scene/ | The SVG picture. |
 | panels/ | The diary, the sheet, the cards and the other controls. |

@@ -22,7 +22,7 @@ import ./scene/scene { Scene }
 import ./scrolling
 
 // No button, key or task starts a fair over unless the player has agreed to it.
-claim before game.start_over() { dialog.confirm returned true }
+claim before game.start_over(_) { dialog.confirm returned true }
 
 view Page() {
   var listener = shortcuts.Listener()
@@ -54,6 +54,7 @@ view Page() {
         if hinting.hint is none { <Reminder/> }
       </div>
     </main>
+    <dialog.ConfirmDialog/>
     <toasts.ToastList/>
     <tooltips.Tooltips/>
   </div>

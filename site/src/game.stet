@@ -17,6 +17,7 @@ import ./rules/verdict
 import ./wording
 
 const storage_key = "street-fair"
+const overtaken = "Another tab had changed these notes. Have a look, and try again."
 
 live saved =
   storage.slot(storage_key, Progress {}, shows_notice: false, on.outside_change: catch_up())
@@ -115,7 +116,13 @@ pub fn step_forward() {
   if @history.redo(edit changed) { save(changed) }
 }
 
-pub fn start_over() {
+// Empties the notebook, unless it has changed since the player saw it.
+pub fn start_over(seen: Notebook) {
+  if @book != seen {
+    toasts.show(overtaken)
+    return
+  }
+
   @switched_on = none
   write(Notebook {})
 }
@@ -127,7 +134,7 @@ fn save(changed: Notebook) -> ignorable Bool {
   solves = verdict.is_solved(@puzzle, changed.notes(@puzzle.fair))
   if @saved.change(it => it.write(current, seen, changed, solves)) { return true }
   @history.clear()
-  toasts.show("Another tab had changed these notes. Have a look, and try again.")
+  toasts.show(overtaken)
   false
 }
 

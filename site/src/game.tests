@@ -1,5 +1,5 @@
 import test_tabs { BrowserTab, css, open_blank_tab, open_tab, role, wait }
-import ./playing { fill_in, marks, settled, solve_first_fair }
+import ./playing { empty_cards, fill_in, marks, settled, solve_first_fair }
 
 with test_tabs
 
@@ -13,7 +13,7 @@ fn write_by(tab: BrowserTab, writing: Writing) {
     :lights => tab.click("Follow the lights")
     :undo => tab.press("ctrl+z")
     :redo => tab.press("ctrl+shift+z")
-    :start_over => tab.click("Start over")
+    :start_over => empty_cards(tab)
   }
 }
 
@@ -133,7 +133,7 @@ fn carry_out(tab: BrowserTab, deed: Deed) {
     :pick(load) => tab.click("Magic draws {load} A")
     :cross => tab.right_click("Ramen is on Red")
     :undo => tab.press("ctrl+z")
-    :start_over => if tab.is_enabled("Start over") { tab.click("Start over") }
+    :start_over => if tab.is_enabled("Start over") { empty_cards(tab) }
     :visit_another_fair => for number in [2, 1] { go_to(tab, number) }
   }
 }

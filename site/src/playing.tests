@@ -50,6 +50,11 @@ pub fn entries_marked(tab: BrowserTab, mark: Str) -> List<Text> {
   tab.texts(css(".diary tr:has(.{mark}) .time"))
 }
 
+pub fn empty_cards(tab: BrowserTab) {
+  tab.click("Start over")
+  tab.click("Empty the cards")
+}
+
 pub fn solve_first_fair(tab: BrowserTab) {
   fill_in(tab, "Arcade", "White", 3)
   fill_in(tab, "Burger", "Red", 4)

@@ -1,8 +1,11 @@
-// Start over, and the question that it asks.
-import test_tabs { open_tab }
-import ./playing { solve_first_carnival }
+import test_tabs { BrowserTab, css, open_tab, role }
+import ./playing { empty_cards, lights, marks, solve_first_carnival }
 
 with test_tabs
+
+const refusal = "Another tab had changed these notes. Have a look, and try again."
+
+fn question(tab: BrowserTab) -> Text { tab.texts(css("dialog h2")).join("") }
 
 test "a stray tap on Start over loses nothing, even after a reload" {
   set_time_limit(120s)
@@ -11,4 +14,81 @@ test "a stray tap on Start over loses nothing, even after a reload" {
   tab.click("Start over")
   tab.reload()
   expect tab.is_visible("Case closed")
+}
+
+test "in free play, Enter keeps the notes and the switches, and agreeing is one step of Undo" {
+  set_time_limit(120s)
+  tab = open_tab("/?fair=carnival-1")
+  solve_first_carnival(tab)
+  tab.click(role(:switch, "Sushi"))
+  switched = lights(tab)
+  tab.click("Start over")
+  expect question(tab) == "Start Grand Carnival No. 1 over?" and tab.is_focused("Keep my notes")
+  tab.press("enter")
+  expect question(tab) == "" and tab.is_visible("Case closed") and lights(tab) == switched
+  expect tab.is_focused("Start over")
+
+  empty_cards(tab)
+  expect marks(tab).is_empty() and not tab.is_visible("Case closed")
+  expect (tab.stored(:local, "street-fair") else "").contains(`"solved":["carnival-1"]`)
+  tab.click("Undo")
+  expect tab.is_visible("Case closed")
+}
+
+fn tab_with_pick() -> BrowserTab {
+  tab = open_tab("/")
+  tab.click("Arcade draws 3 A")
+  tab
+}
+
+test "while it's asking no key of the game's does anything, and declining changes nothing" {
+  tab = tab_with_pick()
+  tab.click("Magic draws 2 A")
+  tab.click("Undo")
+  before = (tab.screen(), tab.stored(:local, "street-fair"))
+  tab.click("Start over")
+  expect question(tab) == "Start Village Green No. 1 over?"
+  tab.press(each("l", "ctrl+z", "ctrl+shift+z", "h", "x", ",", "."))
+  tab.press(each("escape", "enter"))
+  expect (tab.screen(), tab.stored(:local, "street-fair")) == before
+  expect marks(tab) == ["3"] and tab.is_focused("Start over")
+}
+
+test "nor does a key that's pressed after a click on a message has taken the focus away" {
+  set_time_limit(120s)
+  tab = tab_with_pick()
+  tab.press("l")
+  before = marks(tab)
+  tab.click("Start over")
+  tab.click("Dismiss")
+  tab.press("ctrl+z")
+  tab.click("Keep my notes")
+  expect marks(tab) == before
+}
+
+test "agreeing is refused if another tab has changed the notes, whether or not this one heard" {
+  tab = tab_with_pick()
+  tab.click("Start over")
+  other = open_tab("/", browser: "other")
+  other.store(:local, "street-fair", tab.stored(:local, "street-fair"))
+  other.reload()
+  other.click("Burger draws 4 A")
+  tab.store(:local, "street-fair", other.stored(:local, "street-fair"), is_heard: each(true, false))
+  tab.click("Empty the cards")
+  expect tab.is_visible(refusal) and marks(tab) == ["3", "4"]
+  tab.reload()
+  expect marks(tab) == ["3", "4"]
+  empty_cards(tab)
+  expect marks(tab).is_empty()
+}
+
+test "a second tab's mark stops it only if that's on the same fair" {
+  tab = tab_with_pick()
+  tab.click("Start over")
+  is_same = each(true, false)
+  open_tab("/?fair=green-{if is_same { 1 } else { 2 }}").click("Burger draws 4 A")
+  tab.click("Empty the cards")
+  expect tab.is_visible(refusal) == is_same
+  tab.reload()
+  expect marks(tab).size == if is_same { 2 } else { 0 }
 }

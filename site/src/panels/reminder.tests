@@ -1,5 +1,7 @@
 import test_tabs { BoundingBox, BrowserTab, css, role }
-import ../playing { entries_marked, is_whole, open_sized, reason, scroll_to, solve_first_fair }
+import ../playing {
+  empty_cards, entries_marked, is_whole, open_sized, reason, scroll_to, solve_first_fair,
+}
 
 with test_tabs
 
@@ -57,7 +59,7 @@ test "it has all of the shown entry's sums, however the sheet is narrowed, until
   tab.click("Burger draws 4 A")
   tab.click("Magic draws 2 A")
   expect reminded(tab) == ["This entry has no sums left."]
-  tab.click("Start over")
+  empty_cards(tab)
   solve_first_fair(tab)
   expect tab.count(css(".reminder")) == 0
 }

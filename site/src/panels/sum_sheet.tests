@@ -1,5 +1,5 @@
 import test_tabs { BrowserTab, css, open_tab }
-import ../playing { caption, entries_marked, meters, reason, solve_first_fair }
+import ../playing { caption, empty_cards, entries_marked, meters, reason, solve_first_fair }
 
 with test_tabs
 
@@ -140,7 +140,7 @@ test "the sheet is narrowed to one stall until the fair changes" {
   tab.click(css(".sum", text: first_sums[4]))
   for _ in 0..2 { tab.click("The sums") }
   solve_first_fair(tab)
-  tab.click("Start over")
+  empty_cards(tab)
   expect sheet(tab) == [first_sums[2], first_sums[4]] and tab.value(picker) == "1"
   tab.type(picker, "All stalls")
   expect sheet(tab) == first_sums

@@ -1,6 +1,6 @@
 import test_tabs { BrowserTab, css, open_tab, role }
 import ../playing {
-  blown_fuses, caption, entries_marked, fill_in, lights, meters, solve_first_fair,
+  blown_fuses, caption, empty_cards, entries_marked, fill_in, lights, meters, solve_first_fair,
   solve_third_market,
 }
 
@@ -74,7 +74,7 @@ test "the switches start afresh on a fair that's solved again, and on another fa
   tab = open_tab("/")
   solve_first_fair(tab)
   tab.click("Everything off")
-  tab.click("Start over")
+  empty_cards(tab)
   solve_first_fair(tab)
   expect caption(tab) == "Solved! 2 of 4 lit. Every fuse is holding."
 
@@ -108,7 +108,7 @@ test "the switches start afresh if it was another tab that started the fair over
   tab = open_tab("/")
   solve_first_fair(tab)
   tab.click("Everything on")
-  open_tab("/").click("Start over")
+  empty_cards(open_tab("/"))
   solve_first_fair(tab)
   expect caption(tab) == "Solved! 2 of 4 lit. Every fuse is holding."
 }

@@ -3,12 +3,13 @@ import icons { Icon }
 import ../game { Tool }
 import ../hinting
 import ../rules/numbers { below }
+import ../starting_over
 
 pub view Toolbar() {
   // It takes the focus from Follow the lights, if a press solves the fair.
   <div class="toolbar" tabindex="-1">
     if game.is_solved { <FreePlayTools/> } else { <SolvingTools/> }
-    <button class="ghost end" disabled={game.book.is_blank()} on.click={game.start_over()}>
+    <button class="ghost end" disabled={game.book.is_blank()} on.click={starting_over.ask()}>
       "Start over"
     </button>
   </div>

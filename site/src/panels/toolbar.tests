@@ -1,5 +1,5 @@
 import test_tabs { css, open_tab, role }
-import ../playing { caption, crossed, fill_in, settled, solve_first_fair }
+import ../playing { caption, crossed, empty_cards, fill_in, settled, solve_first_fair }
 
 with test_tabs
 
@@ -16,7 +16,7 @@ test "Undo and Redo go back and forth a mark at a time" {
 test "starting a solved fair over locks its switches, and can be undone" {
   tab = open_tab("/")
   solve_first_fair(tab)
-  tab.click("Start over")
+  empty_cards(tab)
   expect not tab.is_visible("Case closed") and tab.count(css(".option[aria-pressed=true]")) == 0
   tab.click("Undo")
   expect tab.is_visible("Case closed")
@@ -33,7 +33,7 @@ test "Undo doesn't carry one fair's notes into another" {
 test "Start over can still be undone after choosing the fair that's already open" {
   tab = open_tab("/")
   fill_in(tab, "Magic", "Red", 2)
-  tab.click("Start over")
+  empty_cards(tab)
   tab.click("Village Green No. 1")
   tab.click(css(".level-green"))
   expect tab.address() == "/?fair=green-1" and not tab.is_disabled("Undo")
