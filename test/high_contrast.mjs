@@ -2,7 +2,7 @@
 // Looks at the built page with forced colors, in both themes. A page test can't turn those on.
 // To run it alone: stet build && SITE=site/tmp/site test/high_contrast.mjs
 import { withTab } from "./chromium.mjs"
-import { commonest, legibility, readPng, sharpness } from "./pixels.mjs"
+import { commonest, contrast, legibility, readPng, sharpness } from "./pixels.mjs"
 
 let tab, theme
 
@@ -31,8 +31,10 @@ async function click(...labels) {
   }
 }
 
-async function screenshot() {
-  const { data } = await tab.send("Page.captureScreenshot", { optimizeForSpeed: true })
+// Of the window, or of one box in it.
+async function screenshot(box) {
+  const clip = box && { x: box.left, y: box.top, width: box.right - box.left, height: box.bottom - box.top, scale: 1 }
+  const { data } = await tab.send("Page.captureScreenshot", { clip, optimizeForSpeed: true })
   return readPng(Buffer.from(data, "base64"))
 }
 
@@ -43,28 +45,62 @@ function boxOf(selector, margin) {
   }, selector, margin)
 }
 
-// Runs in the page, and finds each line of words inside an element.
-function wordsIn(selector) {
-  const found = [], range = document.createRange()
-  const walker = document.createTreeWalker(document.querySelector(selector), NodeFilter.SHOW_TEXT)
+// Runs in the page, and finds each line of words and each icon. The picture has colors of its own.
+function partsOnShow() {
+  const parts = [], range = document.createRange()
+  const walker = document.createTreeWalker(document.querySelector("dialog") ?? document.body)
   while (walker.nextNode()) {
-    const name = walker.currentNode.data.trim()
-    range.selectNode(walker.currentNode)
-    for (const box of range.getClientRects()) {
-      if (/\w/.test(name) && box.width > 5) found.push({ name, box: box.toJSON() })
+    const node = walker.currentNode, parent = node.parentElement
+    const isIcon = node.nodeName === "svg" && !node.closest(".scene")
+    if (!isIcon && !(node instanceof Text && /\w/.test(node.data))) continue
+    if (parent.closest(".sr-only, :disabled, [aria-disabled=true]")) continue
+    if (!parent.checkVisibility({ visibilityProperty: true })) continue
+    const name = isIcon ? `the icon in "${parent.ariaLabel ?? parent.textContent}"` : `"${node.data}"`
+
+    // A chip that's ruled out is meant to be faint.
+    const least = isIcon || parent.closest(".passed-over") ? 3 : 4.5
+    range.selectNode(node)
+    for (const box of isIcon ? node.getClientRects() : range.getClientRects()) {
+      if (box.width > 5) parts.push({ name, least, box: box.toJSON() })
     }
   }
 
-  return found
+  return parts
 }
 
-async function expectLegible(selector) {
-  const [colorsIn, parts] = [await screenshot(), await tab.run(wordsIn, selector)]
-  expect(parts.length > 0, `${selector} is empty`)
-  for (const { name, box } of parts) {
+async function expectAllLegible() {
+  const [colorsIn, parts] = [await screenshot(), await tab.run(partsOnShow)]
+  expect(parts.length > 0, "the page is empty")
+  for (const { name, least, box } of parts) {
     const ratio = legibility(colorsIn(box))
-    expect(ratio >= 4.5, `"${name}" in ${selector} has a contrast of ${ratio.toFixed(1)}`)
+    expect(ratio >= least, `${name} has a contrast of ${ratio.toFixed(1)}`)
   }
+}
+
+// Toggles an element's class, attribute or focus, and expects that to make a strong difference to
+// this share of its pixels.
+async function expectSignal(selector, state, share = 0.04) {
+  const box = await boxOf(selector, 5)
+  const toggle = () => tab.run((selector, state) => {
+    // Once it's been toggled, the selector may find another.
+    const element = (window.tried ??= {})[selector] ??= document.querySelector(selector)
+    if (state === "focus") {
+      document.activeElement === element ? element.blur() : element.focus({ focusVisible: true })
+    } else if (state === "checked") {
+      element.checked = !element.checked
+    } else if (state.startsWith("aria-")) {
+      element.setAttribute(state, element.getAttribute(state) !== "true")
+    } else {
+      element.classList.toggle(state)
+    }
+  }, selector, state)
+
+  const before = (await screenshot(box))()
+  await toggle()
+  const after = (await screenshot(box))()
+  await toggle()
+  const changed = before.filter((color, at) => contrast(color, after[at]) >= 3).length / before.length
+  expect(changed >= share, `${state} changes only ${(100 * changed).toFixed(1)}% of ${selector}`)
 }
 
 async function checkLamps() {
@@ -91,16 +127,60 @@ async function checkLamps() {
 
 async function checkClues() {
   await open("carnival-1", 1400, 1600)
-  await expectLegible(".sum-sheet ol")
+  await expectAllLegible()
   await checkLamps()
   await click("Burger draws 1 A", "Karaoke draws 1 A")
-  await expectLegible(".sum-sheet ol")
+  await expectAllLegible()
   const flagged = await tab.run(() => {
     return [...document.querySelectorAll(".sum[aria-current=true]")]
       .map(sum => `${sum.querySelector(".fuse").textContent} ${sum.querySelector(".flag") !== null}`)
   })
 
   expect(flagged.join() === "White: false,Purple: true", `6:45's sums are flagged ${flagged}`)
+}
+
+// Each thing that the ordinary look tells by a color. One that's filled has to change more.
+async function checkSignals() {
+  await open("carnival-1", 1400, 1600)
+  await click("Burger draws 6 A", "Magic is on White", "Follow the lights", "Get a hint", "Tell me more")
+  await expectAllLegible()
+  await expectSignal(".stall-card.hinted", "hinted", 0.02)
+  await expectSignal(".option.hinted", "hinted")
+  await click("Burger draws 1 A", "Karaoke draws 1 A", "Sushi draws 4 A", "6:45")
+  await expectAllLegible()
+  for (const [selector, state, share] of [
+    [".sum[aria-current=true]:not(.broken)", "aria-current", 0.3],
+    [".sum[aria-current=true].broken", "broken"],
+    [".sum[aria-current=false].broken", "broken"],
+    [".sum[aria-current=true]", "focus"],
+    [".time[aria-pressed=true]", "aria-pressed", 0.3],
+    [".time[aria-pressed=true]", "focus"],
+    [".stall-card.running", "running"],
+    [".option.cord-0[aria-pressed=true]", "aria-pressed", 0.3],
+    [".loads [aria-pressed=true]", "aria-pressed", 0.3],
+    [".loads [aria-pressed=true]", "focus"],
+    [".option.crossed", "crossed", 0.01],
+    [".loads .passed-over", "passed-over"],
+    [".segmented [aria-pressed=true]", "aria-pressed", 0.3],
+  ]) await expectSignal(selector, state, share)
+
+  await click("Start over")
+  await expectAllLegible()
+}
+
+// What's left: the reminder on a narrow screen, the save warning, free play and the picker.
+async function checkOtherPanels() {
+  await open("green-1", 390, 2600)
+  await tab.run(() => { Storage.prototype.setItem = () => { throw new Error("full") } })
+  await click("Arcade draws 3 A", "Burger draws 4 A", "Magic draws 2 A")
+  expect(await tab.run(() => document.querySelector(".alert") !== null), "there's no warning")
+  await expectAllLegible()
+  await click("Ramen draws 3 A", "Follow the lights")
+  await expectAllLegible()
+  await expectSignal("[role=switch]", "checked")
+  await click("Village Green No. 1")
+  await expectAllLegible()
+  await expectSignal(".level[aria-current=true]", "aria-current", 0.3)
 }
 
 await withTab(process.env.SITE, async opened => {
@@ -110,5 +190,7 @@ await withTab(process.env.SITE, async opened => {
     const features = Object.entries(media).map(([name, value]) => ({ name, value }))
     await tab.send("Emulation.setEmulatedMedia", { features })
     await checkClues()
+    await checkSignals()
+    await checkOtherPanels()
   }
 })

@@ -4,7 +4,8 @@ import { inflateSync } from "node:zlib"
 // Small letters are only drawn in their full color on a sharp screen.
 export const sharpness = 2
 
-// Decodes one of Chromium's screenshots, and returns a function that lists the colors in a box.
+// Decodes one of Chromium's screenshots, and returns a function that lists the colors in a box,
+// or in all of it.
 export function readPng(png) {
   const [width, height, depth] = [png.readUInt32BE(16), png.readUInt32BE(20), png[25] === 6 ? 4 : 3]
   const chunks = []
@@ -24,7 +25,7 @@ export function readPng(png) {
     }
   }
 
-  return box => {
+  return (box = { left: 0, top: 0, right: width / sharpness, bottom: height / sharpness }) => {
     const [left, top, right, bottom] = [box.left, box.top, box.right, box.bottom]
       .map(edge => Math.round(edge * sharpness))
     if (left < 0 || top < 0 || right > width || bottom > height) throw new Error("off the screen")
