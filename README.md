@@ -8,7 +8,7 @@ fail.
 It's written in Stet, whose pages are experimental. It has been tried only in Chromium.
 
     stet run --watch    # serves it at http://127.0.0.1:8080
-    stet test           # runs the tests, some of which need Chromium
+    stet test --scripts # runs the tests, some of which need Chromium
     stet prove          # proves the claims
     stet release        # writes the site to site/dist
 
@@ -28,6 +28,9 @@ It's written in Stet, whose pages are experimental. It has been tried only in Ch
   the sheet doesn't narrow those.
 - **A screen reader** gets the tree as a list, The cords, just before the picture. It has each cord's
   name and rating, and what it's plugged into.
+- **In high contrast** the page takes the theme's colors, but the picture and the diary's lamps keep
+  their own. The shown entry's sums, its running stalls and your answers are in the theme's highlight,
+  and only a broken sum has a frame.
 - **Pick a cord and a load** on each stall's card, or drag a stall to a fuse box with a mouse.
   Right-click, or use Cross out, to rule something out.
 - **Follow the lights,** or L, crosses out the cords that disagree with the shown entry's lights, as
@@ -220,8 +223,13 @@ Two claims are about the page, and rest on Stet's experimental model of a page's
 - All that the page draws, says and saves, and Undo. Page tests read back the diary, the cards, the
   meters, the leads and the switches, load notes that were saved earlier, and check that long
   reasons fit a phone and that a hint hides nothing for good.
+- High contrast. test/high_contrast.mjs has Chromium emulate forced colors, in the dark theme and the
+  light, and reads its screenshots. Words must have a contrast of 4.5, and icons and ruled-out chips 3.
+  Disabled buttons and the picture's drawing aren't measured. The three lamps must differ, and match the
+  key. Each state in its list, such as shown, broken, picked, running or focused, must visibly change
+  its element. Pictures of both themes were also looked at, but no real Windows theme has been tried.
 
-How the animations, the colors and an unmarked entry look was only checked by eye, in still pictures.
+How the animations, the ordinary colors and an unmarked entry look was only checked by eye, in still pictures.
 
 ## The code
 

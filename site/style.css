@@ -56,6 +56,21 @@
   :root:has(.desk .reminder) { scroll-padding-bottom: 10rem }
 }
 
+/* The look stops forcing colors in a button that's pressed or current, and a browser never forces an
+   icon's. The page's own colors would show there, against a theme that they weren't made for. */
+@media (forced-colors: active) {
+  button:is([aria-pressed="true"], [aria-current="true"]) {
+    outline-color: CanvasText !important;
+    background: Highlight !important;
+    color: HighlightText !important;
+  }
+
+  button:is([aria-pressed="true"], [aria-current="true"]) *, svg:not(.scene svg) {
+    background: none !important;
+    color: inherit !important;
+  }
+}
+
 @media (prefers-reduced-motion: reduce) {
   *, ::before, ::after { animation: none !important; transition: none !important }
 }

@@ -80,3 +80,10 @@ th.stall :global(svg) { display: inline-block; vertical-align: middle }
   .headline, .time { font-size: 0.8rem }
   .entries :global(:is(th, td):last-child) { padding-inline: 4px 2px }
 }
+
+/* A lamp's color is a clue, so it's kept, inside a ring of the theme's. */
+@media (forced-colors: active) {
+  .lamp { border: 2px solid CanvasText; background-clip: padding-box; box-shadow: none; forced-color-adjust: none }
+  .unknown { border-style: dashed }
+  .key .lamp { width: 16px; height: 16px }
+}

@@ -22,3 +22,7 @@ small { color: var(--muted-foreground) }
 
 form, label { display: flex; flex-flow: row wrap; gap: 8px; align-items: center }
 input { width: 5.5em }
+
+@media (forced-colors: active) {
+  .level[aria-current="true"] { border-color: Highlight }
+}

@@ -80,3 +80,9 @@ h3 :global(svg) { flex: none }
   .stall-cards { grid-auto-flow: row; grid-template-columns: repeat(auto-fill, minmax(165px, 1fr)) }
   .chips, .crowded .chips { flex-wrap: nowrap; max-width: none; margin-inline: 4px }
 }
+
+@media (forced-colors: active) {
+  .running h3 { background: Highlight; color: HighlightText; forced-color-adjust: none }
+  .stall-card.hinted { outline-width: 3px }
+  .option[aria-pressed="true"] { border-color: Highlight }
+}

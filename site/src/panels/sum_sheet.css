@@ -31,8 +31,16 @@ p { margin: 0 8px }
 /* The shown entry's sums have a pointer, and a broken one has a frame and a flag. */
 .sum::before { content: ""; width: 8px; height: 10px; clip-path: polygon(0 0, 100% 50%, 0 100%) }
 .sum[aria-current="true"] { background: #ffc85724 }
-.sum[aria-current="true"]::before { background: var(--bulb); forced-color-adjust: none }
+.sum[aria-current="true"]::before { background: var(--bulb) }
 .sum[aria-current="true"] .when { color: var(--bulb) }
 .sum.broken { border-color: var(--alarm) }
 .flag { color: var(--alarm); white-space: nowrap }
 .flag :global(svg) { display: inline-block; width: 14px; height: 14px; stroke-width: 3.5; vertical-align: -2px }
+
+/* Every border is drawn there, so only a broken sum's is left showing. */
+@media (forced-colors: active) {
+  .sum { border: 3px solid Canvas }
+  .sum.broken { border-color: CanvasText }
+  .sum[aria-current="true"] { box-shadow: 0 0 0 1px Canvas inset }
+  .sum[aria-current="true"]::before { background: currentColor }
+}
