@@ -1,6 +1,6 @@
 // Where the keyboard's focus goes when what had it is removed or disabled.
-import test_tabs { BrowserTab, css }
-import ./playing { marks, open_sized }
+import test_tabs { BrowserTab, css, open_tab }
+import ./playing { empty_cards, marks, open_sized }
 
 with test_tabs
 
@@ -36,4 +36,65 @@ test "solving by L from a card leaves the focus on the toolbar" {
   pick_true_loads(tab)
   tab.press("l")
   expect tab.is_visible("Case closed") and tab.is_focused(css(".toolbar"))
+}
+
+// The moments at which one key can change the most.
+type Stage = one_step_each_way | nearly_solved | hint_spelled_out | free_play | started_over
+
+fn tab_at(stage: Stage) -> BrowserTab {
+  tab = open_tab("/")
+  if stage == :one_step_each_way {
+    for chip in ["Arcade draws 1 A", "Ramen draws 4 A"] { tab.click(chip) }
+    tab.press("ctrl+z")
+    return tab
+  }
+
+  pick_true_loads(tab)
+  if stage == :hint_spelled_out {
+    for _ in 0..2 { tab.press("h") }
+  }
+
+  if stage is :free_play | :started_over { tab.press("l") }
+  if stage == :started_over { empty_cards(tab) }
+  tab
+}
+
+// One of each kind of control.
+const controls: List<Text> = [
+  ".current-fair",
+  ".caption button:last-child",
+  ".diary tbody tr:first-child .time",
+  ".sum-sheet li:first-child .sum",
+  ".notice summary",
+  ".notice .primary",
+  ".notice .primary + button",
+  ".stall-card:first-child .cord-0",
+  ".switchboard label:first-child input",
+  ".toolbar > :nth-child(2)",
+  ".toolbar [aria-label=Undo]",
+  ".toolbar [aria-label=Redo]",
+  ".toolbar .end",
+  ".toast-dismiss",
+]
+
+// Between them, these close a hint in each way, solve the fair, and answer the question both ways.
+const runs_of_keys: List<Text> = [
+  "enter tab enter",
+  "l enter escape",
+  "ctrl+z ctrl+shift+z ctrl+shift+z",
+  "h enter enter h l",
+]
+
+test "wherever the focus is, no key leaves it nowhere" {
+  set_time_limit(120s)
+  tab = tab_at(Stage.all[each(0..Stage.all.size)])
+  present =
+    controls.map(selector => css("{selector}:not(:disabled)")).filter(it => tab.is_visible(it))
+  tab.focus(present[each(0..present.size)])
+  for key in runs_of_keys[each(0..runs_of_keys.size)].words() {
+    // Tab may leave the page, so it's only used in the question.
+    if key == "tab" and tab.count(css("dialog")) == 0 { break }
+    tab.press(key)
+    expect tab.count(css(":focus:not(:disabled)")) == 1
+  }
 }
