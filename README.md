@@ -28,6 +28,10 @@ It's written in Stet, whose pages are experimental. It has been tried only in Ch
   the sheet doesn't narrow those.
 - **A screen reader** gets the tree as a list, The cords, just before the picture. It has each cord's
   name and rating, and what it's plugged into.
+- **The keyboard keeps its place.** A hint that closes gives the focus back to where it was, or to Get a
+  hint if that's gone or it was nowhere. A button that becomes disabled keeps it. The sheet takes it from
+  a sum that leaves. Otherwise the toolbar takes it, if what had it is gone, or if one of the game's keys
+  is pressed while nothing has it. None of that scrolls the page.
 - **In high contrast** the page takes the theme's colors, but the picture and the diary's lamps keep
   their own. The shown entry's sums, its running stalls and your answers are in the theme's highlight,
   and only a broken sum has a frame.
@@ -209,6 +213,7 @@ Two claims are about the page, and rest on Stet's experimental model of a page's
   reader. Its crossings are also compared with making them one at a time, by the slow model's places.
 - That the cards and the toolbar stay put, through each kind of mark and each stage of a hint, in five
   windows and at four scroll positions.
+- Where the focus goes, and that no key leaves it nowhere, from each kind of control at five stages of a game.
 - That on a narrow screen the shown entry's reason or sums stay in view with the cards, clear of a
   hint and the warning, and hide no control for good. That crowded cards have room at their edges.
 - That the easiest hint comes first, that free play begins afresh and with as many stalls as it can,
@@ -237,7 +242,7 @@ How the animations, the ordinary colors and an unmarked entry look was only chec
 |-|-|
 | rules/ | Fuses, the diary, its sums, the solver, the setter and hints. It has no state and no views. |
 | game.stet, hinting.stet, starting_over.stet, commands.stet | The state, and the keys that change it. |
-| scrolling.stet | Keeps the page from scrolling by itself. |
+| scrolling.stet, focus.stet | Keep the player's place, on the screen and for the keyboard. |
 | scene/ | The SVG picture. |
 | panels/ | The diary, the sheet, the cards and the other controls. |
 | cast.stet, wording.stet | Names and sentences. |

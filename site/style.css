@@ -47,6 +47,7 @@
 }
 
 .notice p { margin: 0 }
+.notice[hidden] { display: none }
 
 /* A scroll bar that came and went would move the cards. */
 :root { overflow-y: scroll }

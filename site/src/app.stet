@@ -63,13 +63,16 @@ view Page() {
 view Notice() {
   if game.is_solved {
     <Closing/>
-  } else if hinting.hint is some(hint) {
-    // A hint would cover the reminder, so they go together.
-    <div class="dock">
-      <Reminder/>
-      <HintPanel hint={hint}/>
-    </div>
   } else {
-    <HowToPlay/>
+    if hinting.hint is some(hint) {
+      // A hint would cover the reminder, so they go together.
+      <div class="dock">
+        <Reminder/>
+        <HintPanel hint={hint}/>
+      </div>
+    }
+
+    // It's only hidden, so that the focus can come back to it.
+    <HowToPlay hidden={hinting.hint is not none}/>
   }
 }

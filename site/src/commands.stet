@@ -1,5 +1,6 @@
 // The keyboard's shortcuts.
 import widgets/shortcuts { Command }
+import ./focus
 import ./game
 import ./hinting
 import ./scene/dragging
@@ -24,6 +25,7 @@ var solving: List<Command<Action>> = [
 pub live available = if game.is_solved { @browsing } else { @browsing + @solving }
 
 pub fn perform(chosen: Action) {
+  focus.keep()
   match chosen {
     :earlier => game.turn_page(-1)
     :later => game.turn_page(1)

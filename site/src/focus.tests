@@ -98,3 +98,78 @@ test "wherever the focus is, no key leaves it nowhere" {
     expect tab.count(css(":focus:not(:disabled)")) == 1
   }
 }
+
+test "however a hint closes, the focus goes back to where it was, or else to Get a hint" {
+  set_time_limit(120s)
+  tab = open_tab("/")
+  start: Text? = each(some("Magic is on Red"), some("Shortcuts"), some("7:00"), none)
+  if start is some(control) { tab.focus(control) }
+  tab.press("h")
+  expect tab.is_focused("Tell me more")
+  match each(0..4) {
+    0 => for _ in 0..2 { tab.press("enter") }
+    1 => tab.press_in("Dismiss", "enter")
+    2 => tab.press("l")
+    else => open_tab("/").click("Magic draws 2 A")
+  }
+
+  expect tab.count(css(".hint")) == 0 and tab.is_focused(start else "Get a hint")
+}
+
+test "a hint that closes leaves the focus alone if that has moved on" {
+  tab = open_tab("/")
+  tab.press_in("Get a hint", "enter")
+  tab.press_in("Magic draws 2 A", "enter")
+  expect tab.count(css(".hint")) == 0 and tab.is_focused("Magic draws 2 A")
+}
+
+test "if the sum that had the focus leaves with the hint, Get a hint takes it" {
+  tab = open_tab("/")
+  for chip in ["Arcade draws 3 A", "Ramen draws 3 A", "Undo"] { tab.click(chip) }
+  tab.press_in(css(".sum-sheet li:first-child .sum"), "h")
+  tab.press("ctrl+shift+z")
+  expect tab.count(css(".hint")) == 0 and tab.is_focused("Get a hint")
+}
+
+test "solving moves the focus to the toolbar only if what had it is gone" {
+  tab = tab_at(:nearly_solved)
+  start = each("6:25", "Get a hint", "Shortcuts", "The sums", "Magic draws 2 A")
+  tab.focus(start)
+  if each(false, true) { tab.press("h") }
+  tab.press("l")
+  expect tab.is_visible("Case closed")
+  expect tab.is_focused(if start == "6:25" { start } else { css(".toolbar") })
+}
+
+test "a button that disables itself keeps the focus, and then does nothing" {
+  set_time_limit(120s)
+  tab = in_chromium("green-1")
+  tab.click("Magic draws 2 A")
+  for button in ["Undo", "Redo", "Start over"] {
+    tab.press_in(button, "enter")
+    if button == "Start over" { tab.press_in("Empty the cards", "enter") }
+    before = marks(tab)
+    tab.press("enter")
+    expect tab.is_disabled(button) and tab.is_focused(button)
+    expect marks(tab) == before and tab.count(css("dialog")) == 0
+  }
+}
+
+test "opening the page takes no focus, but a game's key puts it on the toolbar" {
+  tab = tab_at(each(Stage.nearly_solved, Stage.free_play))
+  tab.reload()
+  expect tab.count(css(":focus")) == 0
+  tab.press(".")
+  expect tab.is_focused(css(".toolbar"))
+}
+
+test "a message that's dismissed gives the focus back, or to the toolbar if it was nowhere" {
+  set_time_limit(120s)
+  tab = in_chromium("green-1")
+  tab.click("Follow the lights")
+  was_nowhere = each(false, true)
+  if was_nowhere { tab.click(css("h1")) }
+  tab.press_in("Dismiss", "enter")
+  expect not tab.is_visible("Dismiss")
+  expect tab.is_focused(if was_nowhere { css(".toolbar") } else { "Follow the lights" })
+}

@@ -5,6 +5,7 @@ import ./game
 pub action ask() {
   skip if running
 
+  if game.book.is_blank() { return }
   seen = copy game.book
   is_agreed = await dialog.confirm(
     "Start {game.ticket.level.title} No. {game.ticket.number} over?",

@@ -3,8 +3,8 @@ import widgets/shortcuts
 import ../commands
 import ../game
 
-pub view HowToPlay() {
-  <section class="notice">
+pub view HowToPlay(...section) {
+  <section class="notice" ...>
     <h2>"How to play"</h2>
     <p>
       "The whole fair runs from one socket, and fuses have been blowing all evening. Work out "

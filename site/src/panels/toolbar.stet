@@ -6,10 +6,11 @@ import ../rules/numbers { below }
 import ../starting_over
 
 pub view Toolbar() {
-  // It takes the focus from Follow the lights, if a press solves the fair.
+  // It takes the focus when that has nowhere else to go. Its buttons say `aria-disabled`, since one
+  // with a plain `disabled` would drop the focus.
   <div class="toolbar" tabindex="-1">
     if game.is_solved { <FreePlayTools/> } else { <SolvingTools/> }
-    <button class="ghost end" disabled={game.book.is_blank()} on.click={starting_over.ask()}>
+    <button class="ghost end" aria-disabled={game.book.is_blank()} on.click={starting_over.ask()}>
       "Start over"
     </button>
   </div>
@@ -27,9 +28,7 @@ view SolvingTools() {
     <ToolButton tool={:pick} icon={icons.check} label="Pick"/>
     <ToolButton tool={:cross} icon={icons.slash} label="Cross out"/>
   </div>
-  <button on.click={hinting.ask()}><Icon name={icons.lightbulb}/>"Get a hint"</button>
-
-  // A press disables it, and with a plain `disabled` it would drop the focus.
+  <button id="get-hint" on.click={hinting.ask()}><Icon name={icons.lightbulb}/>"Get a hint"</button>
   <button aria-disabled={game.against_lights.is_empty()} on.click={game.follow_lights()}>
     <Icon name={icons.spotlight}/>"Follow the lights"
   </button>
@@ -37,7 +36,7 @@ view SolvingTools() {
     class="icon ghost"
     aria-label="Undo"
     data-tip="Undo"
-    disabled={not game.history.can_undo()}
+    aria-disabled={not game.history.can_undo()}
     on.click={game.step_back()}
   >
     <Icon name={icons.undo_2}/>
@@ -46,7 +45,7 @@ view SolvingTools() {
     class="icon ghost"
     aria-label="Redo"
     data-tip="Redo"
-    disabled={not game.history.can_redo()}
+    aria-disabled={not game.history.can_redo()}
     on.click={game.step_forward()}
   >
     <Icon name={icons.redo_2}/>
