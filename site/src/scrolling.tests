@@ -1,6 +1,6 @@
 // The cards and the toolbar stay where they are on the screen.
 import test_tabs { BoundingBox, BrowserTab, css }
-import ./playing { marks, open_sized, scroll_to, scroll_to_end }
+import ./playing { marks, open_sized, scroll_to, scroll_to_end, solve_first_fair }
 
 with test_tabs
 
@@ -104,4 +104,32 @@ test "no mark, Undo, Redo or hint moves the cards, in any window, wherever it's 
       expect hint.y >= 0.0 and hint.y + hint.height <= F64(height)
     }
   }
+}
+
+type Way = next_fair | next_level | by_level | by_number
+
+test "however another fair is opened, it's at the top, with the focus on its name and no gap" {
+  set_time_limit(120s)
+  (width, height) = each((390, 800), (1400, 500))
+  tab = open_sized("green-1", width, height)
+  solve_first_fair(tab)
+  way = Way.all[each(0..Way.all.size)]
+  tab.focus(match way {
+    :next_fair => "Next fair"
+    :next_level => "Try Market Street"
+    :by_level | :by_number => "Village Green No. 1"
+  })
+
+  scroll_to_end(tab)
+  tab.press("enter")
+  if way == :by_level { tab.click(css(".level-market")) }
+  if way == :by_number {
+    tab.type("Or go to Village Green No.", "2")
+    tab.press("enter")
+  }
+
+  opened = tab.bounding_box(css("html"))
+  expect opened.y == 0.0 and tab.is_focused(css(".current-fair"))
+  tab.reload()
+  expect tab.address() != "/?fair=green-1" and tab.bounding_box(css("html")) == opened
 }
