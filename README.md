@@ -57,6 +57,7 @@ It's written in Stet, whose pages are experimental. It has been tried only in Ch
 - There are five levels, each numbered from 1 to 9999. The address names the fair, so it can be sent
   to a friend. The small levels soon repeat, apart from the stalls' names and order: Village Green
   has 16 wirings, and Market Street 286. Next fair doesn't skip repeats.
+- Another fair opens at the top of the page, with the focus on its name.
 - The picker doesn't list unfinished fairs. A level opens at its first unsolved fair, and the bare
   address at the one last opened in any tab. Any other is reached by its number.
 - **Notes are kept in the browser.** One that's killed may lose the last minute's marks.
@@ -212,7 +213,7 @@ Two claims are about the page, and rest on Stet's experimental model of a page's
   or leaves it on the toolbar if it solves the fair. The message hasn't been tried with a real screen
   reader. Its crossings are also compared with making them one at a time, by the slow model's places.
 - That the cards and the toolbar stay put, through each kind of mark and each stage of a hint, in five
-  windows and at four scroll positions.
+  windows and at four scroll positions. That another fair opens at the top.
 - Where the focus goes, and that no key leaves it nowhere, from each kind of control at five stages of a game.
 - That on a narrow screen the shown entry's reason or sums stay in view with the cards, clear of a
   hint and the warning, and hide no control for good. That crowded cards have room at their edges.

@@ -1,13 +1,22 @@
-// Keeps the page from being pulled back as a mark or a hint shortens it, which would move the
-// cards.
+// Where the page is scrolled to.
 import browser
 import ./game
 import ./hinting
 
-// How far the page was scrolled at the last change. It stays long enough to be scrolled that far.
+task open_at_top {
+  restart on game.ticket
+
+  // The first fair's name isn't drawn yet, and the browser chooses where that one opens.
+  name = document.query_selector("button.current-fair") else return
+  name.focus()
+  window.scroll_to(0, 0)
+}
+
+// How far the page was scrolled at the last change. It stays long enough to be scrolled that far,
+// since one that got shorter would be pulled back, and move the cards.
 pub var held = 0.0
 
-// This runs before the change is drawn.
+// This runs after `open_at_top`, and before the change is drawn.
 task hold {
   restart on game.ticket, game.book, game.shown_entry, hinting.hint, hinting.is_explained
 
