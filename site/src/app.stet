@@ -29,7 +29,7 @@ view Page() {
 
   <div
     class="page"
-    style.min-height="calc({scrolling.held}px + 100dvh)"
+    style.min-height="{scrolling.held}px"
     on.keydown={
       if @listener.press(event, commands.available) is some(chosen) { commands.perform(chosen) }
     }

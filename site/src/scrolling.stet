@@ -12,15 +12,17 @@ task open_at_top {
   window.scroll_to(0, 0)
 }
 
-// How far the page was scrolled at the last change. It stays long enough to be scrolled that far,
-// since one that got shorter would be pulled back, and move the cards.
+// How far down the page the window reached at the last change. The page stays that long, since one
+// that got shorter would be pulled back, and move the cards.
 pub var held = 0.0
 
 // This runs after `open_at_top`, and before the change is drawn.
 task hold {
   restart on game.ticket, game.book, game.shown_entry, hinting.hint, hinting.is_explained
 
-  @held = if game.is_solved { 0.0 } else { window.scroll_y }
+  // The window's height may have been rounded down.
+  top = window.scroll_y
+  @held = if game.is_solved or top <= 0.0 { 0.0 } else { top + window.inner_height + 1.0 }
 }
 
 // Another width has another layout. A phone's height changes just by scrolling.

@@ -133,3 +133,14 @@ test "however another fair is opened, it's at the top, with the focus on its nam
   tab.reload()
   expect tab.address() != "/?fair=green-1" and tab.bounding_box(css("html")) == opened
 }
+
+test "the space that's kept at the page's end goes when the window's width changes" {
+  set_time_limit(120s)
+  tab = open_sized("green-1", 1400, 900)
+  height = tab.bounding_box(css("html")).height
+  tab.resize(390, 800)
+  scroll_to_end(tab)
+  for key in ["l", "ctrl+z"] { tab.press(key) }
+  tab.resize(1400, 900)
+  expect tab.bounding_box(css("html")).height == height
+}
