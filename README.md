@@ -7,10 +7,10 @@ fail.
 
 It's written in Stet, whose pages are experimental. It has been tried only in Chromium.
 
-    stet run --watch    # serves it at http://127.0.0.1:8080
-    stet test --scripts # runs the tests, some of which need Chromium
-    stet prove          # proves the claims
-    stet release        # writes the site to site/dist
+    stet run --watch     # serves it at http://127.0.0.1:8080
+    stet test --scripts  # runs the tests, some of which need Chromium
+    stet prove           # proves the claims
+    stet release         # writes the site to site/dist
 
 ## How to play
 
@@ -22,7 +22,8 @@ It's written in Stet, whose pages are experimental. It has been tried only in Ch
   away, which lasts across fairs and reloads. Free play has no sheet.
 - **The cards and the toolbar stay put** through any mark, Undo, Redo or hint, wherever the page is
   scrolled to. So the page may keep some blank space at its end, and a reason that outgrows the caption
-  makes the picture a little shorter. Solving the fair may move them, and so may the save warning.
+  makes the picture a little shorter. The scroll bar is always there. Solving the fair may move them,
+  and so may the save warning.
 - **On a narrow screen** the sheet comes after the cards. While the cards are in view, so is the shown
   entry's reason, if it has a cross. Otherwise its sums are, unless the sheet is folded away. Narrowing
   the sheet doesn't narrow those.
@@ -214,7 +215,8 @@ Two claims are about the page, and rest on Stet's experimental model of a page's
   reader. Its crossings are also compared with making them one at a time, by the slow model's places.
 - That the cards and the toolbar stay put, through each kind of mark and each stage of a hint, in five
   windows and at four scroll positions. That another fair opens at the top.
-- Where the focus goes, and that no key leaves it nowhere, from each kind of control at five stages of a game.
+- Where the focus goes, and that the game's keys never leave it nowhere, from each kind of control at
+  five stages of a game. Neither has been tried with a real screen reader.
 - That on a narrow screen the shown entry's reason or sums stay in view with the cards, clear of a
   hint and the warning, and hide no control for good. That crowded cards have room at their edges.
 - That the easiest hint comes first, that free play begins afresh and with as many stalls as it can,
