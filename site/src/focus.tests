@@ -1,15 +1,8 @@
 // Where the keyboard's focus goes when what had it is removed or disabled.
 import test_tabs { BrowserTab, css, open_tab }
-import ./playing { empty_cards, marks, open_sized }
+import ./playing { empty_cards, in_chromium, marks, pick_true_loads }
 
 with test_tabs
-
-// Asking about layout moves a test to Chromium, where the focus is real.
-fn in_chromium(code: Str) -> BrowserTab {
-  tab = open_sized(code, 1400, 900)
-  expect not tab.overflows_horizontally(css("html"))
-  tab
-}
 
 test "a hint that closes gives the focus back, and the last Undo keeps it" {
   set_time_limit(120s)
@@ -24,16 +17,10 @@ test "a hint that closes gives the focus back, and the last Undo keeps it" {
   expect marks(tab).is_empty() and tab.is_focused("Coffee draws 2 A")
 }
 
-fn pick_true_loads(tab: BrowserTab) {
-  for (stall, load) in [("Arcade", 3), ("Burger", 4), ("Magic", 2), ("Ramen", 3)] {
-    tab.press_in("{stall} draws {load} A", "enter")
-  }
-}
-
 test "solving by L from a card leaves the focus on the toolbar" {
   set_time_limit(120s)
   tab = in_chromium("green-1")
-  pick_true_loads(tab)
+  pick_true_loads(tab, input: :keyboard)
   tab.press("l")
   expect tab.is_visible("Case closed") and tab.is_focused(css(".toolbar"))
 }
@@ -49,7 +36,7 @@ fn tab_at(stage: Stage) -> BrowserTab {
     return tab
   }
 
-  pick_true_loads(tab)
+  pick_true_loads(tab, input: :keyboard)
   if stage == :hint_spelled_out {
     for _ in 0..2 { tab.press("h") }
   }

@@ -1,7 +1,8 @@
 // Follow the lights, as a player uses it.
 import test_tabs { BrowserTab, css, open_tab, role, wait }
 import ./playing {
-  caption, crossed, entries_marked, is_whole, meters, reason, settled, solve_first_fair,
+  caption, crossed, entries_marked, in_chromium, is_whole, meters, pick_true_loads, reason, settled,
+  solve_first_fair,
 }
 
 with test_tabs
@@ -126,12 +127,6 @@ test "a card never loses its last cord, and the entry's cross says what's wrong"
   expect settled(tab, "Burger") == ["Red"]
 }
 
-fn pick_true_loads(tab: BrowserTab) {
-  for (stall, load) in [("Arcade", 3), ("Burger", 4), ("Magic", 2), ("Ramen", 3)] {
-    tab.click("{stall} draws {load} A")
-  }
-}
-
 test "a press can solve the fair, and free play has neither the button nor the key" {
   tab = showing("green-1", "6:25")
   pick_true_loads(tab)
@@ -169,10 +164,8 @@ test "it works on the narrowest phone, and a crossing can be taken back by hand"
 
 test "pressed by keyboard, it keeps the focus, or leaves it on the toolbar if the fair is solved" {
   set_time_limit(120s)
-  tab = showing("green-1", "6:25")
-
-  // Asking about layout moves this test to Chromium, where the focus is real.
-  expect not tab.overflows_horizontally(css("html"))
+  tab = in_chromium("green-1")
+  tab.click("6:25")
   tab.focus("Get a hint")
   tab.press("tab")
   tab.press(each("enter", "space", "l"))

@@ -1,8 +1,25 @@
 // What the page tests share.
 //
 // Most of them play the first Village Green, whose White cord has a 5 A fuse and whose Red has 4 A.
-// Arcade draws 3 A and Magic 2 A, both on White. Burger draws 4 A and Ramen 3 A, both on Red.
 import test_tabs { BrowserTab, css, open_tab }
+
+// Each stall's true cord and load on that fair.
+const first_answer: List<(Text, Text, Int)> = [
+  ("Arcade", "White", 3),
+  ("Burger", "Red", 4),
+  ("Magic", "White", 2),
+  ("Ramen", "Red", 3),
+]
+
+// Whether a control is clicked, or is given the focus and Enter.
+pub type Input = mouse | keyboard
+
+fn operate(tab: BrowserTab, target: Str, input: Input) {
+  match input {
+    :mouse => tab.click(target)
+    :keyboard => tab.press_in(target, "enter")
+  }
+}
 
 // The stalls in the picture, from left to right, as in ["lit", "off", "dark", "off"].
 pub fn lights(tab: BrowserTab) -> List<Text> {
@@ -56,10 +73,22 @@ pub fn empty_cards(tab: BrowserTab) {
 }
 
 pub fn solve_first_fair(tab: BrowserTab) {
-  fill_in(tab, "Arcade", "White", 3)
-  fill_in(tab, "Burger", "Red", 4)
-  fill_in(tab, "Magic", "White", 2)
-  fill_in(tab, "Ramen", "Red", 3)
+  for (stall, cord, load) in first_answer { fill_in(tab, stall, cord, load) }
+}
+
+// These three each write down a part of the first fair's answer.
+pub fn solve_all_but(tab: BrowserTab, skipped: Str) {
+  for (stall, cord, load) in first_answer {
+    if stall != skipped { fill_in(tab, stall, cord, load) }
+  }
+}
+
+pub fn pick_true_cords(tab: BrowserTab) {
+  for (stall, cord, _) in first_answer { tab.click("{stall} is on {cord}") }
+}
+
+pub fn pick_true_loads(tab: BrowserTab, input: Input = :mouse) {
+  for (stall, _, load) in first_answer { operate(tab, "{stall} draws {load} A", input) }
 }
 
 pub fn solve_third_market(tab: BrowserTab) {
@@ -99,6 +128,13 @@ pub fn is_whole(tab: BrowserTab, target: Str, frame: Str) -> Bool {
 pub fn open_sized(code: Str, width: Int, height: Int) -> BrowserTab {
   tab = open_tab("/?fair={code}")
   tab.resize(width, height)
+  tab
+}
+
+// Asking about layout moves a test to Chromium, where the focus is real.
+pub fn in_chromium(code: Str) -> BrowserTab {
+  tab = open_sized(code, 1400, 900)
+  expect not tab.overflows_horizontally(css("html"))
   tab
 }
 

@@ -1,14 +1,12 @@
 import test_tabs { BrowserTab, css, open_tab }
-import ../playing { entries_marked, fill_in, is_whole, meters, reason, remark }
+import ../playing { entries_marked, fill_in, is_whole, meters, reason, remark, solve_all_but }
 
 with test_tabs
 
 test "a stall that went dark isn't behind the fuse that blew, even if the notes blow another" {
   tab = open_tab("/")
-  fill_in(tab, "Arcade", "White", 3)
+  solve_all_but(tab, "Burger")
   fill_in(tab, "Burger", "White", 4)
-  fill_in(tab, "Magic", "White", 2)
-  fill_in(tab, "Ramen", "Red", 3)
   expect entries_marked(tab, "clashes") == ["6:25"]
   expect entries_marked(tab, "fits") == ["6:00", "6:45", "7:00"]
   expect reason(tab)

@@ -1,5 +1,5 @@
 import test_tabs { BrowserTab, css, open_tab }
-import ../playing { caption, crossed, fill_in, is_whole, settled }
+import ../playing { caption, crossed, fill_in, is_whole, settled, solve_all_but }
 
 with test_tabs
 
@@ -26,9 +26,7 @@ test "a hint nudges, then explains, and then writes itself down" {
 
 test "a hint about a cord names the fuse that blew, even if the notes would blow another" {
   tab = open_tab("/")
-  fill_in(tab, "Arcade", "White", 3)
-  fill_in(tab, "Magic", "White", 2)
-  fill_in(tab, "Ramen", "Red", 3)
+  solve_all_but(tab, "Burger")
   tab.click("Get a hint")
   tab.click("Get a hint")
   expect tab.texts(css(".hinted h3")) == ["Burger"]
@@ -84,9 +82,7 @@ test "at any size, a hint stays in view, and at the page's end it covers nothing
 
 test "a hint about loads does the sum from the player's own notes" {
   tab = open_tab("/")
-  fill_in(tab, "Arcade", "White", 3)
-  fill_in(tab, "Burger", "Red", 4)
-  fill_in(tab, "Ramen", "Red", 3)
+  solve_all_but(tab, "Magic")
   tab.click("Magic is on White")
   tab.click("Get a hint")
   expect hint_text(tab) == "Look at 6:45. It tells you something about Magic’s load."

@@ -1,5 +1,8 @@
 import test_tabs { BrowserTab, css, open_tab }
-import ../playing { caption, empty_cards, entries_marked, meters, reason, solve_first_fair }
+import ../playing {
+  caption, empty_cards, entries_marked, meters, pick_true_cords, pick_true_loads, reason,
+  solve_first_fair,
+}
 
 with test_tabs
 
@@ -113,10 +116,7 @@ test "a sum is chosen by the keyboard, and the sheet keeps the focus when it lea
 
 test "an empty sheet says why, and free play has none" {
   tab = open_tab("/")
-  for (stall, load) in [("Arcade", 3), ("Burger", 4), ("Magic", 2), ("Ramen", 3)] {
-    tab.click("{stall} draws {load} A")
-  }
-
+  pick_true_loads(tab)
   expect sheet(tab).is_empty()
   expect excuse(tab) == "No sums are left, since they all hold whichever open loads you pick."
   tab.click("Ramen is on White")
@@ -124,10 +124,7 @@ test "an empty sheet says why, and free play has none" {
   expect excuse(tab)
     == "No sums are left. There are none for 6:25 until its cross is mended, and any others hold whichever open loads you pick."
 
-  for plug in ["Arcade is on White", "Burger is on Red", "Magic is on White", "Ramen is on Red"] {
-    tab.click(plug)
-  }
-
+  pick_true_cords(tab)
   expect tab.is_visible("Case closed") and tab.count(css(".sum-sheet")) == 0
 }
 

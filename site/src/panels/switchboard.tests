@@ -1,17 +1,15 @@
-import test_tabs { BrowserTab, css, open_tab, role }
+import test_tabs { css, open_tab, role }
 import ../playing {
-  blown_fuses, caption, empty_cards, entries_marked, fill_in, lights, meters, solve_first_fair,
-  solve_third_market,
+  blown_fuses, caption, empty_cards, entries_marked, fill_in, lights, meters, solve_all_but,
+  solve_first_fair, solve_third_market,
 }
 
 with test_tabs
 
 test "only the right answer unlocks the switches" {
   tab = open_tab("/")
-  fill_in(tab, "Arcade", "White", 3)
+  solve_all_but(tab, "Burger")
   fill_in(tab, "Burger", "Red", 3)
-  fill_in(tab, "Magic", "White", 2)
-  fill_in(tab, "Ramen", "Red", 3)
   tab.click(css(".stall-0 .handle"))
   expect tab.count(role(:switch)) == 0 and lights(tab) == ["lit", "dark", "lit", "dark"]
   expect entries_marked(tab, "clashes") == ["7:00"]

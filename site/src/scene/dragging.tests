@@ -1,5 +1,5 @@
 import test_tabs { BrowserTab, css, open_blank_tab, open_tab }
-import ../playing { fill_in, is_whole, lights, open_sized, scroll_to, settled }
+import ../playing { is_whole, lights, open_sized, scroll_to, settled, solve_all_but }
 
 with test_tabs
 
@@ -37,9 +37,7 @@ test "a lead that's dropped elsewhere, or let go with Escape, changes nothing" {
 
 test "the drag that solves the puzzle doesn't flip a switch" {
   tab = open_tab("/")
-  fill_in(tab, "Arcade", "White", 3)
-  fill_in(tab, "Burger", "Red", 4)
-  fill_in(tab, "Magic", "White", 2)
+  solve_all_but(tab, "Ramen")
   tab.click("Ramen draws 3 A")
   tab.drag(css(".stall-3 .handle"), css(".fuse-box.cord-1"))
   expect tab.is_visible("Case closed") and lights(tab) == ["lit", "off", "lit", "off"]
@@ -81,9 +79,7 @@ test "a held lead hangs from the stall that it was taken from" {
 test "a held lead is let go if the fair is solved meanwhile, or another is opened" {
   tab = open_tab("/")
   tab.resize(1440, 802)
-  fill_in(tab, "Arcade", "White", 3)
-  fill_in(tab, "Burger", "Red", 4)
-  fill_in(tab, "Magic", "White", 2)
+  solve_all_but(tab, "Ramen")
   tab.click("Ramen is on Red")
   hold_over_red(tab)
   if each(false, true) {
