@@ -1,5 +1,8 @@
 import test_tabs { css, open_tab }
-import ./playing { blown_fuses, caption, crossed, fill_in, lights, settled, solve_first_fair }
+import ./playing {
+  blown_fuses, caption, crossed, fill_in, lights, mark_in_other_tab, notes_key, settled,
+  solve_first_fair,
+}
 
 with test_tabs
 
@@ -92,10 +95,8 @@ test "two tabs keep each other's notes, on one fair or on two" {
 }
 
 test "a tab that hasn't heard of another's notes doesn't write over them" {
-  elsewhere = open_tab("/", browser: "other")
-  fill_in(elsewhere, "Arcade", "White", 3)
   tab = open_tab("/")
-  tab.store(:local, "street-fair", elsewhere.stored(:local, "street-fair"), is_heard: false)
+  mark_in_other_tab(tab, "green-1", ["Arcade is on White", "Arcade draws 3 A"])
   tab.click("Ramen is on Red")
   tab.reload()
   expect settled(tab, "Arcade") == ["White", "3"]
@@ -103,7 +104,7 @@ test "a tab that hasn't heard of another's notes doesn't write over them" {
 
 test "saved text that can't be read is no obstacle" {
   tab = open_tab("/")
-  tab.store(:local, "street-fair", "not what was saved")
+  tab.store(:local, notes_key, "not what was saved")
   tab.reload()
   solve_first_fair(tab)
   expect tab.is_visible("Case closed")

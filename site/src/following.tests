@@ -1,8 +1,8 @@
 // Follow the lights, as a player uses it.
 import test_tabs { BrowserTab, css, open_tab, role, wait }
 import ./playing {
-  caption, crossed, entries_marked, in_chromium, is_whole, meters, pick_true_loads, reason, settled,
-  solve_first_fair,
+  caption, crossed, entries_marked, in_chromium, is_whole, meters, pick_true_loads, reason,
+  saved_text, settled, solve_first_fair,
 }
 
 with test_tabs
@@ -134,15 +134,15 @@ test "a press can solve the fair, and free play has neither the button nor the k
   expect tab.is_visible("Case closed") and is_announced(tab, "Crossed out 4 cords for 6:25.")
   tab.reload()
   expect tab.is_visible("Case closed") and not tab.is_visible(button)
-  expect (tab.stored(:local, "street-fair") else "").contains(`"solved":["green-1"]`)
+  expect (saved_text(tab) else "").contains(`"solved":["green-1"]`)
 }
 
 test "in free play, L leaves alone the cords that the picks passed over" {
   tab = showing("green-1", "6:25")
   solve_first_fair(tab)
-  before = (tab.screen(), tab.stored(:local, "street-fair"))
+  before = (tab.screen(), saved_text(tab))
   tab.press("l")
-  expect (tab.screen(), tab.stored(:local, "street-fair")) == before
+  expect (tab.screen(), saved_text(tab)) == before
 }
 
 test "it works on the narrowest phone, and a crossing can be taken back by hand" {

@@ -1,5 +1,8 @@
 import test_tabs { BrowserTab, css, open_blank_tab, open_tab, role, wait }
-import ./playing { empty_cards, fill_in, marks, settled, solve_first_fair }
+import ./playing {
+  empty_cards, fill_in, go_to, mark_in_other_tab, marks, notes_key, open_copy, refusal, settled,
+  solve_first_fair,
+}
 
 with test_tabs
 
@@ -23,12 +26,7 @@ fn tabs_out_of_step(code: Str) -> (BrowserTab, BrowserTab) {
   tab = open_tab("/")
   fill_in(tab, "Magic", "White", 2)
   tab.press("ctrl+z")
-  other = open_tab("/", browser: "other")
-  other.store(:local, "street-fair", tab.stored(:local, "street-fair"))
-  other.visit("/?fair={code}")
-  other.click(css(".stall-card:first-child .cord-0"))
-  tab.store(:local, "street-fair", other.stored(:local, "street-fair"), is_heard: false)
-  (tab, other)
+  (tab, mark_in_other_tab(tab, code, [css(".stall-card:first-child .cord-0")]))
 }
 
 test "no way of writing erases notes that the tab hasn't seen, and nor does Undo afterward" {
@@ -36,7 +34,7 @@ test "no way of writing erases notes that the tab hasn't seen, and nor does Undo
   (tab, other) = tabs_out_of_step("green-1")
   write_by(tab, Writing.all[each(0..Writing.all.size)])
   expect marks(tab) == ["White", "White"]
-  expect tab.is_visible("Another tab had changed these notes. Have a look, and try again.")
+  expect tab.is_visible(refusal)
   expect not tab.has_text(css("body"), "Crossed out 4 cords")
   tab.press("ctrl+z")
   tab.reload()
@@ -116,15 +114,9 @@ fn befall(tab: BrowserTab, mishap: Mishap) {
       other.click("Burger is on White")
       other.close()
     }
-    :garbled => tab.store(:local, "street-fair", "\{broken")
+    :garbled => tab.store(:local, notes_key, "\{broken")
     :reloaded => tab.reload()
   }
-}
-
-fn go_to(tab: BrowserTab, number: Int) {
-  tab.click(css(".current-fair"))
-  tab.type("Or go to Village Green No.", "{number}")
-  tab.click("Go")
 }
 
 fn carry_out(tab: BrowserTab, deed: Deed) {
@@ -153,9 +145,7 @@ fn expect_honest_warning(turns: [(Mishap, Deed)]) {
     dismiss_all(tab)
   }
 
-  fresh = open_blank_tab(browser: "other")
-  fresh.store(:local, "street-fair", tab.stored(:local, "street-fair"))
-  fresh.visit("/?fair=green-1")
+  fresh = open_copy(tab, "green-1")
   was_warned = is_warned(tab)
   (shown, kept) = (marks_on_both_fairs(tab), marks_on_both_fairs(fresh))
   if was_warned {
@@ -232,7 +222,7 @@ const fresh_start = "Your saved notes couldn’t be read, so the page has starte
 
 fn tab_with_saved_text(text: Str, is_full: Bool = false) -> BrowserTab {
   tab = open_blank_tab()
-  tab.store(:local, "street-fair", text)
+  tab.store(:local, notes_key, text)
   tab.set_storage_full(is_full)
   tab.visit("/")
   tab

@@ -1,7 +1,8 @@
 // What the page tests share.
 //
 // Most of them play the first Village Green, whose White cord has a 5 A fuse and whose Red has 4 A.
-import test_tabs { BrowserTab, css, open_tab }
+import test_tabs { BrowserTab, css, open_blank_tab, open_tab }
+import ./rules/levels { Level }
 
 // Each stall's true cord and load on that fair.
 const first_answer: List<(Text, Text, Int)> = [
@@ -108,6 +109,52 @@ pub fn solve_first_carnival(tab: BrowserTab) {
   fill_in(tab, "Magic", "White", 1)
   fill_in(tab, "Popcorn", "Red", 6)
   fill_in(tab, "Sushi", "Green", 4)
+}
+
+// It does nothing if the picker is open already.
+fn open_picker(tab: BrowserTab, input: Input = :mouse) {
+  if tab.count(css(".levels")) == 0 { operate(tab, css(".current-fair"), input) }
+}
+
+pub fn choose_level(tab: BrowserTab, level: Level, input: Input = :mouse) {
+  open_picker(tab, input)
+  operate(tab, css(".level-{level.name}"), input)
+}
+
+// Opens another fair of the same level, by its number.
+pub fn go_to(tab: BrowserTab, number: Int, input: Input = :mouse) {
+  name = tab.texts(css(".current-fair")).join("")
+  open_picker(tab, input)
+  tab.type("Or go to {name.cut_text(" No.").0} No.", "{number}")
+  if input == :mouse { tab.click("Go") } else { tab.press("enter") }
+}
+
+// Where the notes are saved, and what a tab says if another got there first.
+pub const notes_key = "street-fair"
+pub const refusal = "Another tab had changed these notes. Have a look, and try again."
+
+pub fn saved_text(tab: BrowserTab) -> Text? { tab.stored(:local, notes_key) }
+
+// Opens a fair in another browser, which has only a copy of what this tab saved.
+pub fn open_copy(tab: BrowserTab, code: Str) -> BrowserTab {
+  other = open_blank_tab(browser: "other")
+  other.store(:local, notes_key, saved_text(tab))
+  other.visit("/?fair={code}")
+  other
+}
+
+// Has another tab click these chips on a fair and save them, and returns that tab. This one hears
+// of it only if `is_heard`.
+pub fn mark_in_other_tab(
+  tab: BrowserTab,
+  code: Str,
+  chips: [Text],
+  is_heard: Bool = false,
+) -> ignorable BrowserTab {
+  other = open_copy(tab, code)
+  for chip in chips { other.click(chip) }
+  tab.store(:local, notes_key, saved_text(other), is_heard)
+  other
 }
 
 // The drawing of the icon inside an element, to compare with another.

@@ -1,6 +1,8 @@
 // The cards and the toolbar stay where they are on the screen.
 import test_tabs { BoundingBox, BrowserTab, css }
-import ./playing { marks, open_sized, scroll_to, scroll_to_end, solve_first_fair }
+import ./playing {
+  choose_level, go_to, marks, open_sized, scroll_to, scroll_to_end, solve_first_fair,
+}
 
 with test_tabs
 
@@ -122,12 +124,9 @@ test "however another fair is opened, it's at the top, with the focus on its nam
 
   scroll_to_end(tab)
   tab.press("enter")
-  if way == :by_level { tab.click(css(".level-market")) }
-  if way == :by_number {
-    tab.type("Or go to Village Green No.", "2")
-    tab.press("enter")
-  }
-
+  expect tab.is_visible("Choose a fair") == (way is :by_level | :by_number)
+  if way == :by_level { choose_level(tab, :market) }
+  if way == :by_number { go_to(tab, 2, input: :keyboard) }
   opened = tab.bounding_box(css("html"))
   expect opened.y == 0.0 and tab.is_focused(css(".current-fair"))
   tab.reload()

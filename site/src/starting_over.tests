@@ -1,9 +1,9 @@
 import test_tabs { BrowserTab, css, open_tab, role }
-import ./playing { empty_cards, lights, marks, solve_first_carnival }
+import ./playing {
+  empty_cards, lights, mark_in_other_tab, marks, refusal, saved_text, solve_first_carnival,
+}
 
 with test_tabs
-
-const refusal = "Another tab had changed these notes. Have a look, and try again."
 
 fn question(tab: BrowserTab) -> Text { tab.texts(css("dialog h2")).join("") }
 
@@ -30,7 +30,7 @@ test "in free play, Enter keeps the notes and the switches, and agreeing is one 
 
   empty_cards(tab)
   expect marks(tab).is_empty() and not tab.is_visible("Case closed")
-  expect (tab.stored(:local, "street-fair") else "").contains(`"solved":["carnival-1"]`)
+  expect (saved_text(tab) else "").contains(`"solved":["carnival-1"]`)
   tab.click("Undo")
   expect tab.is_visible("Case closed")
 }
@@ -45,12 +45,12 @@ test "while it's asking no key of the game's does anything, and declining change
   tab = tab_with_pick()
   tab.click("Magic draws 2 A")
   tab.click("Undo")
-  before = (tab.screen(), tab.stored(:local, "street-fair"))
+  before = (tab.screen(), saved_text(tab))
   tab.click("Start over")
   expect question(tab) == "Start Village Green No. 1 over?"
   tab.press(each("l", "ctrl+z", "ctrl+shift+z", "h", "x", ",", "."))
   tab.press(each("escape", "enter"))
-  expect (tab.screen(), tab.stored(:local, "street-fair")) == before
+  expect (tab.screen(), saved_text(tab)) == before
   expect marks(tab) == ["3"] and tab.is_focused("Start over")
 }
 
@@ -69,11 +69,7 @@ test "nor does a key that's pressed after a click on a message has taken the foc
 test "agreeing is refused if another tab has changed the notes, whether or not this one heard" {
   tab = tab_with_pick()
   tab.click("Start over")
-  other = open_tab("/", browser: "other")
-  other.store(:local, "street-fair", tab.stored(:local, "street-fair"))
-  other.reload()
-  other.click("Burger draws 4 A")
-  tab.store(:local, "street-fair", other.stored(:local, "street-fair"), is_heard: each(true, false))
+  mark_in_other_tab(tab, "green-1", ["Burger draws 4 A"], is_heard: each(true, false))
   tab.click("Empty the cards")
   expect tab.is_visible(refusal) and marks(tab) == ["3", "4"]
   tab.reload()

@@ -1,5 +1,5 @@
 import test_tabs { css, open_tab }
-import ../playing { fill_in, solve_first_fair }
+import ../playing { choose_level, fill_in, go_to, solve_first_fair }
 
 with test_tabs
 
@@ -8,15 +8,14 @@ test "a level opens at its first unsolved fair, and counts the solved ones" {
   solve_first_fair(tab)
   tab.click("Village Green No. 1")
   expect tab.texts(css(".level .badge")) == ["1 solved"]
-  tab.click(css(".level-green"))
+  choose_level(tab, :green)
   expect tab.is_visible("Village Green No. 2") and not tab.is_visible("Choose a fair")
 }
 
 test "a smaller fair can follow a late entry of a larger one" {
   tab = open_tab("/?fair=carnival-1")
   tab.click(css(".diary tbody tr:last-child .time"))
-  tab.click("Grand Carnival No. 1")
-  tab.click(css(".level-green"))
+  choose_level(tab, :green)
   expect tab.count(css(".booth")) == 4 and tab.texts(css(".diary tr.shown .time")) == ["6:25"]
 }
 
@@ -29,8 +28,7 @@ test "a fair can be opened by its number, if there is one" {
     expect tab.is_visible("Choose a fair") and tab.address() == "/?fair=green-1"
   }
 
-  tab.type("Or go to Village Green No.", "37")
-  tab.click("Go")
+  go_to(tab, 37)
   expect tab.address() == "/?fair=green-37"
 }
 
@@ -47,6 +45,6 @@ test "a fair that's filled in wrongly doesn't count as solved" {
   for stall in ["Arcade", "Burger", "Magic", "Ramen"] { fill_in(tab, stall, "Red", 3) }
   tab.click("Village Green No. 1")
   expect tab.count(css(".level .badge")) == 0
-  tab.click(css(".level-green"))
+  choose_level(tab, :green)
   expect tab.address() == "/?fair=green-1"
 }

@@ -1,5 +1,5 @@
 import test_tabs { BrowserTab, css, open_tab }
-import ../playing { caption, crossed, fill_in, is_whole, settled, solve_all_but }
+import ../playing { caption, choose_level, crossed, fill_in, is_whole, settled, solve_all_but }
 
 with test_tabs
 
@@ -153,10 +153,7 @@ test "a hint goes when it's dismissed, or the notes or the fair change" {
     0 => tab.click("Dismiss")
     1 => tab.click("Magic draws 2 A")
     2 => open_tab("/").click("Magic draws 2 A")
-    else => {
-      tab.click("Village Green No. 1")
-      tab.click(css(".level-market"))
-    }
+    else => choose_level(tab, :market)
   }
 
   expect hint_text(tab) == "" and tab.count(css(".hinted")) == 0

@@ -1,7 +1,7 @@
 import test_tabs { BrowserTab, css, open_tab }
 import ../playing {
-  caption, empty_cards, entries_marked, meters, pick_true_cords, pick_true_loads, reason,
-  solve_first_fair,
+  caption, choose_level, empty_cards, entries_marked, meters, pick_true_cords, pick_true_loads,
+  reason, saved_text, solve_first_fair,
 }
 
 with test_tabs
@@ -144,8 +144,7 @@ test "the sheet is narrowed to one stall until the fair changes" {
 
   tab.visit("/?fair=carnival-1")
   tab.type(picker, "Sushi")
-  tab.click("Grand Carnival No. 1")
-  tab.click(css(".level-green"))
+  choose_level(tab, :green)
   expect tab.address() == "/?fair=green-2" and tab.value(picker) == ""
   expect sheet(tab) == sheet(open_tab("/?fair=green-2"))
 }
@@ -170,13 +169,12 @@ fn is_folded(tab: BrowserTab) -> Bool {
 test "the sheet stays folded across fairs and reloads, and the notes and Undo are untouched" {
   tab = open_tab("/")
   tab.click("Magic draws 2 A")
-  saved = tab.stored(:local, "street-fair")
+  saved = saved_text(tab)
   expect not is_folded(tab)
   tab.press_in("The sums", "enter")
   expect is_folded(tab) and tab.is_focused("The sums")
-  expect tab.stored(:local, "street-fair") == saved and tab.is_enabled("Undo")
-  tab.click("Village Green No. 1")
-  tab.click(css(".level-market"))
+  expect saved_text(tab) == saved and tab.is_enabled("Undo")
+  choose_level(tab, :market)
   expect is_folded(tab)
   tab.reload()
   expect is_folded(tab)

@@ -1,6 +1,6 @@
 import test_tabs { css, open_tab, role }
 import ../playing {
-  blown_fuses, caption, empty_cards, entries_marked, fill_in, lights, meters, solve_all_but,
+  blown_fuses, caption, empty_cards, entries_marked, fill_in, go_to, lights, meters, solve_all_but,
   solve_first_fair, solve_third_market,
 }
 
@@ -78,9 +78,8 @@ test "the switches start afresh on a fair that's solved again, and on another fa
 
   tab.click("Everything off")
   tab.click("Try Market Street")
-  tab.click("Market Street No. 1")
-  tab.type("Or go to Market Street No.", "3")
-  tab.click("Go")
+  expect tab.is_visible("Market Street No. 1")
+  go_to(tab, 3)
   solve_third_market(tab)
   expect caption(tab) == "Solved! 3 of 5 lit. Every fuse is holding."
 }

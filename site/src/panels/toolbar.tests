@@ -1,5 +1,7 @@
 import test_tabs { css, open_tab, role }
-import ../playing { caption, crossed, empty_cards, fill_in, settled, solve_first_fair }
+import ../playing {
+  caption, choose_level, crossed, empty_cards, fill_in, settled, solve_first_fair,
+}
 
 with test_tabs
 
@@ -25,8 +27,7 @@ test "starting a solved fair over locks its switches, and can be undone" {
 test "Undo doesn't carry one fair's notes into another" {
   tab = open_tab("/")
   fill_in(tab, "Magic", "Red", 2)
-  tab.click("Village Green No. 1")
-  tab.click(css(".level-market"))
+  choose_level(tab, :market)
   expect tab.is_disabled("Undo")
 }
 
@@ -34,8 +35,7 @@ test "Start over can still be undone after choosing the fair that's already open
   tab = open_tab("/")
   fill_in(tab, "Magic", "Red", 2)
   empty_cards(tab)
-  tab.click("Village Green No. 1")
-  tab.click(css(".level-green"))
+  choose_level(tab, :green)
   expect tab.address() == "/?fair=green-1" and not tab.is_disabled("Undo")
   tab.click("Undo")
   expect settled(tab, "Magic") == ["Red", "2"]
@@ -50,7 +50,7 @@ test "whatever leaves the fair and its notes alone leaves Undo and Redo alone" {
   detour = Detour.all[each(0..Detour.all.size)]
   if detour is :same_level | :same_number | :close_picker { tab.click("Village Green No. 1") }
   match detour {
-    :same_level => tab.click(css(".level-green"))
+    :same_level => choose_level(tab, :green)
     :same_number => tab.click("Go")
     :close_picker => tab.click("Close")
     :hint => tab.press("h")

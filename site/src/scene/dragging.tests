@@ -1,5 +1,5 @@
 import test_tabs { BrowserTab, css, open_blank_tab, open_tab }
-import ../playing { is_whole, lights, open_sized, scroll_to, settled, solve_all_but }
+import ../playing { choose_level, is_whole, lights, open_sized, scroll_to, settled, solve_all_but }
 
 with test_tabs
 
@@ -86,8 +86,7 @@ test "a held lead is let go if the fair is solved meanwhile, or another is opene
     tab.press_in("Ramen draws 3 A", "enter")
     expect tab.is_visible("Case closed")
   } else {
-    tab.press_in("Village Green No. 1", "enter")
-    tab.press_in(css(".level-market"), "enter")
+    choose_level(tab, :market, input: :keyboard)
     expect tab.is_visible("Market Street No. 1")
   }
 

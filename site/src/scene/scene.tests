@@ -1,5 +1,7 @@
 import test_tabs { BrowserTab, css, open_tab }
-import ../playing { entries_marked, fill_in, icon_in, meters, reason, remark, solve_first_fair }
+import ../playing {
+  choose_level, entries_marked, fill_in, icon_in, meters, reason, remark, solve_first_fair,
+}
 import ../rules/levels { Level, Ticket }
 import ../rules/setter { set_puzzle }
 
@@ -155,8 +157,7 @@ test "the cords' words follow the fair that's chosen, and stay in free play" {
     "Purple, 6 A, is plugged into Blue.",
   ]
 
-  tab.click("Grand Carnival No. 1")
-  tab.click(css(".level-green"))
+  choose_level(tab, :green)
   told: List<Text> = ["White, 5 A, is plugged into the socket.", "Red, 4 A, is plugged into White."]
   expect cords_in_words(tab) == told
   solve_first_fair(tab)
