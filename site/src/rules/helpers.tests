@@ -2,8 +2,10 @@
 import ./clash { Options }
 import ./diary { Entry, Outcome, outcome_of }
 import ./grid { Amps, Cord, Grid, Plug }
+import ./notebook { Mark, Notebook }
 import ./numbers { below }
 import ./puzzle { Fair, Puzzle }
+import ./solver { Choice }
 
 // socket ─ 0 (9 A) ┬ 1 (6 A) ─ 3 (4 A)
 //                  └ 2 (5 A)
@@ -89,4 +91,24 @@ pub fn drawn_case(drawn: Drawn) -> (Grid, List<Options>, Entry) {
   outcome = outcome_of(grid, truth, running)
   is_smudged = drawn.is_smudged and not outcome.dark.is_empty()
   (grid, notes, Entry { running, report: if is_smudged { :smudged } else { :legible(outcome) } })
+}
+
+pub type Card = Int where 0 <= it < 4
+
+// This goes a whole number of times around a card of 6 chips, or of 10.
+pub type Chip = Int where 0 <= it < 30
+
+// A pick or a crossing on a fair of four stalls. A card's chips are its cords and then its loads.
+pub data Tap { is_pick: Bool, stall: Card, chip: Chip }
+
+pub fn play(edit book: Notebook, fair: Fair, tap: Tap) {
+  chips = fair.cords().map(cord => Choice.cord(cord)) + fair.loads().map(load => Choice.load(load))
+  mark = Mark { stall: tap.stall, choice: chips[tap.chip % chips.size] }
+  if tap.is_pick { book.toggle_pick(mark) } else { _ = book.toggle_cross(fair, mark) }
+}
+
+pub fn notebook_after(fair: Fair, taps: [Tap]) -> Notebook {
+  var book = Notebook {}
+  for tap in taps { play(edit book, fair, tap) }
+  book
 }

@@ -1,5 +1,4 @@
-import ./grid
-import ./helpers { small_puzzle }
+import ./helpers { Tap, notebook_after, small_puzzle }
 import ./levels { Level, Number, Ticket }
 import ./notebook { Notebook }
 import ./setter { set_puzzle }
@@ -60,15 +59,6 @@ test "the hints alone solve a puzzle of any level" {
   expect hints_finish(puzzle, Notebook {})
 }
 
-type Slot = Int where 0 <= it < 24
-
-test "the hints lead to the answer from any state of the notebook" (marks: List<(Bool, Slot)>) {
-  var book = Notebook {}
-  for (is_pick, slot) in marks {
-    choice: Choice = if slot % 6 < 2 { :cord(slot % 6) } else { :load(grid.Amps(slot % 6 - 1)) }
-    mark = Mark { stall: slot / 6, choice }
-    if is_pick { book.toggle_pick(mark) } else { _ = book.toggle_cross(small_puzzle().fair, mark) }
-  }
-
-  expect hints_finish(small_puzzle(), book)
+test "the hints lead to the answer from any state of the notebook" (taps: List<Tap>) {
+  expect hints_finish(small_puzzle(), notebook_after(small_puzzle().fair, taps))
 }

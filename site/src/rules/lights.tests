@@ -1,4 +1,4 @@
-import ./helpers { Drawn, Small, drawn_case, forked_grid, legible }
+import ./helpers { Drawn, Tap, drawn_case, forked_grid, legible, notebook_after }
 import ./model
 
 fn on(stall: Int, cord: Int) -> Mark { Mark { stall, choice: :cord(cord) } }
@@ -48,21 +48,10 @@ fn by_hand(fair: Fair, take book: Notebook, entry: Entry) -> Notebook {
   book
 }
 
-data Tap { is_pick: Bool, is_load: Bool, stall: Small, at: Small }
-
 test "it does just what crossing out by hand would" (drawn: Drawn, taps: List<Tap>) {
   (grid, _, entry) = drawn_case(drawn)
   fair = Fair { grid, stall_count: 4, max_load: 5 }
-  var book = Notebook {}
-  for tap in taps {
-    mark = Mark {
-      stall: tap.stall % 4,
-      choice: if tap.is_load { :load(tap.at) } else { :cord(tap.at - 1) },
-    }
-
-    if tap.is_pick { book.toggle_pick(mark) } else { _ = book.toggle_cross(fair, mark) }
-  }
-
+  book = notebook_after(fair, taps)
   after = followed(fair, book, entry)
   expect after == by_hand(fair, book, entry)
   expect crossings(fair, book, entry).size == after.crossed.size - book.crossed.size

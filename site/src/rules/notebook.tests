@@ -1,5 +1,5 @@
 import ./grid { Amps }
-import ./helpers { small_fair }
+import ./helpers { Tap, play, small_fair }
 
 fn draws(load: Amps) -> Mark { Mark { stall: 2, choice: :load(load) } }
 
@@ -42,14 +42,11 @@ test "the last one left is the answer, and can't be crossed out" {
   expect not book.toggle_cross(small_fair(), draws(3)) and loads_in(book) == [3]
 }
 
-type Slot = Int where 0 <= it < 6
-
-test "no run of marks leaves a question without an answer" (steps: List<(Bool, Bool, Slot)>) {
+test "no run of marks leaves a question without an answer" (taps: List<Tap>) {
   var book = Notebook {}
-  for (is_pick, is_first_stall, slot) in steps {
-    choice: Choice = if slot < 2 { :cord(slot) } else { :load(Amps(slot - 1)) }
-    mark = Mark { stall: if is_first_stall { 0 } else { 1 }, choice }
-    if is_pick { book.toggle_pick(mark) } else { _ = book.toggle_cross(small_fair(), mark) }
+  for tap in taps {
+    // With only two cards in play, a question soon runs short of answers.
+    play(edit book, small_fair(), Tap { ..tap, stall: tap.stall % 2 })
     expect book.notes(small_fair()).all(left => left.cords.size > 0 and left.loads.size > 0)
   }
 }
