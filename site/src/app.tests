@@ -1,8 +1,5 @@
 import test_tabs { css, open_tab }
-import ./playing {
-  blown_fuses, caption, crossed, fill_in, lights, mark_in_other_tab, notes_key, settled,
-  solve_first_fair,
-}
+import ./playing { blown_fuses, caption, lights, solve_first_fair }
 
 with test_tabs
 
@@ -53,68 +50,11 @@ test "an entry keeps its time and its story when the diary is sorted" {
   expect caption(tab) == "6:00 Arcade and Ramen were running. White blew, and both went dark."
 }
 
-test "notes outlast a reload, and each fair has its own" {
-  tab = open_tab("/")
-  fill_in(tab, "Magic", "Red", 2)
-  tab.right_click("Ramen draws 1 A")
-  tab.visit("/?fair=green-2")
-  expect tab.count(css(".option[aria-pressed=true], .option.crossed")) == 0
-  tab.visit("/?fair=green-1")
-  expect settled(tab, "Magic") == ["Red", "2"] and crossed(tab, "Ramen") == ["1"]
-}
-
 test "a link opens its fair, and a bad one opens the latest" {
   tab = open_tab("/?fair=harbor-12")
   expect tab.is_visible("Harbor Front No. 12") and tab.count(css(".booth")) == 7
   tab.visit("/?fair=moon-0")
   expect tab.is_visible("Harbor Front No. 12") and tab.address() == "/?fair=harbor-12"
-}
-
-test "a solved fair stays solved, and the next one starts afresh" {
-  tab = open_tab("/")
-  solve_first_fair(tab)
-  tab.reload()
-  tab.click("Everything off")
-  tab.click("Next fair")
-  expect tab.address() == "/?fair=green-2" and not tab.is_visible("Case closed")
-  expect tab.count(css(".diary tr.shown")) == 1
-  tab.visit("/?fair=green-1")
-  expect tab.is_visible("Case closed")
-  tab.click("Try Market Street")
-  expect tab.is_visible("Market Street No. 1")
-}
-
-test "two tabs keep each other's notes, on one fair or on two" {
-  (first, second, third) = (open_tab("/"), open_tab("/"), open_tab("/?fair=market-1"))
-  first.click("Magic is on White")
-  third.click(css(".stall-card:first-child .cord-2"))
-  second.click("Magic draws 2 A")
-  expect settled(first, "Magic") == ["White", "2"] and settled(second, "Magic") == ["White", "2"]
-  third.reload()
-  expect third.texts(css(".option[aria-pressed=true]")) == ["Blue"]
-}
-
-test "a tab that hasn't heard of another's notes doesn't write over them" {
-  tab = open_tab("/")
-  mark_in_other_tab(tab, "green-1", ["Arcade is on White", "Arcade draws 3 A"])
-  tab.click("Ramen is on Red")
-  tab.reload()
-  expect settled(tab, "Arcade") == ["White", "3"]
-}
-
-test "saved text that can't be read is no obstacle" {
-  tab = open_tab("/")
-  tab.store(:local, notes_key, "not what was saved")
-  tab.reload()
-  solve_first_fair(tab)
-  expect tab.is_visible("Case closed")
-}
-
-test "a fair can be finished even if the browser won't save anything" {
-  tab = open_tab("/")
-  tab.set_storage_full(true)
-  solve_first_fair(tab)
-  expect tab.is_visible("Case closed")
 }
 
 test "the largest fair fits a phone and a small laptop" {

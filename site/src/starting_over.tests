@@ -1,6 +1,7 @@
 import test_tabs { BrowserTab, css, open_tab, role }
 import ./playing {
-  empty_cards, lights, mark_in_other_tab, marks, refusal, saved_text, solve_first_carnival,
+  choose_level, empty_cards, fill_in, lights, mark_in_other_tab, marks, refusal, saved_text,
+  settled, solve_first_carnival, solve_first_fair,
 }
 
 with test_tabs
@@ -87,4 +88,23 @@ test "a second tab's mark stops it only if that's on the same fair" {
   expect tab.is_visible(refusal) == is_same
   tab.reload()
   expect marks(tab).size == if is_same { 2 } else { 0 }
+}
+
+test "starting a solved fair over locks its switches, and can be undone" {
+  tab = open_tab("/")
+  solve_first_fair(tab)
+  empty_cards(tab)
+  expect not tab.is_visible("Case closed") and tab.count(css(".option[aria-pressed=true]")) == 0
+  tab.click("Undo")
+  expect tab.is_visible("Case closed")
+}
+
+test "Start over can still be undone after choosing the fair that's already open" {
+  tab = open_tab("/")
+  fill_in(tab, "Magic", "Red", 2)
+  empty_cards(tab)
+  choose_level(tab, :green)
+  expect tab.address() == "/?fair=green-1" and not tab.is_disabled("Undo")
+  tab.click("Undo")
+  expect settled(tab, "Magic") == ["Red", "2"]
 }

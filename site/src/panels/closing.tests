@@ -32,3 +32,17 @@ test "on a phone, the next fair opens at its top, and Tab reaches the diary befo
   for _ in 0..3 { tab.press("tab") }
   expect tab.count(css(".diary :focus")) == 1
 }
+
+test "a solved fair stays solved, and the next one starts afresh" {
+  tab = open_tab("/")
+  solve_first_fair(tab)
+  tab.reload()
+  tab.click("Everything off")
+  tab.click("Next fair")
+  expect tab.address() == "/?fair=green-2" and not tab.is_visible("Case closed")
+  expect tab.count(css(".diary tr.shown")) == 1
+  tab.visit("/?fair=green-1")
+  expect tab.is_visible("Case closed")
+  tab.click("Try Market Street")
+  expect tab.is_visible("Market Street No. 1")
+}

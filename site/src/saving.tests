@@ -1,10 +1,39 @@
+// Saving the notes: across reloads and tabs, when it fails, and when they can't be read.
 import test_tabs { BrowserTab, css, open_blank_tab, open_tab, role, wait }
 import ./playing {
-  empty_cards, fill_in, go_to, mark_in_other_tab, marks, notes_key, open_copy, refusal, settled,
-  solve_first_fair,
+  crossed, empty_cards, fill_in, go_to, mark_in_other_tab, marks, notes_key, open_copy, refusal,
+  settled, solve_first_fair,
 }
 
 with test_tabs
+
+test "notes outlast a reload, and each fair has its own" {
+  tab = open_tab("/")
+  fill_in(tab, "Magic", "Red", 2)
+  tab.right_click("Ramen draws 1 A")
+  tab.visit("/?fair=green-2")
+  expect tab.count(css(".option[aria-pressed=true], .option.crossed")) == 0
+  tab.visit("/?fair=green-1")
+  expect settled(tab, "Magic") == ["Red", "2"] and crossed(tab, "Ramen") == ["1"]
+}
+
+test "two tabs keep each other's notes, on one fair or on two" {
+  (first, second, third) = (open_tab("/"), open_tab("/"), open_tab("/?fair=market-1"))
+  first.click("Magic is on White")
+  third.click(css(".stall-card:first-child .cord-2"))
+  second.click("Magic draws 2 A")
+  expect settled(first, "Magic") == ["White", "2"] and settled(second, "Magic") == ["White", "2"]
+  third.reload()
+  expect third.texts(css(".option[aria-pressed=true]")) == ["Blue"]
+}
+
+test "a tab that hasn't heard of another's notes doesn't write over them" {
+  tab = open_tab("/")
+  mark_in_other_tab(tab, "green-1", ["Arcade is on White", "Arcade draws 3 A"])
+  tab.click("Ramen is on Red")
+  tab.reload()
+  expect settled(tab, "Arcade") == ["White", "3"]
+}
 
 type Writing = pick | cross | hint | lights | undo | redo | start_over
 
@@ -51,6 +80,13 @@ test "unseen notes on another fair are kept, and don't get in the way" {
   expect marks(tab) == written
   tab.visit("/?fair=green-2")
   expect marks(tab) == ["White"]
+}
+
+test "a fair can be finished even if the browser won't save anything" {
+  tab = open_tab("/")
+  tab.set_storage_full(true)
+  solve_first_fair(tab)
+  expect tab.is_visible("Case closed")
 }
 
 test "a tab that couldn't save goes on taking marks, whatever another tab saves" {
@@ -216,6 +252,14 @@ test "at any size, the warning stays in view, clear of a hint, and at the top it
     expect not tab.bounding_boxes(css("header, main")).any(part => part.overlaps(warning))
     expect not tab.overflows_horizontally(css("html"))
   }
+}
+
+test "saved text that can't be read is no obstacle" {
+  tab = open_tab("/")
+  tab.store(:local, notes_key, "not what was saved")
+  tab.reload()
+  solve_first_fair(tab)
+  expect tab.is_visible("Case closed")
 }
 
 const fresh_start = "Your saved notes couldn’t be read, so the page has started afresh."
