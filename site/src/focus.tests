@@ -1,8 +1,15 @@
 // Where the keyboard's focus goes when what had it is removed or disabled.
-import test_tabs { BrowserTab, css, open_tab }
-import ./playing { empty_cards, in_chromium, marks, pick_true_loads }
+import test_tabs { BrowserTab, css, open_tab, role, wait }
+import ./playing { caption, empty_cards, marks, open_sized, pick_true_loads }
 
 with test_tabs
+
+// Asking about layout moves a test to Chromium, where the focus is real.
+fn in_chromium(code: Str) -> BrowserTab {
+  tab = open_sized(code, 1400, 900)
+  expect not tab.overflows_horizontally(css("html"))
+  tab
+}
 
 test "a hint that closes gives the focus back, and the last Undo keeps it" {
   set_time_limit(120s)
@@ -23,6 +30,27 @@ test "solving by L from a card leaves the focus on the toolbar" {
   pick_true_loads(tab, input: :keyboard)
   tab.press("l")
   expect tab.is_visible("Case closed") and tab.is_focused(css(".toolbar"))
+}
+
+test "Follow the lights keeps the focus, or leaves it on the toolbar if the fair is solved" {
+  set_time_limit(120s)
+  button = "Follow the lights"
+  tab = in_chromium("green-1")
+  tab.click("6:25")
+  tab.focus("Get a hint")
+  tab.press("tab")
+  tab.press(each("enter", "space", "l"))
+  wait(1s)
+  expect tab.is_disabled(button) and tab.is_focused(button)
+  tab.press("tab")
+  expect tab.is_focused(role(:button, "Undo"))
+
+  tab.press("enter")
+  pick_true_loads(tab)
+  tab.press_in(button, "enter")
+  expect tab.is_visible("Case closed") and tab.is_focused(css(".toolbar"))
+  tab.press("tab")
+  expect tab.is_focused("Everything on")
 }
 
 // The moments at which one key can change the most.
@@ -108,6 +136,19 @@ test "a hint that closes leaves the focus alone if that has moved on" {
   tab.press_in("Get a hint", "enter")
   tab.press_in("Magic draws 2 A", "enter")
   expect tab.count(css(".hint")) == 0 and tab.is_focused("Magic draws 2 A")
+}
+
+test "a sum is chosen by the keyboard, and the sheet keeps the focus when it leaves" {
+  tab = open_tab("/")
+  tab.click("Arcade draws 3 A")
+  tab.click("Ramen draws 3 A")
+  tab.press("ctrl+z")
+  first = css(".sum-sheet li:first-child button")
+  tab.press_in(first, "enter")
+  expect caption(tab).starts_with("6:00") and tab.is_focused(first)
+  expect tab.count(css(".sum"), showing: "6:00") == 1
+  tab.press("ctrl+shift+z")
+  expect tab.count(css(".sum"), showing: "6:00") == 0 and tab.is_focused(css(".sum-sheet"))
 }
 
 test "if the sum that had the focus leaves with the hint, Get a hint takes it" {

@@ -1,8 +1,8 @@
 // Follow the lights, as a player uses it.
-import test_tabs { BrowserTab, css, open_tab, role, wait }
+import test_tabs { BrowserTab, css, open_tab }
 import ./playing {
-  caption, crossed, entries_marked, in_chromium, is_whole, meters, pick_true_loads, reason,
-  saved_text, settled, solve_first_fair,
+  caption, crossed, entries_marked, is_whole, meters, pick_true_loads, reason, saved_text, settled,
+  solve_first_fair,
 }
 
 with test_tabs
@@ -160,26 +160,6 @@ test "it works on the narrowest phone, and a crossing can be taken back by hand"
   expect open_cords(tab, "Coffee") == ["W", "R", "B", "G", "P"] and tab.is_enabled(button)
   tab.click(button)
   expect crossed(tab, "Coffee") == ["P"] and is_announced(tab, "Crossed out 1 cord for 6:45.")
-}
-
-test "pressed by keyboard, it keeps the focus, or leaves it on the toolbar if the fair is solved" {
-  set_time_limit(120s)
-  tab = in_chromium("green-1")
-  tab.click("6:25")
-  tab.focus("Get a hint")
-  tab.press("tab")
-  tab.press(each("enter", "space", "l"))
-  wait(1s)
-  expect tab.is_disabled(button) and tab.is_focused(button)
-  tab.press("tab")
-  expect tab.is_focused(role(:button, "Undo"))
-
-  tab.press("enter")
-  pick_true_loads(tab)
-  tab.press_in(button, "enter")
-  expect tab.is_visible("Case closed") and tab.is_focused(css(".toolbar"))
-  tab.press("tab")
-  expect tab.is_focused("Everything on")
 }
 
 test "L in the sheet's list of stalls is left to find Lemonade" {

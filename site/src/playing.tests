@@ -37,6 +37,8 @@ pub fn blown_fuses(tab: BrowserTab) -> List<Text> { tab.texts(css(".fuse-box.ble
 
 pub fn caption(tab: BrowserTab) -> Text { tab.texts(css(".caption .story")).join("") }
 
+pub fn card(stall: Str) -> Text { css(".stall-card[aria-label={stall}]") }
+
 // The chips on a stall's card that stand as its answer, and those that are crossed out.
 pub fn settled(tab: BrowserTab, stall: Str) -> List<Text> {
   tab.texts(css(".stall-card[aria-label={stall}] [aria-pressed=true]"))
@@ -175,13 +177,6 @@ pub fn is_whole(tab: BrowserTab, target: Str, frame: Str) -> Bool {
 pub fn open_sized(code: Str, width: Int, height: Int) -> BrowserTab {
   tab = open_tab("/?fair={code}")
   tab.resize(width, height)
-  tab
-}
-
-// Asking about layout moves a test to Chromium, where the focus is real.
-pub fn in_chromium(code: Str) -> BrowserTab {
-  tab = open_sized(code, 1400, 900)
-  expect not tab.overflows_horizontally(css("html"))
   tab
 }
 

@@ -1,7 +1,8 @@
-// The cards and the toolbar stay where they are on the screen.
-import test_tabs { BoundingBox, BrowserTab, css }
+// The cards and the toolbar stay where they are on the screen, and another fair opens at the top.
+import test_tabs { BoundingBox, BrowserTab, css, open_tab }
 import ./playing {
-  choose_level, go_to, marks, open_sized, scroll_to, scroll_to_end, solve_first_fair,
+  card, choose_level, fill_in, go_to, marks, open_sized, reason, scroll_to, scroll_to_end,
+  solve_first_carnival, solve_first_fair,
 }
 
 with test_tabs
@@ -52,6 +53,52 @@ test "at the page's end in a wide window, a pick, Undo, a hint and Dismiss move 
   for target in ["Burger draws 6 A", "Undo", "Get a hint", "Dismiss"] {
     tab.click(target)
     expect desk(tab) == before
+  }
+}
+
+test "asking for a hint doesn't move the cards" {
+  set_time_limit(120s)
+  tab = open_sized("carnival-1", 320, 700)
+  scroll_to(tab, card("Karaoke"), 200.0)
+  tab.press("h")
+  expect tab.is_focused("Tell me more")
+  expect (tab.bounding_box(card("Karaoke")).y - 200.0).abs() < 1.0
+}
+
+test "a reason that takes the place of the reminder's sums doesn't move the cards" {
+  set_time_limit(120s)
+  tab = open_sized("carnival-1", 320, 700)
+  scroll_to(tab, card("Karaoke"), 400.0)
+  before = tab.bounding_box(card("Karaoke"))
+  for stall in ["Burger", "Karaoke"] { tab.click("{stall} draws 3 A") }
+  expect tab.count(css(".reminder .clashes")) == 1
+  expect (tab.bounding_box(card("Karaoke")).y - before.y).abs() < 1.0
+}
+
+fn caption_height(tab: BrowserTab) -> F64 { tab.bounding_box(css(".caption")).height }
+
+test "the longest remarks don't move the picture on a phone" {
+  set_time_limit(120s)
+  tab = open_sized("rain-5", 360, 740)
+  before = caption_height(tab)
+  fill_in(tab, "Arcade", "White", 1)
+  for time in ["6:00", "7:25"] {
+    tab.click(time)
+    expect reason(tab) != "" and caption_height(tab) == before
+  }
+}
+
+test "a total of four stalls doesn't move the cards" {
+  set_time_limit(120s)
+  tab = open_tab("/?fair=carnival-1")
+  tab.click("7:45")
+  for stall in ["Gelato", "Karaoke", "Lemonade"] { tab.click("{stall} draws 3 A") }
+  for (width, height) in [(320, 700), (360, 740), (820, 1100), (1040, 700), (1280, 760)] {
+    tab.resize(width, height)
+    before = caption_height(tab)
+    tab.right_click("Magic draws 1 A")
+    expect reason(tab) != "" and caption_height(tab) == before
+    tab.click("Undo")
   }
 }
 
@@ -108,6 +155,17 @@ test "no mark, Undo, Redo or hint moves the cards, in any window, wherever it's 
   }
 }
 
+test "the space that's kept at the page's end goes when the window's width changes" {
+  set_time_limit(120s)
+  tab = open_sized("green-1", 1400, 900)
+  height = tab.bounding_box(css("html")).height
+  tab.resize(390, 800)
+  scroll_to_end(tab)
+  for key in ["l", "ctrl+z"] { tab.press(key) }
+  tab.resize(1400, 900)
+  expect tab.bounding_box(css("html")).height == height
+}
+
 type Way = next_fair | next_level | by_level | by_number
 
 test "however another fair is opened, it's at the top, with the focus on its name and no gap" {
@@ -133,13 +191,20 @@ test "however another fair is opened, it's at the top, with the focus on its nam
   expect tab.address() != "/?fair=green-1" and tab.bounding_box(css("html")) == opened
 }
 
-test "the space that's kept at the page's end goes when the window's width changes" {
+test "on a phone, the next fair opens at its top, and Tab reaches the diary before the cards" {
   set_time_limit(120s)
-  tab = open_sized("green-1", 1400, 900)
-  height = tab.bounding_box(css("html")).height
-  tab.resize(390, 800)
+  (code, button, name) = each(
+    ("carnival-1", "Next fair", "Grand Carnival No. 2"),
+    ("green-1", "Try Market Street", "Market Street No. 1"),
+  )
+
+  tab = open_sized(code, 390, 800)
+  if code == "green-1" { solve_first_fair(tab) } else { solve_first_carnival(tab) }
   scroll_to_end(tab)
-  for key in ["l", "ctrl+z"] { tab.press(key) }
-  tab.resize(1400, 900)
-  expect tab.bounding_box(css("html")).height == height
+  tab.click(button)
+  picture = tab.bounding_box(css(".scene"))
+  expect tab.bounding_box(name).y >= 0.0 and picture.y + picture.height <= 800.0
+  expect tab.is_focused(name)
+  for _ in 0..3 { tab.press("tab") }
+  expect tab.count(css(".diary :focus")) == 1
 }

@@ -124,11 +124,10 @@ test "the meters come with a warning just when the picture can't tell what blew"
   expect tab.is_visible("Case closed") and count_warnings(tab) == 0
 }
 
-test "the longest remarks can be read whole on a phone, and don't move the picture" {
+test "the longest remarks can be read whole on a phone" {
   set_time_limit(120s)
   tab = open_tab("/?fair=rain-5")
   tab.resize(360, 740)
-  height = tab.bounding_box(css(".caption")).height
   fill_in(tab, "Arcade", "White", 1)
   for (time, ending) in [
     ("6:00", "fuses that blew, but it went dark. {without_the_lights}"),
@@ -139,22 +138,19 @@ test "the longest remarks can be read whole on a phone, and don't move the pictu
     expect is_whole(tab, css(".remark"), css(".caption"))
     expect is_whole(tab, css(".caption"), css(".stage"))
     expect not tab.overflows_horizontally(css("html"))
-    expect tab.bounding_box(css(".caption")).height == height
   }
 }
 
-test "a total of four stalls can be read whole, and doesn't move the cards" {
+test "a total of four stalls can be read whole" {
   set_time_limit(120s)
   tab = open_tab("/?fair=carnival-1")
   tab.click("7:45")
   for stall in ["Gelato", "Karaoke", "Lemonade"] { tab.click("{stall} draws 3 A") }
   for (width, height) in [(320, 700), (360, 740), (820, 1100), (1040, 700), (1280, 760)] {
     tab.resize(width, height)
-    calm = tab.bounding_box(css(".caption")).height
     tab.right_click("Magic draws 1 A")
     expect reason(tab).contains("(Gelato’s 3, Karaoke’s 3, Lemonade’s 3 and Magic’s 2 at least)")
     expect is_whole(tab, css(".remark"), css(".caption"))
-    expect tab.bounding_box(css(".caption")).height == calm
     tab.click("Undo")
   }
 }

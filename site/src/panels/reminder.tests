@@ -1,6 +1,6 @@
 import test_tabs { BoundingBox, BrowserTab, css, role }
 import ../playing {
-  empty_cards, entries_marked, is_whole, open_sized, reason, scroll_to, solve_first_fair,
+  card, empty_cards, entries_marked, is_whole, open_sized, reason, scroll_to, solve_first_fair,
 }
 
 with test_tabs
@@ -22,8 +22,6 @@ fn are_in_view(tab: BrowserTab, height: Int, targets: [Text]) -> Bool {
   not tab.overflows_horizontally(css("html, .reminder"))
 }
 
-fn card(stall: Str) -> Text { css(".stall-card[aria-label={stall}]") }
-
 test "on a phone, the shown entry's sums are in view with a card, and then its reason is" {
   set_time_limit(120s)
   tab = on_phone("carnival-1")
@@ -34,13 +32,11 @@ test "on a phone, the shown entry's sums are in view with a card, and then its r
   ]
   expect are_in_view(tab, 700, [card("Karaoke"), css(".reminder")])
 
-  before = tab.bounding_box(card("Karaoke"))
   tab.click("Burger draws 3 A")
   tab.click("Karaoke draws 3 A")
   expect reminded(tab) == [reason(tab)] and reason(tab).contains("(Burger’s 3 and Karaoke’s 3)")
   expect are_in_view(tab, 700, [card("Karaoke"), css(".reminder")])
   expect is_whole(tab, css(".reminder p"), css(".reminder"))
-  expect (tab.bounding_box(card("Karaoke")).y - before.y).abs() < 1.0
 
   tab.click("The sums")
   tab.reload()
@@ -92,13 +88,4 @@ test "a chip that gets the focus isn't left under it" {
   tab.press("tab")
   expect tab.is_focused("Karaoke is on White")
   expect are_in_view(tab, 700, ["Karaoke is on White", css(".reminder")])
-}
-
-test "asking for a hint doesn't move the cards" {
-  set_time_limit(120s)
-  tab = on_phone("carnival-1")
-  scroll_to(tab, card("Karaoke"), 200.0)
-  tab.press("h")
-  expect tab.is_focused("Tell me more")
-  expect (tab.bounding_box(card("Karaoke")).y - 200.0).abs() < 1.0
 }

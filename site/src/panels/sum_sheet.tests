@@ -102,18 +102,6 @@ test "a fuse that blew with no stall on it has a broken sum" {
     .ends_with("Blue would have carried 0 A (no stall), too little to blow its 5 A fuse.")
 }
 
-test "a sum is chosen by the keyboard, and the sheet keeps the focus when it leaves" {
-  tab = open_tab("/")
-  tab.click("Arcade draws 3 A")
-  tab.click("Ramen draws 3 A")
-  tab.press("ctrl+z")
-  first = css(".sum-sheet li:first-child button")
-  tab.press_in(first, "enter")
-  expect caption(tab).starts_with("6:00") and tab.is_focused(first)
-  tab.press("ctrl+shift+z")
-  expect sums_at(tab, "6:00").is_empty() and tab.is_focused(css(".sum-sheet"))
-}
-
 test "an empty sheet says why, and free play has none" {
   tab = open_tab("/")
   pick_true_loads(tab)
