@@ -108,3 +108,17 @@ test "Start over can still be undone after choosing the fair that's already open
   tab.click("Undo")
   expect settled(tab, "Magic") == ["Red", "2"]
 }
+
+test "the question says what will be lost, before and after the hardest level is solved" {
+  set_time_limit(120s)
+  tab = open_tab("/?fair=carnival-1")
+  tab.click("Burger draws 1 A")
+  tab.click("Start over")
+  expect tab.texts(css("dialog p")) == ["This empties the cards."]
+  tab.click("Keep my notes")
+  solve_first_carnival(tab)
+  expect tab.is_visible("Case closed") and tab.texts(css(".notice button")) == ["Next fair"]
+  tab.click("Start over")
+  expect tab.texts(css("dialog p"))
+    == ["This empties the cards and ends free play. The fair will still count as solved."]
+}

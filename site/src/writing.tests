@@ -1,6 +1,6 @@
 // Undo and Redo.
 import test_tabs { css, open_tab, role }
-import ./playing { choose_level, fill_in, settled }
+import ./playing { choose_level, crossed, fill_in, marks, settled }
 
 with test_tabs
 
@@ -12,6 +12,20 @@ test "Undo and Redo go back and forth a mark at a time" {
   expect settled(tab, "Magic") == ["Red"]
   tab.click("Redo")
   expect settled(tab, "Magic") == ["Red", "2"] and tab.is_disabled("Redo")
+}
+
+test "a crossing that's refused is no step and costs no Redo, but a new mark does" {
+  tab = open_tab("/")
+  tab.right_click("Arcade is on Red")
+  tab.click("Magic draws 2 A")
+  tab.click("Undo")
+  tab.right_click("Arcade is on White")
+  expect tab.is_visible("That’s the last one left, and one of them has to be right.")
+  expect crossed(tab, "Arcade") == ["Red"] and tab.is_enabled("Redo")
+  tab.click("Burger draws 4 A")
+  expect tab.is_disabled("Redo")
+  for _ in 0..2 { tab.click("Undo") }
+  expect marks(tab).is_empty() and tab.is_disabled("Undo")
 }
 
 test "Undo doesn't carry one fair's notes into another" {

@@ -1,5 +1,5 @@
 import test_tabs { css, open_tab }
-import ../playing { solve_first_fair, solve_third_market }
+import ../playing { fill_in, solve_first_fair, solve_third_market }
 
 with test_tabs
 
@@ -25,4 +25,14 @@ test "a solved fair stays solved, and the next one starts afresh" {
   expect tab.is_visible("Case closed")
   tab.click("Try Market Street")
   expect tab.is_visible("Market Street No. 1")
+}
+
+test "the fair after a level's last is its first" {
+  tab = open_tab("/?fair=green-9999")
+  fill_in(tab, "Arcade", "White", 3)
+  fill_in(tab, "Burger", "Red", 1)
+  fill_in(tab, "Magic", "Red", 4)
+  fill_in(tab, "Ramen", "Red", 2)
+  tab.click("Next fair")
+  expect tab.is_visible("Village Green No. 1") and tab.address() == "/?fair=green-1"
 }

@@ -159,6 +159,17 @@ test "a hint goes when it's dismissed, or the notes or the fair change" {
   expect hint_text(tab) == "" and tab.count(css(".hinted")) == 0
 }
 
+test "Escape leaves a hint spelled out, and one that's dismissed comes back as a nudge" {
+  tab = open_tab("/")
+  for key in ["h", "h", "escape"] { tab.press(key) }
+  expect hint_text(tab).starts_with("If Arcade were on Red")
+  expect tab.texts(css(".option.hinted")) == ["Red"]
+  tab.click("Dismiss")
+  tab.press("h")
+  expect hint_text(tab) == "Look at 6:25. It tells you something about Arcade’s cord."
+  expect tab.count(css(".option.hinted")) == 0
+}
+
 test "a rainy night can be played to its end on hints" {
   set_time_limit(120s)
   tab = open_tab("/?fair=rain-1")

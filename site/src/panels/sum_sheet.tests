@@ -116,6 +116,20 @@ test "an empty sheet says why, and free play has none" {
   expect tab.is_visible("Case closed") and tab.count(css(".sum-sheet")) == 0
 }
 
+test "an empty sheet names each entry that has a cross" {
+  tab = open_tab("/?fair=market-3")
+  for (stall, load) in [
+    ("Arcade", 5), ("Lemonade", 3), ("Popcorn", 4), ("Ramen", 1), ("Waltzer", 5),
+  ] {
+    tab.click("{stall} draws {load} A")
+  }
+
+  for stall in ["Arcade", "Popcorn"] { tab.click("{stall} is on White") }
+  expect entries_marked(tab, "clashes") == ["6:25", "6:45"] and sheet(tab).is_empty()
+  expect excuse(tab)
+    == "No sums are left. There are none for 6:25 and 6:45 until their crosses are mended, and any others hold whichever open loads you pick."
+}
+
 const picker = "Show the sums of"
 
 test "the sheet is narrowed to one stall until the fair changes" {
@@ -180,4 +194,14 @@ test "the sheet folds and unfolds even if that can't be read or saved, with no a
     tab.click("The sums")
     expect is_folded(tab) == is_wanted and not tab.screen().contains("save")
   }
+}
+
+test "the sheet is narrowed in one tab, but folded in all" {
+  (first, second) = (open_tab("/?fair=green-1"), open_tab("/?fair=market-3"))
+  first.type(picker, "Arcade")
+  expect sheet(first) == first_sums[..2] and sheet(second).size == 5
+  first.click("The sums")
+  expect is_folded(first) and is_folded(second)
+  second.click("The sums")
+  expect sheet(first) == first_sums[..2] and sheet(second).size == 5
 }

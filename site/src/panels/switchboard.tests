@@ -109,3 +109,18 @@ test "the switches start afresh if it was another tab that started the fair over
   solve_first_fair(tab)
   expect caption(tab) == "Solved! 2 of 4 lit. Every fuse is holding."
 }
+
+test "in free play, the keys go on through the diary from the entry that was shown" {
+  tab = open_tab("/")
+  expect caption(tab).starts_with("6:25")
+  solve_first_fair(tab)
+  marked = css(".diary tr.shown .time")
+  tab.press(".")
+  expect lights(tab) == ["off", "off", "lit", "lit"] and tab.texts(marked) == ["6:45"]
+  tab.press(".")
+  expect caption(tab) == "Solved! 0 of 4 lit. White blew, and Burger and Magic went dark."
+  tab.press(".")
+  expect tab.texts(marked) == ["6:00"]
+  tab.press(",")
+  expect tab.texts(marked) == ["7:00"]
+}
