@@ -3,6 +3,8 @@ import widgets/shortcuts { Command }
 import ./focus
 import ./game
 import ./hinting
+import ./marking
+import ./replay
 import ./scene/dragging
 
 pub type Action = earlier | later | swap_tool | hint | follow_lights | undo | redo | drop_lead
@@ -27,11 +29,11 @@ pub live available = if game.is_solved { @browsing } else { @browsing + @solving
 pub fn perform(chosen: Action) {
   focus.keep()
   match chosen {
-    :earlier => game.turn_page(-1)
-    :later => game.turn_page(1)
-    :swap_tool => game.use_tool(if game.tool == :pick { :cross } else { :pick })
+    :earlier => replay.turn_page(-1)
+    :later => replay.turn_page(1)
+    :swap_tool => marking.use_tool(if marking.tool == :pick { :cross } else { :pick })
     :hint => hinting.ask()
-    :follow_lights => game.follow_lights()
+    :follow_lights => marking.follow_lights()
     :undo => game.step_back()
     :redo => game.step_forward()
     :drop_lead => dragging.cancel()

@@ -5,16 +5,12 @@ import storage
 import extra/undo
 import widgets/toasts
 import ./cast
-import ./rules/diary { Entry }
-import ./rules/free_play
 import ./rules/levels { Ticket }
-import ./rules/lights
-import ./rules/notebook { Mark, Notebook }
+import ./rules/notebook { Notebook }
 import ./rules/progress { Progress }
 import ./rules/setter
 import ./rules/sums
 import ./rules/verdict
-import ./wording
 
 const storage_key = "street-fair"
 const overtaken = "Another tab had changed these notes. Have a look, and try again."
@@ -53,9 +49,7 @@ fn first_ticket() -> Ticket {
 pub fn open(next: Ticket) {
   if next == @ticket { return }
   @ticket = next
-  @chosen_entry = none
   @narrowed_to = none
-  @switched_on = none
   @history.clear()
 }
 
@@ -92,11 +86,9 @@ pub var history = undo.History<Notebook>.new()
 // The notebook as this tab last left it.
 var last_written: Notebook? = none
 
-// If another tab has written in this notebook, Undo would erase its work, and free play may be
-// over.
+// If another tab has written in this notebook, Undo would erase its work.
 fn catch_up() {
   if @last_written != some(@book) { @history.clear() }
-  if not @is_solved { @switched_on = none }
 }
 
 // Changes the notebook, as one step that can be undone. Returns whether it did.
@@ -123,7 +115,6 @@ pub fn start_over(seen: Notebook) {
     return
   }
 
-  @switched_on = none
   write(Notebook {})
 }
 
@@ -138,42 +129,6 @@ fn save(changed: Notebook) -> ignorable Bool {
   false
 }
 
-// What a plain click in the notebook does.
-pub type Tool = pick | cross
-pub var tool = Tool.pick
-
-pub fn use_tool(chosen: Tool) { @tool = chosen }
-
-pub fn pick(mark: Mark) {
-  var changed = copy @book
-  changed.toggle_pick(mark)
-  write(changed)
-}
-
-pub fn plug_in(stall: Int, cord: Int) {
-  mark = Mark { stall, choice: :cord(cord) }
-  if not @book.picked.has(mark) { pick(mark) }
-}
-
-pub fn cross(mark: Mark) {
-  var changed = copy @book
-  if changed.toggle_cross(@puzzle.fair, mark) {
-    write(changed)
-  } else {
-    toasts.show("That’s the last one left, and one of them has to be right.")
-  }
-}
-
-// The cords that Follow the lights would cross out.
-pub live against_lights = lights.crossings(@puzzle.fair, @book, @puzzle.diary[@shown_entry])
-
-pub fn follow_lights() {
-  count = @against_lights.size
-  if write(lights.followed(@puzzle.fair, @book, @puzzle.diary[@shown_entry])) {
-    toasts.show(wording.crossed_by_lights(@shown_entry, count))
-  }
-}
-
 // The stall whose sums alone are on the sheet.
 pub var narrowed_to: Int? = none
 
@@ -184,52 +139,3 @@ live folded = storage.slot("street-fair-folded", false, shows_notice: false)
 pub live is_sheet_folded = @folded.value
 
 pub fn toggle_sheet() { @folded.set(not @is_sheet_folded) }
-
-// The diary entry that the picture shows. Until one is chosen, it's the most eventful.
-var chosen_entry: Int? = none
-pub live shown_entry = @chosen_entry else most_eventful(@puzzle.diary)
-
-// The stalls that are on in free play. It begins with as many as the fuses can bear.
-var switched_on: List<Int>? = none
-
-// No switches are left over from an earlier solve, however the fair came to be unsolved.
-tested claim @is_solved or @switched_on is none
-
-pub live moment = if @is_solved {
-  free_play.try_out(@puzzle, @switched_on else free_play.brightest(@puzzle))
-} else {
-  @puzzle.diary[@shown_entry]
-}
-
-// In free play, this sets the switches as they were then.
-pub fn show_entry(entry: Int) {
-  @chosen_entry = entry
-  if @is_solved { switch_on(@puzzle.diary[entry].running) }
-}
-
-pub fn is_showing(entry: Int) -> Bool {
-  if @is_solved { @puzzle.diary[entry].running == @moment.running } else { entry == @shown_entry }
-}
-
-pub fn switch_on(stalls: [Int]) { @switched_on = stalls.sorted() }
-
-pub fn flip_switch(stall: Int) {
-  running = @moment.running
-  switch_on(
-    if running.has(stall) { running.filter(other => other != stall) } else { running + [stall] }
-  )
-}
-
-// Steps through the diary, and wraps around at its ends.
-pub fn turn_page(step: Int) {
-  show_entry((@shown_entry + step).floor_mod(@puzzle.diary.size))
-}
-
-fn most_eventful(entries: [Entry]) -> Int {
-  found = entries.find_max_by(entry => {
-    lights = entry.running.map(stall => entry.light_of(stall))
-    (lights.has(:lit), lights.has(:dark), lights.count(light => light == :lit))
-  })
-
-  found else panic("the diary is empty")
-}

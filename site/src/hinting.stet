@@ -1,5 +1,6 @@
 // The hint that's showing. It begins as a nudge, and is only spelled out if the player asks again.
 import ./game
+import ./replay
 import ./rules/hints { Hint, find_hint, followed }
 import ./rules/notebook { Mark }
 
@@ -9,7 +10,7 @@ pub var is_explained = false
 pub fn ask() {
   @is_explained = @hint is not none
   @hint = find_hint(game.puzzle, game.notes)
-  if @hint is some(:step(step)) { game.show_entry(step.entry) }
+  if @hint is some(:step(step)) { replay.show_entry(step.entry) }
 }
 
 pub fn dismiss() { @hint = none }

@@ -2,6 +2,7 @@
 import browser
 import ./game
 import ./hinting
+import ./replay
 
 task open_at_top {
   restart on game.ticket
@@ -18,7 +19,7 @@ pub var held = 0.0
 
 // This runs after `open_at_top`, and before the change is drawn.
 task hold {
-  restart on game.ticket, game.book, game.shown_entry, hinting.hint, hinting.is_explained
+  restart on game.ticket, game.book, replay.shown_entry, hinting.hint, hinting.is_explained
 
   // The window's height may have been rounded down.
   top = window.scroll_y

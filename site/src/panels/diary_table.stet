@@ -4,6 +4,7 @@ import icons { Icon }
 import extra/data_table
 import ../cast { Trade, icon_of }
 import ../game
+import ../replay
 import ../rules/diary { Entry, Light }
 import ../rules/verdict { Verdict }
 import ../wording
@@ -41,7 +42,7 @@ pub view Diary() {
           index={index}
           row={row}
           cell={Cell}
-          class.shown={game.is_showing(row.record.time)}
+          class.shown={replay.is_showing(row.record.time)}
         />
       }
     </data_table.Table>
@@ -63,8 +64,8 @@ view Cell(line: Line, field: Text) {
   if field == "time" {
     <button
       class="plain time"
-      aria-pressed={game.is_showing(line.time)}
-      on.click={game.show_entry(line.time)}
+      aria-pressed={replay.is_showing(line.time)}
+      on.click={replay.show_entry(line.time)}
     >
       {wording.time_of(line.time)}
     </button>

@@ -1,17 +1,18 @@
 // On a narrow screen the caption and the sheet are far from the cards, so this repeats what they
 // say about the shown entry.
 import ../game
+import ../replay
 import ../wording
 import ./sum_text { SumText }
 
 pub view Reminder() {
-  live verdict = game.verdicts[game.shown_entry]
-  live lines = game.sheet.filter(line => line.entry == game.shown_entry)
+  live verdict = game.verdicts[replay.shown_entry]
+  live lines = game.sheet.filter(line => line.entry == replay.shown_entry)
 
   if game.is_solved or (game.is_sheet_folded and @verdict is not :clashes(_, _)) { return }
 
   <aside class="reminder" aria-label="The shown entry">
-    <strong>{wording.time_of(game.shown_entry)}</strong>
+    <strong>{wording.time_of(replay.shown_entry)}</strong>
     <div>
       if @verdict is :clashes(clash, terms) {
         <p class="clashes">{wording.objection(clash, terms, game.puzzle.fair.grid, game.trades)}</p>

@@ -3,6 +3,8 @@ import icons { Icon }
 import ../cast { Trade, cord_name, icon_of }
 import ../game
 import ../hinting
+import ../marking
+import ../replay
 import ../rules/notebook { Mark }
 
 // With this many stalls, a card has room only for each cord's initial.
@@ -17,7 +19,7 @@ pub view StallCards() {
 view StallCard(stall: Int, trade: Trade) {
   <section
     class="stall-card"
-    class.running={game.moment.running.has(stall)}
+    class.running={replay.moment.running.has(stall)}
     class.hinted={hinting.stall == stall}
     aria-label={trade.title}
   >
@@ -53,8 +55,10 @@ view Chip(mark: Mark, children: view(), ...button) {
     class.passed-over={not game.book.is_open(mark)}
     aria-pressed={game.book.is_settled(game.puzzle.fair, mark)}
     aria-description={if @is_crossed { "Crossed out" }}
-    on.click={if event.shift or game.tool == :cross { game.cross(mark) } else { game.pick(mark) }}
-    on.contextmenu.prevent={game.cross(mark)}
+    on.click={
+      if event.shift or marking.tool == :cross { marking.cross(mark) } else { marking.pick(mark) }
+    }
+    on.contextmenu.prevent={marking.cross(mark)}
     ...
   >
     children()

@@ -1,6 +1,7 @@
 // The sheet, which lists the diary's live and broken sums.
 import icons { Icon }
 import ../game
+import ../replay
 import ../rules/sums { Line }
 import ../wording
 import ./sum_text { SumText }
@@ -58,7 +59,7 @@ view Rows() {
 }
 
 view Row(line: Line) {
-  live is_shown = game.is_showing(line.entry)
+  live is_shown = replay.is_showing(line.entry)
 
   <li>
     <button
@@ -66,7 +67,7 @@ view Row(line: Line) {
       class.broken={line.sum.is_broken()}
       aria-current={@is_shown}
       aria-label={wording.sum_aloud(line, game.puzzle.fair.grid, game.trades)}
-      on.click={game.show_entry(line.entry)}
+      on.click={replay.show_entry(line.entry)}
     >
       <span class="when">"{wording.time_of(line.entry)} "</span>
       <span>

@@ -2,6 +2,7 @@
 import icons { Icon }
 import ../cast { cord_name, icon_of }
 import ../game
+import ../switches
 
 pub view Switchboard() {
   <div class="switchboard">
@@ -14,8 +15,8 @@ pub view Switchboard() {
           type="checkbox"
           role="switch"
           aria-label={trade.title}
-          checked={game.moment.running.has(stall)}
-          on.change={game.flip_switch(stall)}
+          checked={switches.moment.running.has(stall)}
+          on.change={switches.flip(stall)}
         />
       </label>
     }

@@ -1,9 +1,11 @@
 // The controls under the notebook.
 import icons { Icon }
-import ../game { Tool }
+import ../game
 import ../hinting
+import ../marking { Tool }
 import ../rules/numbers { below }
 import ../starting_over
+import ../switches
 
 pub view Toolbar() {
   // It takes the focus when that has nowhere else to go. Its buttons say `aria-disabled`, since one
@@ -17,10 +19,10 @@ pub view Toolbar() {
 }
 
 view FreePlayTools() {
-  <button on.click={game.switch_on(below(game.trades.size))}>
+  <button on.click={switches.switch_on(below(game.trades.size))}>
     <Icon name={icons.zap}/>"Everything on"
   </button>
-  <button on.click={game.switch_on([])}><Icon name={icons.zap_off}/>"Everything off"</button>
+  <button on.click={switches.switch_on([])}><Icon name={icons.zap_off}/>"Everything off"</button>
 }
 
 view SolvingTools() {
@@ -29,7 +31,7 @@ view SolvingTools() {
     <ToolButton tool={:cross} icon={icons.slash} label="Cross out"/>
   </div>
   <button id="get-hint" on.click={hinting.ask()}><Icon name={icons.lightbulb}/>"Get a hint"</button>
-  <button aria-disabled={game.against_lights.is_empty()} on.click={game.follow_lights()}>
+  <button aria-disabled={marking.against_lights.is_empty()} on.click={marking.follow_lights()}>
     <Icon name={icons.spotlight}/>"Follow the lights"
   </button>
   <button
@@ -53,7 +55,7 @@ view SolvingTools() {
 }
 
 view ToolButton(tool: Tool, icon: icons.Drawing, label: Str) {
-  <button aria-pressed={game.tool == tool} on.click={game.use_tool(tool)}>
+  <button aria-pressed={marking.tool == tool} on.click={marking.use_tool(tool)}>
     <Icon name={icon}/>
     {label}
   </button>

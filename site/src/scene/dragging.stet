@@ -1,5 +1,6 @@
 // Dragging a stall's lead to a fuse box, which is another way to pick its cord.
 import ../game
+import ../marking
 import ./layout { Layout, Point }
 
 // `at` is none until the pointer has moved.
@@ -30,7 +31,7 @@ pub fn finish(plan: Layout, event: PointerEvent) {
   if held.pointer != event.id { return }
   stall = held.stall
   cancel()
-  if plan.box_at(point_of(plan, event)) is some(cord) { game.plug_in(stall, cord) }
+  if plan.box_at(point_of(plan, event)) is some(cord) { marking.plug_in(stall, cord) }
 }
 
 fn point_of(plan: Layout, event: PointerEvent) -> Point {

@@ -1,6 +1,8 @@
 // The picture of the fair at one moment.
 import ../game
+import ../replay
 import ../rules/verdict { read_meter }
+import ../switches
 import ../wording
 import ./backdrop { Backdrop }
 import ./booth { Booth }
@@ -47,7 +49,7 @@ pub view Scene() {
         plan={@plan}
         stall={stall}
         options={options}
-        is_running={game.moment.running.has(stall)}
+        is_running={replay.moment.running.has(stall)}
       />
     }
     for at, cord in @grid.cords key at {
@@ -55,8 +57,8 @@ pub view Scene() {
         <FuseBox
           cord={at}
           rating={cord.rating}
-          fate={game.moment.fate_of(at)}
-          reading={read_meter(@grid, game.notes, game.moment, at)}
+          fate={replay.moment.fate_of(at)}
+          reading={read_meter(@grid, game.notes, replay.moment, at)}
         />
       </g>
     }
@@ -70,7 +72,7 @@ pub view Scene() {
 view Stall(stall: Int) {
   <g class="stall-{stall}" style.--wait="{wait_for(game.notes[stall].cords)}ms">
     <g transform="{move_to(@plan.stalls[stall])} scale({@plan.stall_scale})">
-      <Booth trade={game.trades[stall]} light={game.moment.light_of(stall)}/>
+      <Booth trade={game.trades[stall]} light={replay.moment.light_of(stall)}/>
     </g>
     <g transform={move_to(@plan.roof(stall))}><LoadTag options={game.notes[stall]}/></g>
     <Handle stall={stall}/>
@@ -86,12 +88,7 @@ view Handle(stall: Int) {
     "M {@top.x - @half} {@top.y - 12.0} H {@top.x + @half} V {layout.street_y} H {@top.x - @half} Z"
 
   if game.is_solved {
-    <path
-      class="handle switch"
-      d={@outline}
-      role="presentation"
-      on.click={game.flip_switch(stall)}
-    />
+    <path class="handle switch" d={@outline} role="presentation" on.click={switches.flip(stall)}/>
   } else {
     <path
       class="handle"
@@ -106,7 +103,7 @@ view Handle(stall: Int) {
 // When several fuses blow, they're shown going one after another, farthest first. This is how many
 // milliseconds it takes to get to the first that could cut off these cords.
 fn wait_for(cords: [Int]) -> Int {
-  turn = game.moment.known_blown().find_where(fuse => cords.any(cord => @grid.feeds(fuse, cord)))
+  turn = replay.moment.known_blown().find_where(fuse => cords.any(cord => @grid.feeds(fuse, cord)))
   (turn else 0) * 500
 }
 
