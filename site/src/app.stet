@@ -20,9 +20,10 @@ import ./panels/switchboard { Switchboard }
 import ./panels/toolbar { Toolbar }
 import ./scene/scene { Scene }
 import ./scrolling
+import ./writing
 
 // No button, key or task starts a fair over unless the player has agreed to it.
-claim before game.start_over(_) { dialog.confirm returned true }
+claim before writing.start_over(_) { dialog.confirm returned true }
 
 view Page() {
   var listener = shortcuts.Listener()
@@ -35,7 +36,7 @@ view Page() {
     }
   >
     <Masthead/>
-    if game.has_unsaved_notes { <SaveWarning/> }
+    if game.saved.has_unsaved_notes { <SaveWarning/> }
     <main key={game.ticket}>
       <div class="stage" style.aspect-ratio="{scene.aspect_ratio}">
         <Caption/>

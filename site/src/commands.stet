@@ -6,6 +6,7 @@ import ./hinting
 import ./marking
 import ./replay
 import ./scene/dragging
+import ./writing
 
 pub type Action = earlier | later | swap_tool | hint | follow_lights | undo | redo | drop_lead
 
@@ -34,8 +35,8 @@ pub fn perform(chosen: Action) {
     :swap_tool => marking.use_tool(if marking.tool == :pick { :cross } else { :pick })
     :hint => hinting.ask()
     :follow_lights => marking.follow_lights()
-    :undo => game.step_back()
-    :redo => game.step_forward()
+    :undo => writing.step_back()
+    :redo => writing.step_forward()
     :drop_lead => dragging.cancel()
   }
 }

@@ -3,6 +3,7 @@ import ./game
 import ./replay
 import ./rules/hints { Hint, find_hint, followed }
 import ./rules/notebook { Mark }
+import ./writing
 
 pub var hint: Hint? = none
 pub var is_explained = false
@@ -23,7 +24,7 @@ task drop_stale_hint {
 }
 
 pub fn follow() {
-  if @hint is some(hint) { game.write(followed(game.book, hint)) }
+  if @hint is some(hint) { writing.write(followed(game.book, hint)) }
 }
 
 pub live stall: Int? = match @hint {

@@ -5,6 +5,7 @@ import ./replay
 import ./rules/lights
 import ./rules/notebook { Mark }
 import ./wording
+import ./writing
 
 // What a plain click in the notebook does.
 pub type Tool = pick | cross
@@ -15,7 +16,7 @@ pub fn use_tool(chosen: Tool) { @tool = chosen }
 pub fn pick(mark: Mark) {
   var changed = copy game.book
   changed.toggle_pick(mark)
-  game.write(changed)
+  writing.write(changed)
 }
 
 pub fn plug_in(stall: Int, cord: Int) {
@@ -26,7 +27,7 @@ pub fn plug_in(stall: Int, cord: Int) {
 pub fn cross(mark: Mark) {
   var changed = copy game.book
   if changed.toggle_cross(game.puzzle.fair, mark) {
-    game.write(changed)
+    writing.write(changed)
   } else {
     toasts.show("That’s the last one left, and one of them has to be right.")
   }
@@ -39,5 +40,7 @@ pub live against_lights =
 pub fn follow_lights() {
   count = @against_lights.size
   changed = lights.followed(game.puzzle.fair, game.book, game.puzzle.diary[replay.shown_entry])
-  if game.write(changed) { toasts.show(wording.crossed_by_lights(replay.shown_entry, count)) }
+  if writing.write(changed) {
+    toasts.show(wording.crossed_by_lights(replay.shown_entry, count))
+  }
 }

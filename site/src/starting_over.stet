@@ -1,6 +1,7 @@
 // The question that Start over asks first. It's modal, so the game's keys don't reach the page.
 import widgets/dialog
 import ./game
+import ./writing
 
 pub action ask() {
   skip if running
@@ -19,5 +20,5 @@ pub action ask() {
     is_destructive: true,
   )
 
-  if is_agreed { game.start_over(seen) }
+  if is_agreed { writing.start_over(seen) }
 }

@@ -15,12 +15,12 @@ pub view Closing() {
     <div class="row">
       <button
         class="primary"
-        on.click={game.open(game.progress.next_unsolved(@level, game.ticket.number))}
+        on.click={game.open(game.saved.progress.next_unsolved(@level, game.ticket.number))}
       >
         "Next fair"
       </button>
       if Level.all.get(Int(@level) + 1) is some(harder) {
-        <button on.click={game.open(game.progress.next_unsolved(harder, 0))}>
+        <button on.click={game.open(game.saved.progress.next_unsolved(harder, 0))}>
           "Try {harder.title}"
         </button>
       }

@@ -37,7 +37,7 @@ pub view FairPicker(on.close) {
     </header>
     <div class="levels">
       for level in Level.all {
-        <LevelButton level={level} on.choose={choose(game.progress.next_unsolved(level, 0))}/>
+        <LevelButton level={level} on.choose={choose(game.saved.progress.next_unsolved(level, 0))}/>
       }
     </div>
     <form on.submit={if @number is some(number) { choose(Ticket { ..game.ticket, number }) }}>
@@ -51,7 +51,7 @@ pub view FairPicker(on.close) {
 }
 
 view LevelButton(level: Level, on.choose) {
-  live solved = game.progress.solved_count(level)
+  live solved = game.saved.progress.solved_count(level)
 
   <button
     class="plain level level-{level.name}"

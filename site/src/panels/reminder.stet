@@ -2,14 +2,15 @@
 // say about the shown entry.
 import ../game
 import ../replay
+import ../sheet
 import ../wording
 import ./sum_text { SumText }
 
 pub view Reminder() {
   live verdict = game.verdicts[replay.shown_entry]
-  live lines = game.sheet.filter(line => line.entry == replay.shown_entry)
+  live lines = sheet.lines.filter(line => line.entry == replay.shown_entry)
 
-  if game.is_solved or (game.is_sheet_folded and @verdict is not :clashes(_, _)) { return }
+  if game.is_solved or (sheet.is_folded and @verdict is not :clashes(_, _)) { return }
 
   <aside class="reminder" aria-label="The shown entry">
     <strong>{wording.time_of(replay.shown_entry)}</strong>

@@ -3,6 +3,7 @@ import icons { Icon }
 import ../game
 import ../replay
 import ../rules/sums { Line }
+import ../sheet
 import ../wording
 import ./sum_text { SumText }
 
@@ -15,24 +16,24 @@ pub view SumSheet() {
       <h2 id="sums-title">
         <button
           class="plain fold"
-          aria-expanded={not game.is_sheet_folded}
-          on.click={game.toggle_sheet()}
+          aria-expanded={not sheet.is_folded}
+          on.click={sheet.toggle_fold()}
         >
-          <Icon name={if game.is_sheet_folded { icons.chevron_right } else { icons.chevron_down }}/>
+          <Icon name={if sheet.is_folded { icons.chevron_right } else { icons.chevron_down }}/>
           "The sums"
         </button>
       </h2>
-      if not game.is_sheet_folded { <StallPicker/> }
+      if not sheet.is_folded { <StallPicker/> }
     </header>
-    if not game.is_sheet_folded { <Rows/> }
+    if not sheet.is_folded { <Rows/> }
   </section>
 }
 
 view StallPicker() {
   <select
     aria-label="Show the sums of"
-    value={game.narrowed_to.map(stall => "{stall}") else ""}
-    on.change={game.narrow_sheet(value.to_int())}
+    value={sheet.narrowed_to.map(stall => "{stall}") else ""}
+    on.change={sheet.narrow(value.to_int())}
   >
     <option value="">"All stalls"</option>
     for stall, trade in game.trades key stall { <option value="{stall}">{trade.title}</option> }
@@ -40,19 +41,19 @@ view StallPicker() {
 }
 
 view Rows() {
-  live lines = if game.narrowed_to is some(stall) {
-    game.sheet.filter(line => line.sum.counts(stall))
+  live lines = if sheet.narrowed_to is some(stall) {
+    sheet.lines.filter(line => line.sum.counts(stall))
   } else {
-    game.sheet
+    sheet.lines
   }
 
   <ol aria-label="Sums">
     for line in @lines key (line.entry, line.sum.fuses[0]) { <Row line={line}/> }
   </ol>
   <p class="muted" role="status">
-    if game.sheet.is_empty() {
+    if sheet.lines.is_empty() {
       {wording.why_no_sums(game.verdicts)}
-    } else if @lines.is_empty() and game.narrowed_to is some(stall) {
+    } else if @lines.is_empty() and sheet.narrowed_to is some(stall) {
       "{game.trades[stall].title} isn’t in any of the sums that are left. Choose All stalls to see them."
     }
   </p>

@@ -6,6 +6,7 @@ import ../marking { Tool }
 import ../rules/numbers { below }
 import ../starting_over
 import ../switches
+import ../writing
 
 pub view Toolbar() {
   // It takes the focus when that has nowhere else to go. Its buttons say `aria-disabled`, since one
@@ -38,8 +39,8 @@ view SolvingTools() {
     class="icon ghost"
     aria-label="Undo"
     data-tip="Undo"
-    aria-disabled={not game.history.can_undo()}
-    on.click={game.step_back()}
+    aria-disabled={not writing.history.can_undo()}
+    on.click={writing.step_back()}
   >
     <Icon name={icons.undo_2}/>
   </button>
@@ -47,8 +48,8 @@ view SolvingTools() {
     class="icon ghost"
     aria-label="Redo"
     data-tip="Redo"
-    aria-disabled={not game.history.can_redo()}
-    on.click={game.step_forward()}
+    aria-disabled={not writing.history.can_redo()}
+    on.click={writing.step_forward()}
   >
     <Icon name={icons.redo_2}/>
   </button>
