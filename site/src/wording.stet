@@ -5,7 +5,7 @@ import ./rules/diary { Entry }
 import ./rules/grid { Grid }
 import ./rules/hints { Hint }
 import ./rules/numbers { below }
-import ./rules/solver { Choice }
+import ./rules/options { Choice }
 import ./rules/sums { Line, Sum }
 import ./rules/terms { Term }
 import ./rules/verdict { Verdict }

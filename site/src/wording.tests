@@ -1,9 +1,10 @@
-import ./rules/clash { Options, find_clash }
+import ./rules/clash { find_clash }
 import ./rules/helpers { Small, any_grid, any_running, any_wiring, forked_grid, legible }
 import ./rules/levels { Level, Number, Ticket }
 import ./rules/model
 import ./rules/notebook { Notebook }
 import ./rules/numbers { below, subsets_below }
+import ./rules/options { Options }
 import ./rules/setter { set_puzzle }
 import ./rules/terms { terms_of }
 

@@ -1,37 +1,9 @@
-// The reasoning that a player can do with one diary entry. It adds up the least and the most that
-// each fuse could have carried, and compares those totals with what the fuse did.
+// The reasoning that a player can do with one diary entry. It compares each stall's cords with its
+// light, and each fuse's totals with what that fuse did.
 import ./diary { Entry, Outcome }
-import ./grid { Amps, Grid, Plug, settles_one_way }
-import ./numbers { is_rising }
-
-// What hasn't been ruled out for one stall. A list of these, one for each stall, is called notes.
-pub data Options { cords: List<Int>, loads: List<Amps> }
-
-// Whether the notes leave this wiring open.
-pub spec fn allows(notes: [Options], wiring: [Plug]) -> Bool {
-  notes.size == wiring.size and every stall, plug in wiring {
-    notes[stall].cords.has(plug.cord) and notes[stall].loads.has(plug.load)
-  }
-}
-
-// Whether every stall still has a cord and a load.
-pub spec fn has_answers(notes: [Options]) -> Bool {
-  every options in notes { options.cords.size > 0 and options.loads.size > 0 }
-}
-
-// Whether no cord or load is listed twice, so that a list of one means that it's settled.
-pub spec fn has_no_repeats(notes: [Options]) -> Bool {
-  every options in notes { is_rising(options.cords) and is_rising(options.loads) }
-}
-
-pub spec fn Options.is_within(self, wider: Options) -> Bool {
-  @cords.all(cord => wider.cords.has(cord)) and @loads.all(load => wider.loads.has(load))
-}
-
-// Whether these notes have ruled out all that the wider ones have.
-pub spec fn are_within(notes: [Options], wider: [Options]) -> Bool {
-  notes.size == wider.size and every stall, options in notes { options.is_within(wider[stall]) }
-}
+import ./grid { Grid, Plug, settles_one_way }
+import ./options { Options, allows, are_filled_in, are_within, has_answers }
+import ./totals { least_on, most_on, totals_are_bounds, totals_are_exact, totals_widen }
 
 // Why some notes can't be squared with an entry.
 pub type Clash =
@@ -96,115 +68,6 @@ pub proof fn a_true_reason_refutes(clash: Clash, grid: Grid, entry: Entry, wirin
   claim not entry.fits(grid, wiring)
 }
 
-// Whether a stall draws through `fuse` from all of its cords.
-pub fn Options.must_reach(self, grid: Grid, fuse: Int, blown: [Int]) -> Bool {
-  @cords.all(cord => grid.reaches(cord, fuse, blown))
-}
-
-// Whether it does from any of them.
-pub fn Options.may_reach(self, grid: Grid, fuse: Int, blown: [Int]) -> Bool {
-  @cords.any(cord => grid.reaches(cord, fuse, blown))
-}
-
-// What a stall is sure to add to the load on `fuse`.
-pub fn Options.least_share(self, grid: Grid, fuse: Int, blown: [Int]) -> Amps {
-  if @must_reach(grid, fuse, blown) { @loads.min() else 0 } else { 0 }
-}
-
-// The most that it could add.
-pub fn Options.most_share(self, grid: Grid, fuse: Int, blown: [Int]) -> Amps {
-  if @may_reach(grid, fuse, blown) { @loads.max() else 0 } else { 0 }
-}
-
-pub fn least_on(grid: Grid, fuse: Int, notes: [Options], running: [Int], blown: [Int]) -> Int {
-  require every stall in running { 0 <= stall < notes.size }
-
-  running.sum(stall => notes[stall].least_share(grid, fuse, blown))
-}
-
-pub fn most_on(grid: Grid, fuse: Int, notes: [Options], running: [Int], blown: [Int]) -> Int {
-  require every stall in running { 0 <= stall < notes.size }
-
-  running.sum(stall => notes[stall].most_share(grid, fuse, blown))
-}
-
-// Whichever wiring is the true one, its load on a fuse is between the two totals.
-pub proof fn totals_are_bounds(
-  grid: Grid,
-  fuse: Int,
-  notes: [Options],
-  wiring: [Plug],
-  running: [Int],
-  blown: [Int],
-) {
-  require every stall in running { 0 <= stall < notes.size }
-  require allows(notes, wiring)
-  claim least_on(grid, fuse, notes, running, blown) <= grid.load_on(fuse, wiring, running, blown)
-  claim grid.load_on(fuse, wiring, running, blown) <= most_on(grid, fuse, notes, running, blown)
-
-  // Each bound holds stall by stall, and so it holds of the sums.
-  sum_le(
-    running,
-    stall => notes[stall].least_share(grid, fuse, blown),
-    stall => grid.share(wiring[stall], fuse, blown),
-  )
-  sum_le(
-    running,
-    stall => grid.share(wiring[stall], fuse, blown),
-    stall => notes[stall].most_share(grid, fuse, blown),
-  )
-}
-
-// Neither total could be any closer, since some wiring that the notes allow comes to each.
-pub proof fn totals_are_reached(
-  grid: Grid,
-  fuse: Int,
-  notes: [Options],
-  running: [Int],
-  blown: [Int],
-) {
-  require has_answers(notes) and every stall in running { 0 <= stall < notes.size }
-  claim any wiring: List<Plug> {
-    allows(notes, wiring)
-      and grid.load_on(fuse, wiring, running, blown) == least_on(grid, fuse, notes, running, blown)
-  }
-
-  claim any wiring: List<Plug> {
-    allows(notes, wiring)
-      and grid.load_on(fuse, wiring, running, blown) == most_on(grid, fuse, notes, running, blown)
-  }
-
-  light = notes.map(options => lightest_plug(options, grid, fuse, blown))
-  prove allows(notes, light)
-  prove grid.load_on(fuse, light, running, blown) == least_on(grid, fuse, notes, running, blown)
-  heavy = notes.map(options => heaviest_plug(options, grid, fuse, blown))
-  prove allows(notes, heavy)
-  prove grid.load_on(fuse, heavy, running, blown) == most_on(grid, fuse, notes, running, blown)
-}
-
-// A stall's part in the wiring that loads `fuse` least. Only the proof above uses it, or the next.
-fn lightest_plug(options: Options, grid: Grid, fuse: Int, blown: [Int]) -> Plug {
-  claim if options.cords.size > 0 and options.loads.size > 0 {
-    options.cords.has(result.cord)
-      and options.loads.has(result.load)
-      and grid.share(result, fuse, blown) == options.least_share(grid, fuse, blown)
-  }
-
-  away = options.cords.first_where(cord => not grid.reaches(cord, fuse, blown))
-  Plug { cord: away else options.cords.first() else 0, load: options.loads.min() else 0 }
-}
-
-fn heaviest_plug(options: Options, grid: Grid, fuse: Int, blown: [Int]) -> Plug {
-  claim if options.cords.size > 0 and options.loads.size > 0 {
-    options.cords.has(result.cord)
-      and options.loads.has(result.load)
-      and grid.share(result, fuse, blown) == options.most_share(grid, fuse, blown)
-  }
-
-  through = options.cords.first_where(cord => grid.reaches(cord, fuse, blown))
-  Plug { cord: through else options.cords.first() else 0, load: options.loads.max() else 0 }
-}
-
 // Whether each light and each fuse, taken by itself, could have done what the entry says.
 pub spec fn is_plausible(grid: Grid, notes: [Options], entry: Entry) -> Bool {
   entry.is_about(notes.size) and match entry.report {
@@ -250,31 +113,6 @@ pub proof fn wider_is_plausible(grid: Grid, notes: [Options], wider: [Options], 
   }
 }
 
-pub proof fn totals_widen(
-  grid: Grid,
-  fuse: Int,
-  notes: [Options],
-  wider: [Options],
-  running: [Int],
-  blown: [Int],
-) {
-  require every stall in running { 0 <= stall < notes.size }
-  require has_answers(notes) and are_within(notes, wider)
-  claim least_on(grid, fuse, wider, running, blown) <= least_on(grid, fuse, notes, running, blown)
-  claim most_on(grid, fuse, notes, running, blown) <= most_on(grid, fuse, wider, running, blown)
-
-  sum_le(
-    running,
-    stall => wider[stall].least_share(grid, fuse, blown),
-    stall => notes[stall].least_share(grid, fuse, blown),
-  )
-  sum_le(
-    running,
-    stall => notes[stall].most_share(grid, fuse, blown),
-    stall => wider[stall].most_share(grid, fuse, blown),
-  )
-}
-
 // Returns a reason why no wiring that the notes allow can fit the entry, if it can see one.
 pub fn find_clash(grid: Grid, notes: [Options], entry: Entry) -> Clash? {
   require entry.is_about(notes.size)
@@ -295,13 +133,6 @@ pub fn find_clash(grid: Grid, notes: [Options], entry: Entry) -> Clash? {
       clash_of_totals(grid, notes, entry.running, outcome.blown)
     }
     :smudged => if could_blow(grid, notes, entry.running) { none } else { :nothing_blows }
-  }
-}
-
-// Whether the notes leave just one cord and one load for each of these stalls.
-pub spec fn are_filled_in(notes: [Options], stalls: [Int]) -> Bool {
-  every stall in stalls {
-    0 <= stall < notes.size and notes[stall].cords.size == 1 and notes[stall].loads.size == 1
   }
 }
 
@@ -338,19 +169,6 @@ pub proof fn no_clash_is_a_fit(
   } else {
     diary.a_blown_fuse_shows(grid, wiring, running)
   }
-}
-
-proof fn totals_are_exact(
-  grid: Grid,
-  fuse: Int,
-  notes: [Options],
-  wiring: [Plug],
-  running: [Int],
-  blown: [Int],
-) {
-  require allows(notes, wiring) and are_filled_in(notes, running)
-  claim least_on(grid, fuse, notes, running, blown) == grid.load_on(fuse, wiring, running, blown)
-  claim most_on(grid, fuse, notes, running, blown) == grid.load_on(fuse, wiring, running, blown)
 }
 
 fn clash_of_lights(grid: Grid, notes: [Options], running: [Int], outcome: Outcome) -> Clash? {

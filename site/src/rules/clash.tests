@@ -1,3 +1,4 @@
+import ./grid { Amps }
 import ./helpers { Small, any_grid, any_running, any_wiring, forked_grid, legible }
 
 fn clash_with(entry: Entry, options: [(List<Int>, List<Amps>)]) -> Clash? {

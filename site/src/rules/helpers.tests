@@ -1,11 +1,10 @@
 // What the tests of the rules share.
-import ./clash { Options }
 import ./diary { Entry, Outcome, outcome_of }
 import ./grid { Amps, Cord, Grid, Plug }
 import ./notebook { Mark, Notebook }
 import ./numbers { below }
+import ./options { Choice, Options }
 import ./puzzle { Fair, Puzzle }
-import ./solver { Choice }
 
 // socket ─ 0 (9 A) ┬ 1 (6 A) ─ 3 (4 A)
 //                  └ 2 (5 A)

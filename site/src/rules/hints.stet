@@ -1,10 +1,12 @@
 // Finds the next thing that a stuck player could work out.
-import ./clash { Clash, Options, allows, are_within, has_answers, has_no_repeats, is_closest }
+import ./clash { Clash, is_closest }
 import ./grid { Plug }
 import ./notebook { Mark, Notebook, are_rivals }
+import ./options { Choice, Options, allows, are_within, has_answers, has_no_repeats, is_true_of }
 import ./puzzle { Puzzle }
-import ./solver { Choice, clash_if, is_dead_end, is_true_of, supposing, survives, tells_nothing }
+import ./solver { clash_if, is_dead_end, supposing, survives, tells_nothing }
 import ./terms { Term, add_up_to, describe, terms_of }
+import ./totals { totals_are_reached, totals_widen }
 import ./verdict { is_solved }
 
 // Some of a stall's options, all of which clash with one entry in the same way.
@@ -312,8 +314,8 @@ proof fn closest_for_all(puzzle: Puzzle, notes: [Options], supposed: [Options], 
   }
 
   if step.clash is :too_much(fuse, _) | :too_little(fuse, _) {
-    clash.totals_widen(grid, fuse, one, supposed, running, blown)
-    clash.totals_are_reached(grid, fuse, supposed, running, blown)
+    totals_widen(grid, fuse, one, supposed, running, blown)
+    totals_are_reached(grid, fuse, supposed, running, blown)
   }
 }
 

@@ -1,7 +1,7 @@
 // Crossing out the cords that one entry's lights rule out. Only the proofs here see the answer.
-import ./clash { allows }
 import ./diary { Entry }
 import ./notebook { Mark, Notebook, are_rivals }
+import ./options { allows }
 import ./places { suits_light }
 import ./puzzle { Fair, Puzzle }
 

@@ -1,7 +1,7 @@
 // A slow model of an entry's sums, written from their description. It calls none of the rules.
-import ./clash { Options }
 import ./diary { Entry, Outcome }
 import ./grid { Grid }
+import ./options { Options }
 
 pub data Sum {
   fuses: List<Int>,

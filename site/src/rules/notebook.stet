@@ -1,9 +1,8 @@
 // What the player has written down.
 import json { Json }
-import ./clash { Options, has_no_repeats }
 import ./grid { Amps }
+import ./options { Choice, Options, has_no_repeats }
 import ./puzzle { Fair }
-import ./solver { Choice }
 
 pub data Mark { stall: Int, choice: Choice }
 pub Mark is Json

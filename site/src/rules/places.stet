@@ -1,8 +1,8 @@
 // Where an entry's lights put its stalls. A stall's places are those of its open cords that agree
 // with its light.
-import ./clash { Options, allows, has_answers }
 import ./diary { Entry }
 import ./grid { Grid, Plug }
+import ./options { Options, allows, has_answers }
 
 // A light says nothing about the cord of a stall that was off, or whose entry is smudged.
 pub fn suits_light(grid: Grid, entry: Entry, stall: Int, cord: Int) -> Bool {

@@ -1,9 +1,9 @@
 // A puzzle, which can't be made unless its diary determines every cord and every load.
-import ./clash { Options, allows, are_within }
 import ./diary { Entry }
 import ./grid { Amps, Grid, Plug }
 import ./numbers { below, is_rising }
-import ./solver { Choice, is_dead_end }
+import ./options { Choice, Options, allows, are_within, only_wiring }
+import ./solver { is_dead_end }
 
 // What the player is told, apart from the diary. Each stall draws from 1 A to `max_load`.
 pub data Fair { grid: Grid, stall_count: Size, max_load: Amps }
@@ -94,7 +94,7 @@ pub fn Puzzle.of(fair: Fair, diary: [Entry]) -> Puzzle? {
   if not diary.all(entry => entry.is_about(fair.stall_count)) { return none }
   var notes = fair.blank_notes()
   solver.deduce(fair.grid, edit notes, diary)
-  answer = try solver.only_wiring(notes)
+  answer = try only_wiring(notes)
   if not diary.all(entry => entry.fits(fair.grid, answer)) { return none }
   Puzzle { fair, diary, answer }
 }

@@ -5,6 +5,7 @@ import ./diary { Entry, margin, outcome_of }
 import ./grid { Amps, Cord, Grid, Plug }
 import ./levels { Level, Ticket }
 import ./numbers { below, subsets_below }
+import ./options { only_wiring }
 import ./puzzle { Fair, Puzzle }
 import ./solver
 
@@ -89,7 +90,7 @@ fn groups_of_stalls(stall_count: Size) -> List<List<Int>> {
 // Keeps adding the first candidate that tells the solver something, until it knows everything.
 fn add_until_determined(fair: Fair, candidates: [Entry]) -> List<Entry> {
   var entries = List<Entry>(), notes = fair.blank_notes()
-  while solver.only_wiring(notes) is none {
+  while only_wiring(notes) is none {
     entry = candidates.first_where(entry => solver.narrow(fair.grid, edit notes, entry)) else break
     entries.push(entry)
     solver.deduce(fair.grid, edit notes, entries)

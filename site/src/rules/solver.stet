@@ -1,15 +1,9 @@
 // Solves a puzzle as a player would. It takes one entry at a time, supposes each option in turn,
 // and crosses out those that clash. It never guesses.
-import json { Json }
-import ./clash {
-  Clash, Options, allows, are_within, find_clash, has_answers, is_closest, is_plausible,
-}
+import ./clash { Clash, find_clash, is_closest, is_plausible }
 import ./diary { Entry }
-import ./grid { Amps, Grid, Plug }
-
-// One thing that might be true of a stall.
-pub type Choice = cord(Int) | load(Amps)
-pub Choice is Json
+import ./grid { Grid, Plug }
+import ./options { Choice, Options, allows, are_within, has_answers, is_true_of }
 
 // The notes as they'd be if `choice` were picked for the stall.
 pub spec fn supposing(notes: [Options], stall: Int, choice: Choice) -> [Options] {
@@ -91,13 +85,6 @@ pub fn clash_if(grid: Grid, notes: [Options], entry: Entry, stall: Int, choice: 
   }
 
   find_clash(grid, supposed, entry)
-}
-
-pub fn is_true_of(choice: Choice, plug: Plug) -> Bool {
-  match choice {
-    :cord(cord) => plug.cord == cord
-    :load(load) => plug.load == load
-  }
 }
 
 // Returns those of a stall's options that the entry doesn't rule out.
@@ -196,25 +183,4 @@ pub fn deduce(grid: Grid, edit notes: List<Options>, diary: [Entry]) {
       if narrow(grid, edit notes, entry) { has_changed = true }
     }
   }
-}
-
-// Returns the plug that the options come down to, if there's just one.
-pub fn only_plug(options: Options) -> Plug? {
-  ([cord], [load]) = (options.cords[..], options.loads[..]) else return none
-  Plug { cord, load }
-}
-
-// Returns the wiring that the notes come down to, if there's just one.
-pub fn only_wiring(notes: [Options]) -> List<Plug>? {
-  claim (result is none) == notes.any(options => only_plug(options) is none)
-  claim if result is some(only) {
-    allows(notes, only) and every wiring: List<Plug> {
-      if allows(notes, wiring) { wiring == only }
-    }
-  }
-
-  var wiring = List<Plug>()
-  for options in notes { wiring.push(try only_plug(options)) }
-
-  wiring
 }

@@ -1,10 +1,12 @@
 // The diary written out as sums. Nothing here is given the puzzle, so nothing can use its answer.
-import ./clash { Options, allows, has_answers, is_plausible, least_on, most_on }
+import ./clash { is_plausible }
 import ./diary { Entry }
 import ./grid { Grid, Plug }
 import ./numbers { below }
+import ./options { Options, allows, has_answers }
 import ./places { have_places, on_places }
 import ./terms { Term }
+import ./totals { least_on, most_on, totals_are_bounds }
 
 pub type Limit = at_most(Int) | at_least(Int)
 
@@ -244,7 +246,7 @@ proof fn overloaded_from_the_start(
   claim grid.load_on(fuse, wiring, running, []) > grid.cords[fuse].rating
   claim most_on(grid, fuse, notes, running, []) > grid.cords[fuse].rating
 
-  clash.totals_are_bounds(grid, fuse, notes, wiring, running, [])
+  totals_are_bounds(grid, fuse, notes, wiring, running, [])
 }
 
 fn terms_for(notes: [Options], stalls: [Int]) -> List<Term> {

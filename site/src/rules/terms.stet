@@ -1,7 +1,8 @@
 // Breaks the total in a reason down by stall.
-import ./clash { Clash, Options, allows, is_closest }
+import ./clash { Clash, is_closest }
 import ./diary { Entry }
 import ./grid { Amps, Grid, Plug }
+import ./options { Options, allows }
 
 // A stall in a total, with the least and the most that it could add.
 pub data Term { stall: Int, least: Amps, most: Amps }

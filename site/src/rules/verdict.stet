@@ -1,14 +1,13 @@
 // How the player's notes stand against the diary.
-import ./clash {
-  Clash, Options, allows, are_filled_in, find_clash, has_answers, is_plausible, least_on, most_on,
-}
+import ./clash { Clash, find_clash, is_plausible }
 import ./diary { Entry }
 import ./grid { Grid, Plug }
+import ./options { Options, allows, are_filled_in, has_answers, only_plug, only_wiring }
 import ./places { have_places, on_places, suits_lights }
 import ./puzzle { Puzzle }
-import ./solver { only_plug, only_wiring }
 import ./sums { sums_of }
 import ./terms { Term, add_up_to, describe, terms_of }
+import ./totals { least_on, most_on, totals_are_bounds, totals_are_reached }
 
 // An entry is undecided until it clashes, or all of its stalls are filled in.
 pub type Verdict = undecided | fits | clashes(Clash, List<Term>)
@@ -115,7 +114,7 @@ pub fn read_meter(grid: Grid, notes: [Options], entry: Entry, fuse: Int) -> Read
       result.least <= grid.load_on(fuse, wiring, entry.running, entry.known_blown()) <= result.most
     }
   } by {
-    clash.totals_are_bounds(
+    totals_are_bounds(
       grid,
       fuse,
       by_the_lights(grid, notes, entry),
@@ -130,7 +129,7 @@ pub fn read_meter(grid: Grid, notes: [Options], entry: Entry, fuse: Int) -> Read
     is_possible(result.least, grid, notes, entry, fuse)
       and is_possible(result.most, grid, notes, entry, fuse)
   } by {
-    clash.totals_are_reached(
+    totals_are_reached(
       grid,
       fuse,
       by_the_lights(grid, notes, entry),

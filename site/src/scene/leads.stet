@@ -1,5 +1,5 @@
 // The leads from a stall to the cords, as the player's notes have them.
-import ../rules/clash { Options }
+import ../rules/options { Options }
 import ../wording
 import ./layout { Layout, Point }
 
