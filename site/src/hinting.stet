@@ -1,7 +1,7 @@
 // The hint that's showing. It begins as a nudge, and is only spelled out if the player asks again.
 import ./game
 import ./replay
-import ./rules/hints { Hint, find_hint, followed }
+import ./rules/hints { Hint, find_hint, with_hint }
 import ./rules/notebook { Mark }
 import ./writing
 
@@ -24,7 +24,7 @@ task drop_stale_hint {
 }
 
 pub fn follow() {
-  if @hint is some(hint) { writing.write(followed(game.book, hint)) }
+  if @hint is some(hint) { writing.write(with_hint(game.book, hint)) }
 }
 
 pub live stall: Int? = match @hint {

@@ -39,7 +39,8 @@ pub live against_lights =
 
 pub fn follow_lights() {
   count = @against_lights.size
-  changed = lights.followed(game.puzzle.fair, game.book, game.puzzle.diary[replay.shown_entry])
+  changed =
+    lights.with_crossings(game.puzzle.fair, game.book, game.puzzle.diary[replay.shown_entry])
   if writing.write(changed) {
     toasts.show(wording.crossed_by_lights(replay.shown_entry, count))
   }

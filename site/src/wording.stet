@@ -6,8 +6,8 @@ import ./rules/grid { Grid }
 import ./rules/hints { Hint }
 import ./rules/numbers { below }
 import ./rules/options { Choice }
+import ./rules/shares { Share }
 import ./rules/sums { Line, Sum }
-import ./rules/terms { Term }
 import ./rules/verdict { Verdict }
 
 // Joins names as in "A, B and C".
@@ -72,20 +72,20 @@ pub fn story(entry: Entry, trades: [Trade]) -> Text {
 }
 
 // Why an entry has a cross.
-pub fn objection(clash: Clash, terms: [Term], grid: Grid, trades: [Trade]) -> Text {
+pub fn objection(clash: Clash, shares: [Share], grid: Grid, trades: [Trade]) -> Text {
   premise = if clash.is_total() {
     "By your notes, and going by the lights"
   } else {
     "By your notes"
   }
 
-  "{premise}, {consequence(clash, terms, grid, trades)}"
+  "{premise}, {consequence(clash, shares, grid, trades)}"
 }
 
 // What would follow from some notes, and how the diary says otherwise. It ends a sentence that
 // begins with "By your notes," or "If Magic drew 3 A, then". It says where a stall would be, and
 // not what its light would do, since the notes may blow other fuses than the entry's.
-pub fn consequence(clash: Clash, terms: [Term], grid: Grid, trades: [Trade]) -> Text {
+pub fn consequence(clash: Clash, shares: [Share], grid: Grid, trades: [Trade]) -> Text {
   match clash {
     :stayed_lit(stall, behind) => {
       "{trades[stall].title} would be behind {either_fuse(behind)}, which blew, but it stayed lit."
@@ -95,11 +95,11 @@ pub fn consequence(clash: Clash, terms: [Term], grid: Grid, trades: [Trade]) -> 
       "{trades[stall].title} wouldn’t be behind {either_fuse(blown)}, the only {noun} that blew, but it went dark."
     }
     :too_much(fuse, least) => {
-      parts = terms.map(term => part_of(term, term.least, "at least", trades))
+      parts = shares.map(share => part_of(share, share.least, "at least", trades))
       "{cord_name(fuse)} would have carried at least {least} A ({list_of(parts)}), but its {grid.cords[fuse].rating} A fuse held."
     }
     :too_little(fuse, most) => {
-      parts = terms.map(term => part_of(term, term.most, "at most", trades))
+      parts = shares.map(share => part_of(share, share.most, "at most", trades))
       total = if parts.is_empty() {
         "0 A (no stall)"
       } else {
@@ -113,9 +113,9 @@ pub fn consequence(clash: Clash, terms: [Term], grid: Grid, trades: [Trade]) -> 
 }
 
 // One stall's part of a total, as in "Ramen’s 4 at most". An exact one needs no `bound`.
-fn part_of(term: Term, load: Int, bound: Str, trades: [Trade]) -> Text {
-  part = "{trades[term.stall].title}’s {load}"
-  if term.least == term.most { part } else { "{part} {bound}" }
+fn part_of(share: Share, load: Int, bound: Str, trades: [Trade]) -> Text {
+  part = "{trades[share.stall].title}’s {load}"
+  if share.least == share.most { part } else { "{part} {bound}" }
 }
 
 // The fuse that a sum is about, or those that it could be about.
@@ -181,7 +181,7 @@ pub fn explanation(hint: Hint, grid: Grid, trades: [Trade]) -> Text {
     :mistake(truth) => "You’ve ruled out {trades[truth.stall].title}’s true {topic(truth.choice)}."
     :step(step) => {
       supposed = supposition(trades[step.stall], step.ruled_out)
-      "If {supposed}, then at {time_of(step.entry)} {consequence(step.clash, step.terms, grid, trades)}"
+      "If {supposed}, then at {time_of(step.entry)} {consequence(step.clash, step.shares, grid, trades)}"
     }
   }
 }

@@ -6,7 +6,7 @@ import ./rules/notebook { Notebook }
 import ./rules/numbers { below, subsets_below }
 import ./rules/options { Options }
 import ./rules/setter { set_puzzle }
-import ./rules/terms { terms_of }
+import ./rules/shares { shares_of }
 
 const trades: List<Trade> = [:arcade, :burger, :coffee, :gelato]
 
@@ -47,10 +47,10 @@ test "each kind of clash is explained with its own numbers" {
 }
 
 test "a total names its stalls, and says which of their amps are only bounds" {
-  terms = [Term { stall: 1, least: 5, most: 5 }, Term { stall: 3, least: 3, most: 4 }]
-  expect consequence(:too_much(1, 8), terms, forked_grid(), trades)
+  shares = [Share { stall: 1, least: 5, most: 5 }, Share { stall: 3, least: 3, most: 4 }]
+  expect consequence(:too_much(1, 8), shares, forked_grid(), trades)
     == "Red would have carried at least 8 A (Burger’s 5 and Gelato’s 3 at least), but its 6 A fuse held."
-  expect consequence(:too_little(2, 4), terms[1..], forked_grid(), trades)
+  expect consequence(:too_little(2, 4), shares[1..], forked_grid(), trades)
     == "Blue would have carried at most 4 A (Gelato’s 4 at most), too little to blow its 5 A fuse."
 }
 
@@ -130,8 +130,8 @@ test "what a reason says is true, whichever cords are open" (
     for cords in subsets_below(grid.cords.size).filter(cords => not cords.is_empty()) {
       notes[stall].cords = cords
       found = find_clash(grid, notes, entry) else continue
-      terms = terms_of(found, grid, notes, entry)
-      expect_true(consequence(found, terms, grid, Trade.all), grid, Trade.all, entry, notes)
+      shares = shares_of(found, grid, notes, entry)
+      expect_true(consequence(found, shares, grid, Trade.all), grid, Trade.all, entry, notes)
     }
   }
 }

@@ -43,9 +43,9 @@ view Remark() {
     match game.verdicts[replay.shown_entry] {
       :undecided => {}
       :fits => <span class="fits">"Your notes fit this entry. "</span>
-      :clashes(clash, terms) => {
+      :clashes(clash, shares) => {
         <span class="clashes">
-          "{wording.objection(clash, terms, game.puzzle.fair.grid, game.trades)} "
+          "{wording.objection(clash, shares, game.puzzle.fair.grid, game.trades)} "
         </span>
       }
     }

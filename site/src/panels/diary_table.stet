@@ -9,19 +9,19 @@ import ../rules/diary { Entry, Light }
 import ../rules/verdict { Verdict }
 import ../wording
 
-// The fields that the table can sort by. `time` is the entry's position in the diary.
-data Line { time: Int, outcome: Text }
-Line is fields.Fields
+// An entry, as the fields that the table can sort by. `time` is the entry's position in the diary.
+data Listing { time: Int, outcome: Text }
+Listing is fields.Fields
 
 pub view Diary() {
-  live lines = List.filled_by(game.puzzle.diary.size, time => {
-    Line { time, outcome: wording.headline(game.puzzle.diary[time]) }
+  live listings = List.filled_by(game.puzzle.diary.size, time => {
+    Listing { time, outcome: wording.headline(game.puzzle.diary[time]) }
   })
 
   live columns = [data_table.column("time", "Time")]
     + game.trades.map(trade => stall_column(trade))
     + [data_table.column("outcome", "Fuses")]
-  live table = data_table.table(@lines, line => "{line.time}", @columns)
+  live table = data_table.table(@listings, listing => "{listing.time}", @columns)
 
   <section class="diary light" aria-labelledby="diary-title">
     <h2 id="diary-title">"The warden’s diary"</h2>
@@ -58,21 +58,21 @@ fn stall_column(trade: Trade) -> data_table.Column {
   data_table.column(trade.name, trade.title, sortable: false, cell_class: "stall", has_data: false)
 }
 
-view Cell(line: Line, field: Text) {
-  entry = game.puzzle.diary.get(line.time) else return
+view Cell(listing: Listing, field: Text) {
+  entry = game.puzzle.diary.get(listing.time) else return
 
   if field == "time" {
     <button
       class="plain time"
-      aria-pressed={replay.is_showing(line.time)}
-      on.click={replay.show_entry(line.time)}
+      aria-pressed={replay.is_showing(listing.time)}
+      on.click={replay.show_entry(listing.time)}
     >
-      {wording.time_of(line.time)}
+      {wording.time_of(listing.time)}
     </button>
   } else if field == "outcome" {
     <div class="outcome">
       <Headline entry={entry}/>
-      <Tick verdict={game.verdicts[line.time]}/>
+      <Tick verdict={game.verdicts[listing.time]}/>
     </div>
   } else if game.trades.find_where(trade => trade.name == field) is some(stall) {
     <Lamp trade={game.trades[stall]} light={entry.light_of(stall)}/>

@@ -15,8 +15,10 @@ pub view Reminder() {
   <aside class="reminder" aria-label="The shown entry">
     <strong>{wording.time_of(replay.shown_entry)}</strong>
     <div>
-      if @verdict is :clashes(clash, terms) {
-        <p class="clashes">{wording.objection(clash, terms, game.puzzle.fair.grid, game.trades)}</p>
+      if @verdict is :clashes(clash, shares) {
+        <p class="clashes">
+          {wording.objection(clash, shares, game.puzzle.fair.grid, game.trades)}
+        </p>
       } else if @lines.is_empty() {
         <p class="muted">"This entry has no sums left."</p>
       } else {

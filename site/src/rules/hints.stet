@@ -4,8 +4,8 @@ import ./grid { Plug }
 import ./notebook { Mark, Notebook, are_rivals }
 import ./options { Choice, Options, allows, are_within, has_answers, has_no_repeats, is_true_of }
 import ./puzzle { Puzzle }
+import ./shares { Share, add_up_to, are_true_shares, shares_of }
 import ./solver { clash_if, is_dead_end, supposing, survives, tells_nothing }
-import ./terms { Term, add_up_to, describe, terms_of }
 import ./totals { totals_are_reached, totals_widen }
 import ./verdict { is_solved }
 
@@ -15,7 +15,7 @@ pub data Step {
   stall: Int,
   ruled_out: List<Choice>,
   clash: Clash,
-  terms: List<Term> = [],
+  shares: List<Share> = [],
 }
 
 // A mistake holds the truth that the notes have ruled out.
@@ -37,7 +37,7 @@ pub fn find_hint(puzzle: Puzzle, notes: [Options]) -> Hint? {
   claim if result is some(:step(step)) { is_news(puzzle, notes, step) }
   claim if result is some(:step(step)) { is_sound(puzzle, step) }
   claim if result is some(:step(step)) { has_true_reason(puzzle, notes, step) }
-  claim if result is some(:step(step)) { has_true_terms(puzzle, notes, step) }
+  claim if result is some(:step(step)) { has_true_shares(puzzle, notes, step) }
 
   for stall, plug in puzzle.answer {
     if not notes[stall].cords.has(plug.cord) {
@@ -54,7 +54,7 @@ pub fn find_hint(puzzle: Puzzle, notes: [Options]) -> Hint? {
     invariant every step in steps {
       is_sound(puzzle, step)
         and has_true_reason(puzzle, notes, step)
-        and has_true_terms(puzzle, notes, step)
+        and has_true_shares(puzzle, notes, step)
         and is_news(puzzle, notes, step)
     }
 
@@ -67,7 +67,7 @@ pub fn find_hint(puzzle: Puzzle, notes: [Options]) -> Hint? {
 }
 
 // Returns the notebook with the hint written down.
-pub fn followed(take book: Notebook, hint: Hint) -> Notebook {
+pub fn with_hint(take book: Notebook, hint: Hint) -> Notebook {
   // The harm: a hint that rubs out good work. A pick goes only if it's about the mistake's
   // question, and a crossing only if that question's true answer is crossed out too.
   claim every mark in (old book).picked {
@@ -93,7 +93,7 @@ pub proof fn hints_lead_to_the_answer(puzzle: Puzzle, book: Notebook) {
   spec notes = book.notes(puzzle.fair)
   claim (find_hint(puzzle, notes) is none) == is_solved(puzzle, notes)
   claim if find_hint(puzzle, notes) is some(hint) {
-    next = followed(book, hint).notes(puzzle.fair)
+    next = with_hint(book, hint).notes(puzzle.fair)
     if allows(notes, puzzle.answer) {
       allows(next, puzzle.answer) and are_within(next, notes) and not are_within(notes, next)
     } else {
@@ -149,15 +149,15 @@ spec fn has_true_reason(puzzle: Puzzle, notes: [Options], step: Step) -> Bool {
     }
 }
 
-// Whether its terms make up its total, and are true whichever of its choices is supposed.
-spec fn has_true_terms(puzzle: Puzzle, notes: [Options], step: Step) -> Bool {
+// Whether its shares make up its total, and are true whichever of its choices is supposed.
+spec fn has_true_shares(puzzle: Puzzle, notes: [Options], step: Step) -> Bool {
   entry = puzzle.diary.get(step.entry) else return false
-  add_up_to(step.terms, step.clash)
+  add_up_to(step.shares, step.clash)
     and 0 <= step.stall < notes.size
     and every choice in step.ruled_out {
       every wiring: List<Plug> {
         if allows(notes, wiring) and is_true_of(choice, wiring[step.stall]) {
-          describe(step.terms, step.clash, puzzle.fair.grid, entry, wiring)
+          are_true_shares(step.shares, step.clash, puzzle.fair.grid, entry, wiring)
         }
       }
     }
@@ -165,13 +165,13 @@ spec fn has_true_terms(puzzle: Puzzle, notes: [Options], step: Step) -> Bool {
 
 // Steps that need no sums come first, then short sums, and then those that rule out more.
 fn effort(puzzle: Puzzle, step: Step) -> (Int, Int) {
-  terms = if step.clash is :stayed_lit(_, _) | :went_dark(_, _) {
+  stalls_to_add = if step.clash is :stayed_lit(_, _) | :went_dark(_, _) {
     0
   } else {
     puzzle.diary[step.entry].running.size
   }
 
-  (terms, -step.ruled_out.size)
+  (stalls_to_add, -step.ruled_out.size)
 }
 
 // What one entry rules out: for each of its stalls, a step about cords and a step about loads.
@@ -182,7 +182,7 @@ fn steps_from(puzzle: Puzzle, notes: [Options], at: Int) -> List<Step> {
     is_sound(puzzle, step) and has_true_reason(puzzle, notes, step) and is_news(puzzle, notes, step)
   }
 
-  claim every step in result { has_true_terms(puzzle, notes, step) }
+  claim every step in result { has_true_shares(puzzle, notes, step) }
   claim if result.is_empty() {
     every stall in puzzle.diary[at].running {
       tells_nothing(puzzle.fair.grid, notes, puzzle.diary[at], stall)
@@ -222,7 +222,7 @@ fn step_among(
 
   claim if result is some(step) { is_sound(puzzle, step) }
   claim if result is some(step) { has_true_reason(puzzle, notes, step) }
-  claim if result is some(step) { has_true_terms(puzzle, notes, step) }
+  claim if result is some(step) { has_true_shares(puzzle, notes, step) }
 
   var ruled_out = List<Choice>(), reason: Clash? = none
   for choice in choices {
@@ -261,18 +261,18 @@ spec fn is_closest_for_one(puzzle: Puzzle, notes: [Options], step: Step) -> Bool
   }
 }
 
-// Adds the terms of a step's total.
+// Adds the shares of a step's total.
 fn itemized(puzzle: Puzzle, notes: [Options], step: Step) -> Step {
   proved require allows(notes, puzzle.answer) and has_true_reason(puzzle, notes, step)
   proved require are_alike(notes[step.stall], step.ruled_out)
     and is_closest_for_one(puzzle, notes, step)
-  claim result == Step { ..step, terms: result.terms }
-  claim has_true_terms(puzzle, notes, result)
+  claim result == Step { ..step, shares: result.shares }
+  claim has_true_shares(puzzle, notes, result)
 
   (grid, entry) = (puzzle.fair.grid, puzzle.diary[step.entry])
   supposed = supposing_any(notes, step.stall, step.ruled_out)
   proof closest_for_all(puzzle, notes, supposed, step)
-  Step { ..step, terms: terms_of(step.clash, grid, supposed, entry) }
+  Step { ..step, shares: shares_of(step.clash, grid, supposed, entry) }
 }
 
 // The notes as they'd be if one of these choices were true of the stall.

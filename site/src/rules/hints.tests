@@ -18,7 +18,7 @@ test "loads that clash in the same way go together, with a total that's true of 
     stall: 2,
     ruled_out: [:load(2), :load(3), :load(4)],
     clash: :too_much(1, 5),
-    terms: [Term { stall: 0, least: 3, most: 4 }, Term { stall: 2, least: 2, most: 4 }],
+    shares: [Share { stall: 0, least: 3, most: 4 }, Share { stall: 2, least: 2, most: 4 }],
   }
 
   var blank = small_puzzle().fair.blank_notes()
@@ -27,7 +27,7 @@ test "loads that clash in the same way go together, with a total that's true of 
     stall: 3,
     ruled_out: [:load(1), :load(2)],
     clash: :too_little(0, 6),
-    terms: [Term { stall: 0, least: 1, most: 4 }, Term { stall: 3, least: 1, most: 2 }],
+    shares: [Share { stall: 0, least: 1, most: 4 }, Share { stall: 3, least: 1, most: 2 }],
   }
 }
 
@@ -47,7 +47,7 @@ fn hints_finish(puzzle: Puzzle, take book: Notebook) -> Bool {
   for _ in 0..200 {
     notes = book.notes(puzzle.fair)
     hint = find_hint(puzzle, notes) else return is_solved(puzzle, notes)
-    book = followed(book, hint)
+    book = with_hint(book, hint)
   }
 
   false

@@ -55,7 +55,7 @@ fn crossings_on(fair: Fair, book: Notebook, entry: Entry, stall: Int) -> List<Ma
 
 // Returns the notebook with those crossings made. Like any crossing, each takes back a pick of the
 // same cord.
-pub fn followed(fair: Fair, book: Notebook, entry: Entry) -> Notebook {
+pub fn with_crossings(fair: Fair, book: Notebook, entry: Entry) -> Notebook {
   claim every mark: Mark {
     result.crossed.has(mark) == (book.crossed.has(mark) or is_due(fair, book, entry, mark))
   }
@@ -112,7 +112,7 @@ spec fn disagrees(fair: Fair, entry: Entry, stall: Int, cord: Int) -> Bool {
 pub proof fn keeps_the_truth(puzzle: Puzzle, book: Notebook, at: Int) {
   require 0 <= at < puzzle.diary.size
 
-  spec after = followed(puzzle.fair, book, puzzle.diary[at])
+  spec after = with_crossings(puzzle.fair, book, puzzle.diary[at])
   claim every stall, plug in puzzle.answer {
     truth = Mark { stall, choice: :cord(plug.cord) }
     after.crossed.has(truth) == book.crossed.has(truth)
@@ -124,7 +124,7 @@ pub proof fn keeps_the_truth(puzzle: Puzzle, book: Notebook, at: Int) {
 }
 
 pub proof fn one_press_is_enough(fair: Fair, book: Notebook, entry: Entry) {
-  spec after = followed(fair, book, entry)
+  spec after = with_crossings(fair, book, entry)
   claim crossings(fair, after, entry).is_empty()
 
   if crossings(fair, after, entry).first() is some(mark) { prove is_due(fair, after, entry, mark) }

@@ -23,13 +23,13 @@ test "there's nothing to do if all held, if all went dark at the socket, or if i
 
 test "a pick that agrees stays, one that disagrees is taken back, and nothing is crossed twice" {
   book = Notebook { picked: [on(0, 3), on(1, 1), on(2, 0)], crossed: [on(0, 2)] }
-  expect followed(forked_fair(), book, one_blew())
+  expect with_crossings(forked_fair(), book, one_blew())
     == Notebook { picked: [on(0, 3), on(2, 0)], crossed: [on(0, 2), on(0, 0), on(1, 1), on(1, 3)] }
 }
 
 test "a card whose agreeing cords are all crossed out is left alone, and the others aren't" {
   book = Notebook { picked: [on(0, 2)], crossed: [on(0, 1), on(0, 3)] }
-  expect followed(forked_fair(), book, one_blew())
+  expect with_crossings(forked_fair(), book, one_blew())
     == Notebook { picked: book.picked, crossed: book.crossed + [on(1, 1), on(1, 3)] }
 }
 
@@ -52,7 +52,7 @@ test "it does just what crossing out by hand would" (drawn: Drawn, taps: List<Ta
   (grid, _, entry) = drawn_case(drawn)
   fair = Fair { grid, stall_count: 4, max_load: 5 }
   book = notebook_after(fair, taps)
-  after = followed(fair, book, entry)
+  after = with_crossings(fair, book, entry)
   expect after == by_hand(fair, book, entry)
   expect crossings(fair, book, entry).size == after.crossed.size - book.crossed.size
   expect crossings(fair, after, entry).is_empty()

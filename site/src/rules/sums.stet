@@ -1,12 +1,14 @@
 // The diary written out as sums. Nothing here is given the puzzle, so nothing can use its answer.
 import ./clash { is_plausible }
 import ./diary { Entry }
-import ./grid { Grid, Plug }
+import ./grid { Amps, Grid, Plug }
 import ./numbers { below }
 import ./options { Options, allows, has_answers }
 import ./places { have_places, on_places }
-import ./terms { Term }
 import ./totals { least_on, most_on, totals_are_bounds }
+
+// A stall in a sum, with the least and the most of its open loads.
+pub data Term { stall: Int, least: Amps, most: Amps }
 
 pub type Limit = at_most(Int) | at_least(Int)
 
@@ -257,7 +259,7 @@ fn terms_for(notes: [Options], stalls: [Int]) -> List<Term> {
   })
 }
 
-// `entry` is a position in the diary.
+// A line of the sheet. `entry` is a position in the diary.
 pub data Line { entry: Int, sum: Sum }
 
 // Returns the diary's live and broken sums, by time and then by fuse.

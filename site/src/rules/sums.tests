@@ -1,4 +1,3 @@
-import ./grid { Amps }
 import ./helpers { Drawn, drawn_case, forked_grid, legible, small_diary, small_fair }
 import ./model
 

@@ -5,12 +5,12 @@ import ./grid { Grid, Plug }
 import ./options { Options, allows, are_filled_in, has_answers, only_plug, only_wiring }
 import ./places { have_places, on_places, suits_lights }
 import ./puzzle { Puzzle }
+import ./shares { Share, add_up_to, are_true_shares, shares_of }
 import ./sums { sums_of }
-import ./terms { Term, add_up_to, describe, terms_of }
 import ./totals { least_on, most_on, totals_are_bounds, totals_are_reached }
 
 // An entry is undecided until it clashes, or all of its stalls are filled in.
-pub type Verdict = undecided | fits | clashes(Clash, List<Term>)
+pub type Verdict = undecided | fits | clashes(Clash, List<Share>)
 
 pub fn judge(puzzle: Puzzle, notes: [Options], at: Int) -> Verdict {
   require notes.size == puzzle.fair.stall_count and 0 <= at < puzzle.diary.size
@@ -44,14 +44,14 @@ pub fn judge(puzzle: Puzzle, notes: [Options], at: Int) -> Verdict {
 
   // What a cross says is true however the rest of the notes are filled in. A total takes the lights
   // as given.
-  claim if result is :clashes(found, terms) {
-    found.quotes(puzzle.fair.grid, puzzle.diary[at]) and add_up_to(terms, found)
+  claim if result is :clashes(found, shares) {
+    found.quotes(puzzle.fair.grid, puzzle.diary[at]) and add_up_to(shares, found)
   }
 
   claim every wiring: List<Plug> {
-    if allows(notes, wiring) and result is :clashes(found, terms) {
+    if allows(notes, wiring) and result is :clashes(found, shares) {
       (found.describes(puzzle.fair.grid, puzzle.diary[at], wiring)
-          and describe(terms, found, puzzle.fair.grid, puzzle.diary[at], wiring))
+          and are_true_shares(shares, found, puzzle.fair.grid, puzzle.diary[at], wiring))
         or (found.is_total() and not suits_lights(puzzle.fair.grid, puzzle.diary[at], wiring))
     }
   }
@@ -59,7 +59,7 @@ pub fn judge(puzzle: Puzzle, notes: [Options], at: Int) -> Verdict {
   entry = puzzle.diary[at]
   counted = by_the_lights(puzzle.fair.grid, notes, entry)
   if find_clash(puzzle.fair.grid, counted, entry) is some(clash) {
-    return :clashes(clash, terms_of(clash, puzzle.fair.grid, counted, entry))
+    return :clashes(clash, shares_of(clash, puzzle.fair.grid, counted, entry))
   }
 
   proof plausible_by_the_lights(puzzle.fair.grid, notes, entry)

@@ -28,8 +28,11 @@ test "an entry fits once its own stalls are filled in, whatever the rest are" {
 test "a wrong load clashes with the entries that it would change" {
   var notes = small_puzzle().answer.map(filled_in)
   notes[1].loads = [3]
-  terms: List<Term> = [Term { stall: 1, least: 3, most: 3 }, Term { stall: 2, least: 1, most: 1 }]
-  expect verdicts(notes) == [:fits, :fits, :fits, :clashes(:too_little(1, 4), terms)]
+  shares: List<Share> = [
+    Share { stall: 1, least: 3, most: 3 },
+    Share { stall: 2, least: 1, most: 1 },
+  ]
+  expect verdicts(notes) == [:fits, :fits, :fits, :clashes(:too_little(1, 4), shares)]
   expect not is_solved(small_puzzle(), notes)
 }
 
@@ -57,8 +60,8 @@ test "an entry has a cross just when it has no sums or a broken one, and the las
       verdict = judge(puzzle, notes, at)
       if sums.last_where(sum => sum.is_broken) is some(sum) {
         totals = model.totals(notes, sum.stalls).sorted()
-        :clashes(clash, terms) = verdict else panic("a broken sum has no cross")
-        expect terms.map(term => term.stall) == sum.stalls
+        :clashes(clash, shares) = verdict else panic("a broken sum has no cross")
+        expect shares.map(share => share.stall) == sum.stalls
         if sum.is_floor {
           expect clash == :too_little(sum.fuses[0], totals[totals.size - 1])
         } else {
