@@ -7,17 +7,19 @@
 :root {
   --font-heading: "Iowan Old Style", "Palatino Linotype", Palatino, Georgia, serif;
   --radius: 10px;
-  --background: light-dark(#f8efd8, #100e26);
-  --card: light-dark(#f8efd8, #1b1839);
-  --popover: light-dark(#f8efd8, #1f1b40);
-  --secondary: light-dark(#f8efd8, #2b2655);
-  --muted: light-dark(#f8efd8, #26214d);
-  --accent: light-dark(#f8efd8, #2f2a5c);
+  --paper: #f8efd8;
+  --background: light-dark(var(--paper), #100e26);
+  --card: light-dark(var(--paper), #1b1839);
+  --popover: light-dark(var(--paper), #1f1b40);
+  --secondary: light-dark(var(--paper), #2b2655);
+  --muted: light-dark(var(--paper), #26214d);
+  --accent: light-dark(var(--paper), #2f2a5c);
   --muted-foreground: light-dark(#66562f, #b4aed6);
   --line: #37325f;
   --bulb: #ffc857;
   --alarm: #ff8577;
   --calm: #7fe0a8;
+  --floating-shadow: 0 4px 24px #000000aa;
 }
 
 /* Whatever belongs to a cord takes its color from these. --cord-ink is for use on paper. */

@@ -1,3 +1,6 @@
+/* room.stet works out the picture's size from this layout. If you change a breakpoint, the page's
+   width or padding, a column or the caption's room, change its constant there too. */
+
 .page { display: flex; flex-direction: column; max-width: 1500px; margin-inline: auto; padding: 0 20px 16px }
 
 main {

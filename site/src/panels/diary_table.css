@@ -4,7 +4,7 @@
   padding: 14px 12px 12px;
   border-left: 7px solid #9c3b32;
   border-radius: 4px 14px 14px 4px;
-  background: #f8efd8;
+  background: var(--paper);
   color: var(--ink);
 }
 

@@ -12,7 +12,7 @@
   border: 1px solid #5b5590;
   border-radius: 14px;
   background: var(--secondary);
-  box-shadow: 0 4px 24px #000000aa;
+  box-shadow: var(--floating-shadow);
   font-size: 0.85rem;
 }
 

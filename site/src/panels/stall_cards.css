@@ -1,4 +1,4 @@
-/* The columns line up with the stalls in the picture. */
+/* The columns line up with the stalls in the picture. room.stet allows for the cards' height. */
 .stall-cards { display: grid; grid-auto-columns: minmax(0, 1fr); grid-auto-flow: column }
 
 .stall-card {

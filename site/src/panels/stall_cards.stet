@@ -5,10 +5,10 @@ import ../game
 import ../hinting
 import ../marking
 import ../replay
+import ../room
 import ../rules/notebook { Mark }
 
-// With this many stalls, a card has room only for each cord's initial.
-live is_crowded = game.trades.size > 5
+live is_crowded = room.is_crowded(game.trades.size)
 
 pub view StallCards() {
   <div class="stall-cards" class.crowded={@is_crowded}>

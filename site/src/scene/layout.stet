@@ -1,5 +1,6 @@
 // Where things go in the picture. The socket is at the top, the cords branch down the house fronts,
 // and the stalls stand in a row on the street.
+import ../room
 import ../rules/grid { Grid }
 import ../rules/puzzle { Fair }
 
@@ -26,11 +27,10 @@ pub data Layout {
 }
 
 // How wide to draw the picture, so that the cards under it stay in the window. It's never shrunk or
-// enlarged far, and never so narrow that the boxes collide. The room is estimated from app.css.
-pub fn width_to_fit(window: (Int, Int), stall_count: Int) -> F64 {
-  room_width = if window.0 < 1040 { window.0 - 16 } else { min(window.0, 1500) - 480 }
-  tall_caption = if 1040 <= window.0 < 1280 { 32 } else { 0 }
-  room_height = window.1 - tall_caption - if stall_count > 5 { 360 } else { 292 }
+// enlarged far, and never so narrow that the boxes collide.
+pub fn width_to_fit(window_width: Int, window_height: Int, stall_count: Int) -> F64 {
+  room_width = room.width_in(window_width)
+  room_height = room.height_in(window_width, window_height, stall_count)
   scale = (F64(room_height) / height).clamp(0.74, 1.15)
   max(F64(room_width) / scale, 560.0).round()
 }

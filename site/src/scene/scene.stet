@@ -1,4 +1,5 @@
 // The picture of the fair at one moment.
+import viewport
 import ../game
 import ../replay
 import ../rules/verdict { read_meter }
@@ -12,17 +13,10 @@ import ./fuse_box { FuseBox }
 import ./layout { Point, lay_out }
 import ./leads { HeldLead, Leads, LoadTag }
 
-var window_size = Window.size()
-live plan = lay_out(game.puzzle.fair, layout.width_to_fit(@window_size, game.trades.size))
+live width = layout.width_to_fit(viewport.width, viewport.height, game.trades.size)
+live plan = lay_out(game.puzzle.fair, @width)
 pub live aspect_ratio = @plan.width / layout.height
 live grid = game.puzzle.fair.grid
-
-task follow_window {
-  loop {
-    await Window.wait_for(["resize"])
-    @window_size = Window.size()
-  }
-}
 
 pub view Scene() {
   <ul class="sr-only" aria-label="The cords">
