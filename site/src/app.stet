@@ -30,7 +30,7 @@ view Page() {
 
   <div
     class="page"
-    style.min-height="{scrolling.held}px"
+    style.min-height="{scrolling.least_length}px"
     on.keydown={
       if @listener.press(event, commands.available) is some(chosen) { commands.perform(chosen) }
     }
@@ -73,7 +73,7 @@ view Notice() {
       </div>
     }
 
-    // It's only hidden, so that the focus can come back to it.
+    // It's only hidden, so that the focus can come back to it (focus.stet).
     <HowToPlay hidden={hinting.hint is not none}/>
   }
 }

@@ -28,7 +28,9 @@ var solving: List<Command<Action>> = [
 pub live available = if game.is_solved { @browsing } else { @browsing + @solving }
 
 pub fn perform(chosen: Action) {
+  // A key may remove what has the focus, or be pressed while nothing has it.
   focus.keep()
+
   match chosen {
     :earlier => replay.turn_page(-1)
     :later => replay.turn_page(1)

@@ -25,8 +25,13 @@ fn first_ticket() -> Ticket {
   linked else Ticket.from_code(@saved.progress.latest) else Ticket { level: :green, number: 1 }
 }
 
+// Whether the player has opened another fair since the page was loaded.
+pub var has_changed_fair = false
+
 pub fn open(next: Ticket) {
-  if next != @ticket { @ticket = next }
+  if next == @ticket { return }
+  @ticket = next
+  @has_changed_fair = true
 }
 
 task follow_ticket {

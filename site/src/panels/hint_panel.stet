@@ -1,13 +1,14 @@
 // The hint that the player asked for.
 import browser
 import icons { Icon }
+import ../focus
 import ../game
 import ../hinting
 import ../rules/hints { Hint }
 import ../wording
 
 pub view HintPanel(hint: Hint) {
-  <section class="notice hint">
+  <section id={focus.hint_id} class="notice hint">
     <h2><Icon name={icons.lightbulb}/>"Hint"</h2>
     <p role="status">
       if hinting.is_explained {
@@ -19,7 +20,7 @@ pub view HintPanel(hint: Hint) {
     <div class="row">
       <button
         class="primary"
-        on.mount={element.focus(prevent_scroll: true)}
+        on.mount={focus.give_to(element)}
         on.click={if hinting.is_explained { hinting.follow() } else { hinting.ask() }}
       >
         if not hinting.is_explained {

@@ -1,5 +1,6 @@
 // The page's title, and the buttons beside it.
 import icons { Icon }
+import ../focus
 import ../game
 import ./fair_picker { FairPicker }
 
@@ -8,7 +9,12 @@ pub view Masthead() {
 
   <header>
     <h1>"What Tripped the Street Fair"</h1>
-    <button class="current-fair" aria-haspopup="dialog" on.click={@is_choosing = true}>
+    <button
+      id={focus.fair_name_id}
+      class="current-fair"
+      aria-haspopup="dialog"
+      on.click={@is_choosing = true}
+    >
       "{game.ticket.level.title} No. {game.ticket.number}"
       <Icon name={icons.chevron_down}/>
     </button>

@@ -10,7 +10,7 @@ import ./sum_text { SumText }
 pub view SumSheet() {
   if game.is_solved { return }
 
-  // It takes the focus from a sum that leaves.
+  // It takes the focus from a sum that leaves (focus.stet).
   <section class="sum-sheet" aria-labelledby="sums-title" tabindex="-1">
     <header>
       <h2 id="sums-title">

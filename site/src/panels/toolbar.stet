@@ -1,5 +1,6 @@
 // The controls under the notebook.
 import icons { Icon }
+import ../focus
 import ../game
 import ../hinting
 import ../marking { Tool }
@@ -9,9 +10,9 @@ import ../switches
 import ../writing
 
 pub view Toolbar() {
-  // It takes the focus when that has nowhere else to go. Its buttons say `aria-disabled`, since one
-  // with a plain `disabled` would drop the focus.
-  <div class="toolbar" tabindex="-1">
+  // It takes the focus when that has nowhere else to go (focus.stet). Its buttons say
+  // `aria-disabled`, since one with a plain `disabled` would drop the focus.
+  <div id={focus.toolbar_id} class="toolbar" tabindex="-1">
     if game.is_solved { <FreePlayTools/> } else { <SolvingTools/> }
     <button class="ghost end" aria-disabled={game.book.is_blank()} on.click={starting_over.ask()}>
       "Start over"
@@ -31,7 +32,9 @@ view SolvingTools() {
     <ToolButton tool={:pick} icon={icons.check} label="Pick"/>
     <ToolButton tool={:cross} icon={icons.slash} label="Cross out"/>
   </div>
-  <button id="get-hint" on.click={hinting.ask()}><Icon name={icons.lightbulb}/>"Get a hint"</button>
+  <button id={focus.get_hint_id} on.click={hinting.ask()}>
+    <Icon name={icons.lightbulb}/>"Get a hint"
+  </button>
   <button aria-disabled={marking.against_lights.is_empty()} on.click={marking.follow_lights()}>
     <Icon name={icons.spotlight}/>"Follow the lights"
   </button>
