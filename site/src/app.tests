@@ -1,27 +1,7 @@
 import test_tabs { css, open_tab }
-import ./playing { blown_fuses, caption, lights, solve_first_fair }
+import ./playing { blown_fuses, lights, solve_first_fair }
 
 with test_tabs
-
-test "the diary lists every entry, with each stall in its own column" {
-  tab = open_tab("/")
-  expect tab.texts(css(".diary .time")) == ["6:00", "6:25", "6:45", "7:00"]
-  expect tab.texts(css(".diary .headline")) == ["White blew", "Red blew", "All held", "White blew"]
-  expect tab.texts(css(".diary th")) == ["Time", "Arcade", "Burger", "Magic", "Ramen", "Fuses"]
-  expect tab.count(css(".diary td .lamp")) == 10
-  expect tab.attribute(css(".diary tr.shown td:nth-child(3) .lamp"), "aria-label")
-    == "Burger went dark"
-  expect tab.attribute(css(".diary tr.shown td:nth-child(4) .lamp"), "aria-label")
-    == "Magic stayed lit"
-}
-
-test "an entry keeps its time and its story when the diary is sorted" {
-  tab = open_tab("/")
-  tab.click("Fuses")
-  expect tab.texts(css(".diary .time")) == ["6:45", "6:25", "6:00", "7:00"]
-  tab.click("6:00")
-  expect caption(tab) == "6:00 Arcade and Ramen were running. White blew, and both went dark."
-}
 
 test "a link opens its fair, and a bad one opens the latest" {
   tab = open_tab("/?fair=harbor-12")
@@ -58,14 +38,4 @@ test "on a rainy night, a smudged entry gives away no fuse and no stall" {
   expect blown_fuses(tab).is_empty() and tab.count(css(".fuse-box.unknown")) == 3
   expect tab.texts(css(".diary tr.shown .headline")) == ["Something went dark"]
   expect tab.count(css(".diary tr.shown .lamp.unknown")) == 4
-}
-
-test "the cords are drawn from the boxes that feed them" {
-  tab = open_tab("/?fair=rain-1")
-  tab.resize(1440, 870)
-  expect tab.texts(css(".fuse-box .rating")) == ["10 A", "9 A", "7 A"]
-
-  // White feeds Red, which feeds Blue. Their boxes are at 230, 480 and 730, and are 164 wide.
-  expect [0, 1, 2].map(cord => tab.attribute(css("path.cord.cord-{cord}"), "d") else "")
-    == ["M 230 24 V 57", "M 312 88 Q 480 88 480 133", "M 562 164 Q 730 164 730 209"]
 }

@@ -1,7 +1,27 @@
 import test_tabs { css, open_tab }
-import ../playing { fill_in, icon_in, is_whole }
+import ../playing { caption, fill_in, icon_in, is_whole }
 
 with test_tabs
+
+test "the diary lists every entry, with each stall in its own column" {
+  tab = open_tab("/")
+  expect tab.texts(css(".diary .time")) == ["6:00", "6:25", "6:45", "7:00"]
+  expect tab.texts(css(".diary .headline")) == ["White blew", "Red blew", "All held", "White blew"]
+  expect tab.texts(css(".diary th")) == ["Time", "Arcade", "Burger", "Magic", "Ramen", "Fuses"]
+  expect tab.count(css(".diary td .lamp")) == 10
+  expect tab.attribute(css(".diary tr.shown td:nth-child(3) .lamp"), "aria-label")
+    == "Burger went dark"
+  expect tab.attribute(css(".diary tr.shown td:nth-child(4) .lamp"), "aria-label")
+    == "Magic stayed lit"
+}
+
+test "an entry keeps its time and its story when the diary is sorted" {
+  tab = open_tab("/")
+  tab.click("Fuses")
+  expect tab.texts(css(".diary .time")) == ["6:45", "6:25", "6:00", "7:00"]
+  tab.click("6:00")
+  expect caption(tab) == "6:00 Arcade and Ramen were running. White blew, and both went dark."
+}
 
 test "each lamp looks as its label says" {
   tab = open_tab("/")

@@ -128,6 +128,16 @@ test "there are fireworks only once it's solved, and rain only on a rainy level"
   expect tab.count(css("rect.rain")) == 1
 }
 
+test "the cords are drawn from the boxes that feed them" {
+  tab = open_tab("/?fair=rain-1")
+  tab.resize(1440, 870)
+  expect tab.texts(css(".fuse-box .rating")) == ["10 A", "9 A", "7 A"]
+
+  // White feeds Red, which feeds Blue. Their boxes are at 230, 480 and 730, and are 164 wide.
+  expect [0, 1, 2].map(cord => tab.attribute(css("path.cord.cord-{cord}"), "d") else "")
+    == ["M 230 24 V 57", "M 312 88 Q 480 88 480 133", "M 562 164 Q 730 164 730 209"]
+}
+
 // What a screen reader is told of the cords.
 fn cords_in_words(tab: BrowserTab) -> List<Text> { tab.texts(css("[aria-label='The cords'] li")) }
 
